@@ -1,5 +1,6 @@
 // These tests run the real server on a simulated network, disk and clock.
 import json
+import tasks
 import server/scenarios { Reply, TestClient, anonymous, as_user, kill, start }
 
 with scenarios
@@ -28,5 +29,52 @@ test "an admin adds an aisle, and it survives a crash" {
     kill()
     start([])
     expect put_aisle("a", floor: 1).status() == 200
+  })
+}
+
+fn put_rack(name: Str, aisle: Str, slots: Int, position: Int = 0) -> Reply {
+  body = json.object().put("aisle", aisle).put("position", position).put("slots", slots)
+  admin().put("/racks/{name}", body.finish())
+}
+
+test "the layout lists aisles and racks in walking order" {
+  with_server(() => {
+    _ = put_aisle("a", floor: 1)
+    _ = put_aisle("b", floor: -1, position: 2)
+    _ = put_aisle("c", floor: -1, position: 1)
+    expect put_rack("r1", "c", 4, position: 9).status() == 201
+    expect put_rack("r2", "c", 6).status() == 201
+
+    layout = admin().get("/layout")
+    expect [0, 1, 2].map(i => layout.text_at("aisles.{i}.aisle")) == ["c", "b", "a"]
+    expect layout.json_at("aisles.0.racks.0") == `{"rack":"r2","position":0,"slots":6}`
+  })
+}
+
+test "a rack is always in an aisle, and keeps its size" {
+  with_server(() => {
+    expect put_rack("r", "a", 4).status() == 409
+    _ = put_aisle("a")
+    _ = put_aisle("b")
+    expect put_rack("r", "a", each(0, 65)).status() == 400
+    expect put_rack("r", "a", 4).status() == 201
+    expect put_rack("r", "a", 5).status() == 409
+    expect admin().delete("/aisles/a").status() == 409
+
+    expect put_rack("r", "b", 4).status() == 200
+    expect admin().delete("/aisles/a").status() == 204
+    expect admin().delete("/racks/r").status() == 204
+    expect admin().delete("/racks/r").status() == 404
+  })
+}
+
+test "a rack and the removal of its aisle can't both succeed" {
+  with_server(() => {
+    _ = put_aisle("a")
+    statuses = simulate(only: [], () => {
+      tasks.all(() => put_rack("r", "a", 4).status(), () => admin().delete("/aisles/a").status())
+    })
+
+    expect statuses == (201, 409) or statuses == (409, 204)
   })
 }

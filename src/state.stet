@@ -11,21 +11,59 @@ pub type Name = Text
 
 pub type Floor = Int where -99 <= it <= 99
 pub type Position = Int where 0 <= it <= 9_999
+pub type SlotCount = Int where 1 <= it <= 64
 pub type WalkSeconds = Int where 0 <= it <= 600
 
 // `position` orders the aisles of a floor, and `walk_seconds` is how long it takes to get from the
 // first sign that shows this aisle to a slot in it.
 pub data Aisle { floor: Floor, position: Position, walk_seconds: WalkSeconds }
 
-pub type State { pub aisles: store.Table<Text, Aisle> = store.Table() }
+// A row of slots with one controller. `position` orders the racks along their aisle.
+pub data Rack { aisle: Name, position: Position, slot_count: SlotCount }
+
+pub data RackIndexes { aisle: store.Index<Text> }
+
+RackIndexes is store.Indexes<Text, Rack> {
+  fn add_keys(edit self, _name: Text, rack: Rack) { @aisle.add(rack.aisle) }
+}
+
+pub type State {
+  pub aisles: store.Table<Text, Aisle> = store.Table(),
+  pub racks: store.Table<Text, Rack, store.InMemory, RackIndexes> = store.Table(),
+}
+
 pub State is store.Tables
 
 pub const database = saved_state.Database<State>.new()
 
+// Both lists are in walking order. Ties go by name.
+pub fn State.ordered_aisles(self) -> List<(Text, Aisle)> {
+  var aisles = @aisles.all().to_list()
+  aisles.sort_by(((_, aisle)) => (aisle.floor, aisle.position))
+  aisles
+}
+
+pub fn State.racks_in(self, aisle: Str) -> List<(Text, Rack)> {
+  var racks = @racks.all_with_key(it => it.aisle, aisle).to_list()
+  racks.sort_by(((_, rack)) => rack.position)
+  racks
+}
+
 pub State is saved_state.Stored {
   fn rules(before: State, after: State, edit tx: Tx) {
-    State { aisles } = after
+    State { aisles, racks } = after
+
+    // A rack outside every aisle would be on no sign and no attendant's route.
+    in_an_aisle = racks.all_new_values(before.racks, rack => rack.aisle, name => aisles.has(name))
+    tx.guard_rule("a rack is in an aisle", in_an_aisle, message: "There is no such aisle.")
+
+    none_left = aisles.all_changes(before.aisles, (name, _, _) => {
+      aisles.has(name) or racks.count_by(it => it.aisle, name) == 0
+    })
+
+    tx.guard_rule("a removed aisle is empty", none_left, message: "The aisle still has racks.")
 
     tx.guard_rule("aisle quota", aisles.size() <= 200, message: "A garage has at most 200 aisles.")
+    tx.guard_rule("rack quota", racks.size() <= 1_000, message: "A garage has at most 1,000 racks.")
   }
 }
