@@ -4,7 +4,7 @@ import json { Json }
 import server/http { Request, Response }
 import server/verbs { Verbs }
 import ./access { Admin }
-import ./state { Aisle, Floor, Name, Position, Rack, SlotCount, WalkSeconds, database }
+import ./state { Aisle, Floor, Name, Position, Rack, Role, SlotCount, WalkSeconds, database }
 
 pub fn add_routes(edit router: http.Router<Text>) {
   router.read("GET /layout", show_layout)
@@ -84,6 +84,7 @@ fn delete_rack(admin: Admin, request: Request, name: Name) -> Response {
   database.write(request, admin.caller, (state, _) => {
     if not state.racks.has(name) { fail error.not_found() }
     state.racks.remove(name)
+    state.keys.remove((Role.controller.name, name))
     http.empty(204)
   })
 }

@@ -1,7 +1,9 @@
 // These tests run the real server on a simulated network, disk and clock.
 import json
 import tasks
-import server/scenarios { Reply, TestClient, anonymous, as_user, kill, start }
+import server/scenarios {
+  Reply, TestClient, anonymous, as_user, count_writes_containing, kill, start,
+}
 
 with scenarios
 
@@ -76,5 +78,43 @@ test "a rack and the removal of its aisle can't both succeed" {
     })
 
     expect statuses == (201, 409) or statuses == (409, 204)
+  })
+}
+
+// Issues a key, and returns a client that has it.
+fn with_new_key(role: Str, name: Str) -> TestClient {
+  key = admin().post("/keys/{role}/{name}", "").text_at("key")
+  as_user("{role} {name}").with_header("authorization", "Bearer {key}")
+}
+
+test "a key works until it's replaced or revoked, and is never stored" {
+  with_server(() => {
+    first = with_new_key("attendant", "ann")
+    expect first.get("/layout").status() == 403
+    expect first.post("/keys/attendant/bo", "").status() == 403
+
+    key = admin().post("/keys/attendant/ann", "").text_at("key")
+    second = as_user("ann").with_header("authorization", "Bearer {key}")
+    expect first.get("/layout").status() == 401 and second.get("/layout").status() == 403
+    expect count_writes_containing(key) == 0
+    expect admin().get("/keys").text_at("keys.0.name") == "ann"
+
+    expect admin().delete("/keys/attendant/ann").status() == 204
+    expect second.get("/layout").status() == 401
+    expect admin().post("/keys/admin/ann", "").status() == 404
+  })
+}
+
+test "a controller's key lasts only as long as its rack" {
+  with_server(() => {
+    expect admin().post("/keys/controller/r", "").status() == 404
+    _ = put_aisle("a")
+    _ = put_rack("r", "a", 4)
+    controller = with_new_key("controller", "r")
+    expect controller.get("/layout").status() == 403
+
+    _ = admin().delete("/racks/r")
+    _ = put_rack("r", "a", 4)
+    expect controller.get("/layout").status() == 401
   })
 }

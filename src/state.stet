@@ -1,4 +1,6 @@
 // The stored data, and the rules that every change to it follows.
+import error
+import json { Json }
 import server/saved_state { Tx }
 import server/store
 
@@ -27,9 +29,27 @@ RackIndexes is store.Indexes<Text, Rack> {
   fn add_keys(edit self, _name: Text, rack: Rack) { @aisle.add(rack.aisle) }
 }
 
+pub table Role | rank: Int {
+  controller   | 0
+  attendant    | 1
+}
+
+pub Role is Json
+
+// Only a key's hash is kept.
+pub data Key { role: Role, hash: Text, issued_at: Moment }
+
+pub data KeyIndexes { hash: store.Index<Text> }
+
+KeyIndexes is store.Indexes<(Text, Text), Key> {
+  fn add_keys(edit self, _holder: (Text, Text), key: Key) { @hash.add_unique(key.hash) }
+}
+
 pub type State {
   pub aisles: store.Table<Text, Aisle> = store.Table(),
   pub racks: store.Table<Text, Rack, store.InMemory, RackIndexes> = store.Table(),
+  // By the role's name and the holder's. A controller has the name of its rack.
+  pub keys: store.Table<(Text, Text), Key, store.InMemory, KeyIndexes> = store.Table(),
 }
 
 pub State is store.Tables
@@ -50,8 +70,14 @@ pub fn State.racks_in(self, aisle: Str) -> List<(Text, Rack)> {
 }
 
 pub State is saved_state.Stored {
+  // A key may be revoked while a request that used it is waiting for its turn.
+  fn check_caller(self, user: saved_state.AppUser, _now: Moment) {
+    hash = user.key_hash else return
+    if @keys.find(it => it.hash, hash) is none { fail error.new(401, code: "key_revoked") }
+  }
+
   fn rules(before: State, after: State, edit tx: Tx) {
-    State { aisles, racks } = after
+    State { aisles, racks, keys } = after
 
     // A rack outside every aisle would be on no sign and no attendant's route.
     in_an_aisle = racks.all_new_values(before.racks, rack => rack.aisle, name => aisles.has(name))
@@ -65,5 +91,6 @@ pub State is saved_state.Stored {
 
     tx.guard_rule("aisle quota", aisles.size() <= 200, message: "A garage has at most 200 aisles.")
     tx.guard_rule("rack quota", racks.size() <= 1_000, message: "A garage has at most 1,000 racks.")
+    tx.guard_rule("key quota", keys.size() <= 2_000, message: "A garage has at most 2,000 keys.")
   }
 }
