@@ -4,7 +4,8 @@ import json { Json }
 import server/http { Request, Response }
 import server/verbs { Verbs }
 import ./access { Admin }
-import ./state { Aisle, Floor, Name, Position, Rack, Role, SlotCount, WalkSeconds, database }
+import ./rack { Rack }
+import ./state { Aisle, Floor, Name, Position, Role, SlotCount, WalkSeconds, database }
 
 pub fn add_routes(edit router: http.Router<Text>) {
   router.read("GET /layout", show_layout)
@@ -30,7 +31,7 @@ fn show_layout(_: Admin, request: Request) -> Layout {
   database.read(request, state => {
     aisles = state.ordered_aisles().map(((name, aisle)) => {
       racks = state.racks_in(name).map(((rack_name, rack)) => {
-        RackLayout { rack: rack_name, position: rack.position, slots: rack.slot_count }
+        RackLayout { rack: rack_name, position: rack.position, slots: rack.slots.size }
       })
 
       Aisle { floor, position, walk_seconds } = aisle
@@ -67,11 +68,11 @@ fn put_rack(admin: Admin, request: Request, name: Name, plan: RackPlan) -> Respo
   database.write(request, admin.caller, (state, _) => {
     RackPlan { aisle, position, slots } = plan
     known = state.racks.get(name) else {
-      state.racks.insert(name, Rack { aisle, position, slot_count: slots })
+      state.racks.insert(name, Rack(aisle, position, slots))
       return http.json_of(201, plan)
     }
 
-    if known.slot_count != slots {
+    if known.slots.size != slots {
       fail error.conflict("A rack's number of slots can't change.", code: "wrong_slot_count")
     }
 

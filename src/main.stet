@@ -10,11 +10,15 @@ import server/saved_state
 import ./access
 import ./key_routes
 import ./layout
+import ./reports
+import ./rounds
 import ./state { database }
 
 fn add_routes(edit router: http.Router<Text>) {
   layout.add_routes(edit router)
   key_routes.add_routes(edit router)
+  reports.add_routes(edit router)
+  rounds.add_routes(edit router)
   router.health("/healthz", () => true)
 }
 

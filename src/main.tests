@@ -2,7 +2,7 @@
 import json
 import tasks
 import server/scenarios {
-  Reply, TestClient, anonymous, as_user, count_writes_containing, kill, start,
+  Reply, TestClient, anonymous, as_user, checkpoint, count_writes_containing, kill, start, wait,
 }
 
 with scenarios
@@ -116,5 +116,66 @@ test "a controller's key lasts only as long as its rack" {
     _ = admin().delete("/racks/r")
     _ = put_rack("r", "a", 4)
     expect controller.get("/layout").status() == 401
+  })
+}
+
+// Adds a rack, and returns its controller.
+fn add_rack(name: Str, aisle: Str, slots: Int, position: Int = 0) -> Controller {
+  expect put_rack(name, aisle, slots, position).status() == 201
+  Controller { rack: name, client: with_new_key("controller", name) }
+}
+
+data Controller { rack: Text, client: TestClient }
+
+// A picture has `.` for an empty slot, `B` for a bicycle and `?` for no reading.
+fn report_body(picture: Str) -> json.Writer {
+  readings = picture.bytes.map(c => match c {
+    '.' => "empty"
+    'B' => "occupied"
+    else => "unknown"
+  })
+
+  json.object().put("measured_at", Moment.from_ms(checkpoint().at)).put("readings", readings)
+}
+
+fn Controller.send(self, body: Str) -> Reply { @client.post("/racks/{@rack}/reports", body) }
+
+// Reports a second later.
+fn Controller.report(self, picture: Str) -> Reply {
+  wait(1s)
+  @send(report_body(picture).finish())
+}
+
+fn slot_field(rack: Str, slot: Int, field: Str) -> Text {
+  admin().get("/racks/{rack}").text_at("slots.{slot - 1}.{field}")
+}
+
+test "a rack shows its latest report, until its controller falls silent" {
+  with_server(() => {
+    _ = put_aisle("a")
+    controller = add_rack("r", "a", 3)
+    overtaken = report_body("...").finish()
+    expect controller.report(".B?").body == `{"accepted":true}`
+    expect controller.send(overtaken).body == `{"accepted":false}`
+    expect controller.report("..").status() == 422
+    expect [1, 2, 3].map(n => slot_field("r", n, "reading")) == ["empty", "occupied", "unknown"]
+
+    wait(2m)
+    expect controller.send(overtaken).status() == 422
+    expect slot_field("r", 1, "reading") == "unknown"
+  })
+}
+
+test "only a rack's own controller reports for it" {
+  with_server(() => {
+    _ = put_aisle("a")
+    (own, other) = (add_rack("r", "a", 1), add_rack("s", "a", 1))
+    for client in [other.client, with_new_key("attendant", "r"), admin()] {
+      expect Controller { rack: "r", client }.report(".").status() == 403
+    }
+
+    expect Controller { rack: "r", client: anonymous() }.report(".").status() == 401
+    expect own.client.get("/racks/r").status() == 403
+    expect slot_field("r", 1, "reading") == "unknown"
   })
 }

@@ -3,6 +3,7 @@ import error
 import json { Json }
 import server/saved_state { Tx }
 import server/store
+import ./rack { Rack }
 
 const name_characters = ascii_set_where(c => c is 'a'..='z' | '0'..='9' | '-')
 
@@ -20,20 +21,13 @@ pub type WalkSeconds = Int where 0 <= it <= 600
 // first sign that shows this aisle to a slot in it.
 pub data Aisle { floor: Floor, position: Position, walk_seconds: WalkSeconds }
 
-// A row of slots with one controller. `position` orders the racks along their aisle.
-pub data Rack { aisle: Name, position: Position, slot_count: SlotCount }
-
 pub data RackIndexes { aisle: store.Index<Text> }
 
 RackIndexes is store.Indexes<Text, Rack> {
   fn add_keys(edit self, _name: Text, rack: Rack) { @aisle.add(rack.aisle) }
 }
 
-pub table Role | rank: Int {
-  controller   | 0
-  attendant    | 1
-}
-
+pub type Role = controller | attendant
 pub Role is Json
 
 // Only a key's hash is kept.

@@ -1,0 +1,26 @@
+// The routes that attendants use on their rounds.
+import error
+import json { Json }
+import server/http { Request }
+import server/verbs { Verbs }
+import ./access { Attendant }
+import ./signal { Reading }
+import ./slot { Slot }
+import ./state { Name, database }
+
+pub fn add_routes(edit router: http.Router<Text>) { router.read("GET /racks/:name", show_rack) }
+
+data SlotView is Json { slot: Int, reading: Reading }
+data RackView is Json { rack: Text, aisle: Text, slots: List<SlotView> }
+
+// Slots are numbered from 1.
+fn view_of(index: Size, slot: Slot, now: Moment) -> SlotView {
+  SlotView { slot: index + 1, reading: slot.signal.reading(now) }
+}
+
+fn show_rack(_: Attendant, request: Request, name: Name) -> RackView {
+  now = Clock.now()
+  rack = error.found(database.read(request, state => state.racks.get(name)))
+  slots = List.filled_by(rack.slots.size, i => view_of(i, rack.slots[i], now))
+  RackView { rack: name, aisle: rack.aisle, slots }
+}
