@@ -12,6 +12,7 @@ import ./key_routes
 import ./layout
 import ./reports
 import ./rounds
+import ./sign_routes
 import ./state { database }
 
 fn add_routes(edit router: http.Router<Text>) {
@@ -19,6 +20,7 @@ fn add_routes(edit router: http.Router<Text>) {
   key_routes.add_routes(edit router)
   reports.add_routes(edit router)
   rounds.add_routes(edit router)
+  sign_routes.add_routes(edit router)
   router.health("/healthz", () => true)
 }
 

@@ -179,3 +179,47 @@ test "only a rack's own controller reports for it" {
     expect slot_field("r", 1, "reading") == "unknown"
   })
 }
+
+fn spaces(sign: Str) -> Int { anonymous().get("/signs{sign}").int_at("spaces") }
+
+test "each floor's sign adds up its aisles, and a silent slot is on none" {
+  with_server(() => {
+    expect spaces("") == 0
+    _ = put_aisle("a")
+    _ = put_aisle("b")
+    _ = put_aisle("c", floor: -1)
+    (a1, a2) = (add_rack("a1", "a", 3), add_rack("a2", "a", 2))
+    (b1, c1) = (add_rack("b1", "b", 4), add_rack("c1", "c", 1))
+    expect spaces("") == 0
+
+    _ = a1.report(".B?")
+    _ = a2.report("..")
+    _ = b1.report("....")
+    _ = c1.report(".")
+    expect ["a", "b", "c"].map(name => spaces("/aisles/{name}")) == [3, 4, 1]
+    expect (spaces("/floors/0"), spaces("/floors/-1"), spaces("")) == (7, 1, 8)
+
+    wait(2m)
+    _ = a2.report("..")
+    expect (spaces("/aisles/a"), spaces("/floors/0"), spaces("")) == (2, 2, 2)
+    expect anonymous().get("/signs/{each("floors/5", "aisles/z")}").status() == 404
+  })
+}
+
+test "no cache may keep a sign" {
+  with_server(() => {
+    expect anonymous().get("/signs").header("cache-control") == "no-store"
+  })
+}
+
+test "reports that arrive together are all counted, and the newest for a rack wins" {
+  with_server(() => {
+    _ = put_aisle("a")
+    (r, s) = (add_rack("r", "a", 2), add_rack("s", "a", 3))
+    older = report_body("..").finish()
+    wait(1s)
+    sends = [(r, older), (r, report_body("B.").finish()), (s, report_body("...").finish())]
+    _ = simulate(only: [], () => tasks.map_index(3, i => sends[i].0.send(sends[i].1)))
+    expect spaces("/floors/0") == 4
+  })
+}

@@ -7,5 +7,7 @@ pub Slot is store.Row
 
 pub fn Slot.new() -> Slot { Slot {} }
 
+pub fn Slot.is_free(self, now: Moment) -> Bool { @signal.reading(now) is :empty }
+
 // Takes in this slot's part of a report.
 pub fn Slot.hear(edit self, reading: Reading, now: Moment) { @signal = @signal.after(reading, now) }

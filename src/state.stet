@@ -50,11 +50,21 @@ pub State is store.Tables
 
 pub const database = saved_state.Database<State>.new()
 
-// Both lists are in walking order. Ties go by name.
+// These lists are in walking order. Ties go by name.
 pub fn State.ordered_aisles(self) -> List<(Text, Aisle)> {
   var aisles = @aisles.all().to_list()
   aisles.sort_by(((_, aisle)) => (aisle.floor, aisle.position))
   aisles
+}
+
+pub fn State.floors(self) -> List<Int> {
+  var floors = @ordered_aisles().map(((_, aisle)) => Int(aisle.floor))
+  floors.dedup()
+  floors
+}
+
+pub fn State.aisles_on(self, floor: Int) -> List<(Text, Aisle)> {
+  @ordered_aisles().filter(((_, aisle)) => aisle.floor == floor)
 }
 
 pub fn State.racks_in(self, aisle: Str) -> List<(Text, Rack)> {
