@@ -2,7 +2,8 @@
 import json
 import tasks
 import server/scenarios {
-  Reply, TestClient, anonymous, as_user, checkpoint, count_writes_containing, kill, start, wait,
+  Reply, TestClient, anonymous, as_user, checkpoint, count_writes_containing, kill, move_clock,
+  power_loss, start, wait,
 }
 
 with scenarios
@@ -221,5 +222,25 @@ test "reports that arrive together are all counted, and the newest for a rack wi
     sends = [(r, older), (r, report_body("B.").finish()), (s, report_body("...").finish())]
     _ = simulate(only: [], () => tasks.map_index(3, i => sends[i].0.send(sends[i].1)))
     expect spaces("/floors/0") == 4
+  })
+}
+
+test "a bicycle's time survives a power cut, and the outage isn't watched time" {
+  with_server(() => {
+    _ = put_aisle("a")
+    controller = add_rack("r", "a", 1)
+    _ = controller.report("B")
+    wait(59s)
+    _ = controller.report("B")
+    parked_at = slot_field("r", 1, "bicycle.parked_at")
+
+    power_loss()
+    move_clock(5h)
+    start([])
+    _ = controller.report("B")
+    bicycle = admin().get("/racks/r")
+    expect bicycle.text_at("slots.0.bicycle.parked_at") == parked_at
+    expect bicycle.int_at("slots.0.bicycle.parked_seconds") / 3600 == 5
+    expect bicycle.int_at("slots.0.bicycle.watched_seconds") == 60
   })
 }

@@ -10,12 +10,23 @@ import ./state { Name, database }
 
 pub fn add_routes(edit router: http.Router<Text>) { router.read("GET /racks/:name", show_rack) }
 
-data SlotView is Json { slot: Int, reading: Reading }
+data BicycleView { parked_at: Moment, parked_seconds: Int, watched_seconds: Int }
+data SlotView is Json { slot: Int, reading: Reading, bicycle: BicycleView? }
 data RackView is Json { rack: Text, aisle: Text, slots: List<SlotView> }
 
 // Slots are numbered from 1.
 fn view_of(index: Size, slot: Slot, now: Moment) -> SlotView {
-  SlotView { slot: index + 1, reading: slot.signal.reading(now) }
+  SlotView { slot: index + 1, reading: slot.signal.reading(now), bicycle: bicycle_in(slot, now) }
+}
+
+fn bicycle_in(slot: Slot, now: Moment) -> BicycleView? {
+  stay = try slot.stay
+  if stay.empty_since is not none { return none }
+  BicycleView {
+    parked_at: stay.parked_at,
+    parked_seconds: (now - stay.parked_at).seconds(),
+    watched_seconds: stay.watched.seconds(),
+  }
 }
 
 fn show_rack(_: Attendant, request: Request, name: Name) -> RackView {

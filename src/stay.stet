@@ -1,0 +1,41 @@
+// How long one bicycle has been parked.
+import server/store
+import ./signal { is_recent }
+
+// Nobody can swap two bicycles faster than this, so a shorter empty reading is the sensor's slip.
+const shortest_vacancy = 10s
+
+pub type Stay {
+  pub readonly parked_at: Moment,  // when it was first seen
+  pub readonly was_seen_arriving: Bool,
+  pub readonly watched: Duration = 0s,
+  pub readonly seen_at: Moment? = none,      // none if the latest report didn't show it
+  pub readonly empty_since: Moment? = none,  // set while it may have left
+}
+
+pub Stay is store.Row
+
+pub fn Stay.new(parked_at: Moment, was_seen_arriving: Bool) -> Stay {
+  Stay { parked_at, was_seen_arriving }
+}
+
+// Time only adds up between two reports in a row that both show the bicycle, with no silence
+// between them. So an outage needs no bookkeeping, even if it's the server's own.
+pub fn Stay.see(edit self, now: Moment) {
+  if @seen_at is some(at) and at <= now and is_recent(at, now) { @watched += now - at }
+  @seen_at = now
+  @empty_since = none
+}
+
+pub fn Stay.lose_sight(edit self) { @seen_at = none }
+
+pub fn Stay.see_empty(edit self, now: Moment) {
+  @seen_at = none
+  if @empty_since is none { @empty_since = now }
+}
+
+// Whether the slot may have been empty long enough for another bicycle to take it. That bicycle
+// mustn't inherit this one's time, so a clock that was set back counts too.
+pub fn Stay.has_ended(self, now: Moment) -> Bool {
+  @empty_since is some(since) and not (0s <= now - since < shortest_vacancy)
+}
