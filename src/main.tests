@@ -244,3 +244,23 @@ test "a bicycle's time survives a power cut, and the outage isn't watched time" 
     expect bicycle.int_at("slots.0.bicycle.watched_seconds") == 60
   })
 }
+
+test "a sign allows for people who are on their way, until the flow stops" {
+  with_server(() => {
+    _ = put_aisle("a", walk_seconds: 40)
+    controller = add_rack("r", "a", 8)
+
+    // A bicycle that's there from the first report says nothing about who is coming.
+    _ = controller.report("B.......")
+    expect spaces("") == 7
+
+    _ = controller.report("B.B.B...")
+    expect anonymous().get("/signs/aisles/a").body
+      == `{"aisle":"a","spaces":3,"free":5,"walking":2}`
+    _ = controller.report("B.B.B.BB")
+    expect spaces("/aisles/a") == 0 and spaces("/floors/0") == 0
+
+    wait(41s)
+    expect spaces("") == 3
+  })
+}

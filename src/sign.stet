@@ -3,8 +3,13 @@ import json { Json }
 import ./slot { Slot }
 
 // `spaces` is the number to display.
-pub type AisleSign { pub readonly aisle: Text, pub readonly spaces: Int }
-  claim @spaces >= 0
+pub type AisleSign {
+  pub readonly aisle: Text,
+  pub readonly spaces: Int,
+  pub readonly free: Size,
+  pub readonly walking: Size,
+}
+  claim @spaces == max(@free - @walking, 0)
 
 pub type FloorSign {
   pub readonly floor: Int,
@@ -25,10 +30,14 @@ spec fn may_be_offered(slot: Slot, now: Moment) -> Bool {
   slot.signal.last is :empty and slot.signal.heard_at is some(at) and -5s <= now - at <= 90s
 }
 
-pub fn AisleSign.new(aisle: Str, slots: [Slot], now: Moment) -> AisleSign {
-  claim result.spaces == slots.count(slot => may_be_offered(slot, now))
+// At a steady flow, as many people are on their way as have parked in the time that the walk takes.
+pub fn AisleSign.new(aisle: Str, slots: [Slot], walk: Duration, now: Moment) -> AisleSign {
+  claim result.free == slots.count(slot => may_be_offered(slot, now))
+  claim 0 <= result.spaces <= result.free
 
-  AisleSign { aisle, spaces: slots.count(slot => slot.is_free(now)) }
+  free = slots.count(slot => slot.is_free(now))
+  walking = slots.count(slot => slot.was_taken_within(walk, now))
+  AisleSign { aisle, spaces: max(free - walking, 0), free, walking }
 }
 
 pub fn FloorSign.new(floor: Int, take aisles: List<AisleSign>) -> FloorSign {

@@ -4,7 +4,7 @@ import json { Json }
 import server/http { Anyone, Request, Response }
 import server/verbs { Verbs }
 import ./sign { AisleSign, FloorSign, GarageSign }
-import ./state { Floor, Name, State, database }
+import ./state { Aisle, Floor, Name, State, database }
 
 pub fn add_routes(edit router: http.Router<Text>) {
   router.read("GET /signs", show_garage)
@@ -27,8 +27,7 @@ fn show_floor(_: Anyone, request: Request, floor: Floor) -> Response {
 fn show_aisle(_: Anyone, request: Request, name: Name) -> Response {
   now = Clock.now()
   sign = database.read(request, state => {
-    if not state.aisles.has(name) { fail error.not_found() }
-    aisle_sign(state, name, now)
+    aisle_sign(state, name, error.found(state.aisles.get(name)), now)
   })
 
   uncached(sign)
@@ -44,9 +43,13 @@ fn garage_sign(state: State, now: Moment) -> GarageSign {
 }
 
 fn floor_sign(state: State, floor: Int, now: Moment) -> FloorSign {
-  FloorSign(floor, state.aisles_on(floor).map(((name, _)) => aisle_sign(state, name, now)))
+  FloorSign(
+    floor,
+    state.aisles_on(floor).map(((name, aisle)) => aisle_sign(state, name, aisle, now)),
+  )
 }
 
-fn aisle_sign(state: State, name: Str, now: Moment) -> AisleSign {
-  AisleSign(name, state.racks_in(name).flat_map(((_, rack)) => rack.slots), now)
+fn aisle_sign(state: State, name: Str, aisle: Aisle, now: Moment) -> AisleSign {
+  slots = state.racks_in(name).flat_map(((_, rack)) => rack.slots)
+  AisleSign(name, slots, Duration.from_seconds(aisle.walk_seconds), now)
 }

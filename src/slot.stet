@@ -10,6 +10,10 @@ pub fn Slot.new() -> Slot { Slot {} }
 
 pub fn Slot.is_free(self, now: Moment) -> Bool { @signal.reading(now) is :empty }
 
+pub fn Slot.was_taken_within(self, span: Duration, now: Moment) -> Bool {
+  @stay is some(stay) and stay.was_seen_arriving and (now - stay.parked_at).abs() < span
+}
+
 // Takes in this slot's part of a report.
 pub fn Slot.hear(edit self, reading: Reading, now: Moment) {
   is_change = @signal.is_change(reading, now)
