@@ -156,8 +156,8 @@ test "a rack shows its latest report, until its controller falls silent" {
     _ = put_aisle("a")
     controller = add_rack("r", "a", 3)
     overtaken = report_body("...").finish()
-    expect controller.report(".B?").body == `{"accepted":true}`
-    expect controller.send(overtaken).body == `{"accepted":false}`
+    expect controller.report(".B?").body == `{"accepted":true,"self_tests":[]}`
+    expect controller.send(overtaken).body == `{"accepted":false,"self_tests":[]}`
     expect controller.report("..").status() == 422
     expect [1, 2, 3].map(n => slot_field("r", n, "reading")) == ["empty", "occupied", "unknown"]
 
@@ -262,5 +262,35 @@ test "a sign allows for people who are on their way, until the flow stops" {
 
     wait(41s)
     expect spaces("") == 3
+  })
+}
+
+data TestOutcome is json.Json { slot: Int, test: Int, passed: Bool }
+
+fn Controller.answer(self, picture: Str, slot: Int, test: Int, passed: Bool) -> Reply {
+  wait(1s)
+  @send(report_body(picture).put("self_tests", [TestOutcome { slot, test, passed }]).finish())
+}
+
+// Makes the first of two empty slots flicker.
+fn Controller.flicker(self) {
+  for picture in ["..", "B.", "..", "B.", "..", "B.", ".."] { _ = @report(picture) }
+}
+
+test "a flickering slot is off the sign until it passes a self-test, even across a crash" {
+  with_server(() => {
+    _ = put_aisle("a")
+    controller = add_rack("r", "a", 2)
+    controller.flicker()
+    expect spaces("") == 1 and slot_field("r", 1, "sensor.fault") == "flickering"
+
+    kill()
+    start([])
+    expect controller.report("..").json_at("self_tests") == `[{"slot":1,"test":1}]`
+    expect controller.answer("..", slot: 3, test: 1, passed: true).status() == 422
+    expect spaces("") == 1
+
+    expect controller.answer("..", slot: 1, test: 1, passed: true).json_at("self_tests") == "[]"
+    expect spaces("") == 2
   })
 }

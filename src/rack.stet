@@ -1,6 +1,7 @@
 // A row of slots with one controller, which reports on all of them at once.
+import ./health { Answer }
 import ./signal { Reading }
-import ./slot { Slot }
+import ./slot { News, Slot }
 
 // How far a report's time may be from the server's, by delay or by a wrong clock.
 const max_skew = 15s
@@ -12,7 +13,8 @@ pub data Rack {
   measured_at: Moment? = none,  // the latest report's time, by the controller's clock
 }
 
-pub data Report { measured_at: Moment, readings: List<Reading> }
+// `answers` has the results of self-tests, by the index of their slot.
+pub data Report { measured_at: Moment, readings: List<Reading>, answers: Map<Int, Answer> = Map() }
 pub type Refusal = wrong_slot_count | not_current
 
 pub fn Rack.new(aisle: Str, position: Int, slot_count: Size) -> Rack {
@@ -27,7 +29,10 @@ pub fn Rack.hear(edit self, report: Report, now: Moment) -> Bool fails Refusal {
   if @has_newer_than(report, now) { return false }
 
   @measured_at = report.measured_at
-  for i in 0..@slots.size { @slots[i].hear(report.readings[i], now) }
+  for i in 0..@slots.size {
+    @slots[i].hear(News { reading: report.readings[i], answer: report.answers.get(i) }, now)
+  }
+
   true
 }
 

@@ -5,27 +5,72 @@ import server/http { Request, Response }
 import server/rules
 import server/verbs { Verbs }
 import ./access { Controller }
-import ./rack { Refusal, Report }
+import ./health { Answer }
+import ./rack { Rack, Refusal, Report }
 import ./signal { Reading }
-import ./state { database }
+import ./state { SlotNumber, database }
 
 pub fn add_routes(edit router: http.Router<Text>) {
   router.write("POST /racks/:name/reports", report)
 }
 
-data SentReport is Json { measured_at: Moment, readings: List<Reading> }
-data Receipt is Json { accepted: Bool }
+data SentResult { slot: SlotNumber, test: Int, passed: Bool }
+
+data SentReport is Json {
+  measured_at: Moment,
+  readings: List<Reading>,
+  self_tests: List<SentResult> = [],
+}
+
+data Order { slot: Int, test: Int }
+data Receipt is Json { accepted: Bool, self_tests: List<Order> }
 
 fn report(controller: Controller, request: Request, sent: SentReport) -> Response {
+  heard = Report {
+    measured_at: sent.measured_at,
+    readings: sent.readings,
+    answers: answers_in(sent),
+  }
+
   // A report's time already makes a repeat harmless, and a day of stored replies would fill memory.
   author = rules.caller(controller.caller).ignore_idempotency_key()
   database.write(request, author, (state, tx) => {
     var rack = error.found(state.racks.get(controller.rack))
-    heard = Report { measured_at: sent.measured_at, readings: sent.readings }
     accepted = rack.hear(heard, tx.now) catch refusal { fail error_for(refusal) }
+    receipt = Receipt { accepted, self_tests: orders_for(rack) }
     if accepted { state.racks.put(controller.rack, rack) }
-    http.json_of(200, Receipt { accepted })
+    http.json_of(200, receipt)
   })
+}
+
+fn answers_in(sent: SentReport) -> Map<Int, Answer> {
+  var answers = Map<Int, Answer>()
+  for outcome in sent.self_tests {
+    index = outcome.slot - 1
+    if index >= sent.readings.size or answers.has(index) {
+      fail error.new(
+        422,
+        "Send at most one result for each of the rack's slots.",
+        code: "bad_result",
+      )
+    }
+
+    answers[index] = Answer { number: outcome.test, passed: outcome.passed }
+  }
+
+  answers
+}
+
+// Every reply repeats the tests that aren't answered yet, so a lost reply loses no order.
+fn orders_for(rack: Rack) -> List<Order> {
+  var orders = List<Order>()
+  for index, slot in rack.slots {
+    if slot.health.pending is some(pending) {
+      orders.push(Order { slot: index + 1, test: pending.number })
+    }
+  }
+
+  orders
 }
 
 fn error_for(refusal: Refusal) -> error.Error {

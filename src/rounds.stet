@@ -4,6 +4,7 @@ import json { Json }
 import server/http { Request }
 import server/verbs { Verbs }
 import ./access { Attendant }
+import ./health { Fault, Health, TestResult, Trust }
 import ./signal { Reading }
 import ./slot { Slot }
 import ./state { Name, database }
@@ -11,12 +12,28 @@ import ./state { Name, database }
 pub fn add_routes(edit router: http.Router<Text>) { router.read("GET /racks/:name", show_rack) }
 
 data BicycleView { parked_at: Moment, parked_seconds: Int, watched_seconds: Int }
-data SlotView is Json { slot: Int, reading: Reading, bicycle: BicycleView? }
+data SensorView { state: Literal, fault: Fault?, is_testing: Bool, last_test: TestResult? }
+data SlotView is Json { slot: Int, reading: Reading, sensor: SensorView, bicycle: BicycleView? }
 data RackView is Json { rack: Text, aisle: Text, slots: List<SlotView> }
 
-// Slots are numbered from 1.
 fn view_of(index: Size, slot: Slot, now: Moment) -> SlotView {
-  SlotView { slot: index + 1, reading: slot.signal.reading(now), bicycle: bicycle_in(slot, now) }
+  SlotView {
+    slot: index + 1,
+    reading: slot.signal.reading(now),
+    sensor: sensor_of(slot.health),
+    bicycle: bicycle_in(slot, now),
+  }
+}
+
+fn sensor_of(health: Health) -> SensorView {
+  (state, fault) = describe(health.trust)
+  SensorView { state, fault, is_testing: health.pending is not none, last_test: health.last_result }
+}
+
+table describe(trust: Trust) -> (Literal, Fault?) {
+  :trusted           => ("trusted", none)
+  :doubted(fault)    => ("doubted", fault)
+  :distrusted(fault) => ("distrusted", fault)
 }
 
 fn bicycle_in(slot: Slot, now: Moment) -> BicycleView? {

@@ -27,7 +27,10 @@ pub GarageSign is Json
 
 // The slots that a sign may offer, worded apart from the code that counts them.
 spec fn may_be_offered(slot: Slot, now: Moment) -> Bool {
-  slot.signal.last is :empty and slot.signal.heard_at is some(at) and -5s <= now - at <= 90s
+  slot.health.trust is :trusted
+    and slot.signal.last is :empty
+    and slot.signal.heard_at is some(at)
+    and -5s <= now - at <= 90s
 }
 
 // At a steady flow, as many people are on their way as have parked in the time that the walk takes.

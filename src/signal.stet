@@ -33,6 +33,11 @@ pub fn Signal.is_change(self, reading: Reading, now: Moment) -> Bool {
   was is not :unknown and reading is not :unknown and reading != was
 }
 
+// How long the sensor has been heard since its last report, or 0s if it was silent in between.
+pub fn Signal.elapsed(self, now: Moment) -> Duration {
+  if @heard_at is some(at) and at <= now and is_recent(at, now) { now - at } else { 0s }
+}
+
 pub fn Signal.after(self, reading: Reading, now: Moment) -> Signal {
   if reading is :unknown { return Signal { ..self, heard_at: none } }
   if reading == @last { return Signal { ..self, heard_at: now } }

@@ -1,24 +1,48 @@
 // One parking slot, and all the ways that it can change.
 import server/store
+import ./health { Answer, Health }
 import ./signal { Reading, Signal }
 import ./stay { Stay }
+import ./symptoms { Symptoms }
 
-pub type Slot { pub readonly signal: Signal = Signal {}, pub readonly stay: Stay? = none }
+pub type Slot {
+  pub readonly signal: Signal = Signal {},
+  pub readonly health: Health = Health(),
+  pub readonly stay: Stay? = none,
+  symptoms: Symptoms = Symptoms(),
+}
+
 pub Slot is store.Row
 
 pub fn Slot.new() -> Slot { Slot {} }
 
-pub fn Slot.is_free(self, now: Moment) -> Bool { @signal.reading(now) is :empty }
-
-pub fn Slot.was_taken_within(self, span: Duration, now: Moment) -> Bool {
-  @stay is some(stay) and stay.was_seen_arriving and (now - stay.parked_at).abs() < span
+pub fn Slot.is_free(self, now: Moment) -> Bool {
+  @health.is_trusted() and @signal.reading(now) is :empty
 }
 
-// Takes in this slot's part of a report.
-pub fn Slot.hear(edit self, reading: Reading, now: Moment) {
+pub fn Slot.was_taken_within(self, span: Duration, now: Moment) -> Bool {
+  @health.is_trusted()
+    and @stay is some(stay)
+    and stay.was_seen_arriving
+    and (now - stay.parked_at).abs() < span
+}
+
+// One slot's part of a report.
+pub data News { reading: Reading, answer: Answer? = none }
+
+pub fn Slot.hear(edit self, news: News, now: Moment) {
+  News { reading, answer } = news
   is_change = @signal.is_change(reading, now)
+  elapsed = @signal.elapsed(now)
   @signal = @signal.after(reading, now)
   @follow_stay(reading, is_change, now)
+
+  _ = @health.follow_test(answer, elapsed, now)
+  if @health.is_trusted() and @symptoms.observe(is_change, now) is some(fault) {
+    @health.suspect(fault, now)
+  }
+
+  if not @health.is_trusted() { @symptoms = Symptoms() }
 }
 
 fn Slot.follow_stay(edit self, reading: Reading, is_change: Bool, now: Moment) {

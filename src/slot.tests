@@ -3,7 +3,7 @@ data Bench { slot: Slot = Slot.new(), now: Moment = Moment.from_seconds(1_800_00
 
 fn Bench.report(edit self, reading: Reading, after: Duration = 30s) {
   @now += after
-  @slot.hear(reading, @now)
+  @slot.hear(News { reading }, @now)
 }
 
 // Reports the same reading every 30 seconds.
@@ -58,4 +58,70 @@ test "a jump of the clock adds nothing to a stay" {
   var bench = parked()
   bench.report(:occupied, after: each(-1s, -1h, 100_000h))
   expect bench.stay().watched == 1h
+}
+
+fn Bench.flicker(edit self, changes: Int = 6, apart: Duration = 1s) {
+  for _ in 0..changes {
+    @report(if @slot.signal.last is :empty { :occupied } else { :empty }, apart)
+  }
+}
+
+fn Bench.pending(self) -> Int {
+  @slot.health.pending?.number else panic("no test is pending")
+}
+
+fn Bench.answer(edit self, passed: Bool, number: Int? = none) {
+  answer = Answer { number: number else @pending(), passed }
+  @now += 1s
+  @slot.hear(News { reading: @slot.signal.last, answer }, @now)
+}
+
+// The slot reads empty, and its first self-test is pending.
+fn doubted() -> Bench {
+  var bench = Bench {}
+  bench.report(:empty)
+  bench.flicker()
+  bench
+}
+
+test "six changes in five minutes are a flicker, and fewer or slower ones aren't" {
+  (changes, apart, is_flicker) = each((6, 60s, true), (5, 1s, false), (50, 61s, false))
+  var bench = Bench {}
+  bench.report(:empty)
+  bench.flicker(changes, apart)
+  expect bench.slot.health.trust == if is_flicker { :doubted(:flickering) } else { :trusted }
+}
+
+test "a doubted slot is free again only if it passes its self-test" {
+  var bench = doubted()
+  expect not bench.slot.is_free(bench.now)
+  passed = each(true, false)
+  bench.answer(passed)
+  expect bench.slot.is_free(bench.now) == passed and bench.slot.health.pending is none
+}
+
+test "an answer to another test clears nothing" {
+  var bench = doubted()
+  bench.answer(true, number: bench.pending() + each(-1, 1))
+  expect bench.slot.health.trust == :doubted(:flickering)
+}
+
+test "a second doubt within a week needs an attendant, whatever its test says" {
+  var bench = doubted()
+  bench.answer(true)
+  (gap, is_relapse) = each((167h, true), (168h, false))
+  bench.report(:empty, after: gap)
+  bench.flicker()
+  bench.answer(true)
+  expect bench.slot.health.trust == if is_relapse { :distrusted(:flickering) } else { :trusted }
+}
+
+test "a test goes unanswered after ten minutes of reports, and an outage isn't part of those" {
+  var bench = doubted()
+  bench.report(:empty, after: 5h)
+  bench.keep(:empty, 570s)
+  expect bench.slot.health.trust == :doubted(:flickering)
+  bench.report(:empty)
+  expect bench.slot.health.trust == :distrusted(:flickering)
+  expect bench.slot.health.last_result == :unanswered
 }

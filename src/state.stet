@@ -15,6 +15,7 @@ pub type Name = Text
 pub type Floor = Int where -99 <= it <= 99
 pub type Position = Int where 0 <= it <= 9_999
 pub type SlotCount = Int where 1 <= it <= 64
+pub type SlotNumber = SlotCount  // Slots are numbered from 1.
 pub type WalkSeconds = Int where 0 <= it <= 600
 
 // `position` orders the aisles of a floor, and `walk_seconds` is how long it takes to get from the

@@ -1,0 +1,85 @@
+// Whether a sensor is believed, and the self-tests that help to decide it.
+import json { Json }
+import server/store
+
+// Only time when the sensor is heard counts, so an outage fails nobody's test.
+const answer_limit = 10m
+
+// A sensor that's doubted again this soon after a self-test cleared it needs an attendant.
+const probation = 168h
+
+pub type Fault = flickering | failed_test | unanswered_test
+pub Fault is Json
+
+pub type Trust =
+  | trusted
+  | doubted(Fault)     // Passing its self-test restores it.
+  | distrusted(Fault)  // Only an attendant restores it.
+
+pub type TestResult = passed | failed | unanswered
+pub TestResult is Json
+
+// Each of a sensor's tests has a new number, so that a late answer can't clear a newer doubt.
+pub data SelfTest { number: Int, waited: Duration = 0s }
+pub data Answer { number: Int, passed: Bool }
+
+pub type Health {
+  pub readonly trust: Trust = :trusted,
+  pub readonly pending: SelfTest? = none,
+  pub readonly last_result: TestResult? = none,
+  tests_ordered: Int = 0,
+  cleared_at: Moment? = none,
+}
+
+pub Health is store.Row
+
+pub fn Health.new() -> Health { Health {} }
+
+pub fn Health.is_trusted(self) -> Bool { @trust is :trusted }
+
+pub fn Health.suspect(edit self, fault: Fault, now: Moment) {
+  require @is_trusted()
+
+  is_relapse = @cleared_at is some(at) and now - at < probation
+  @trust = if is_relapse { :distrusted(fault) } else { :doubted(fault) }
+  @order_test()
+}
+
+fn Health.order_test(edit self) {
+  @tests_ordered += 1
+  @pending = SelfTest { number: @tests_ordered }
+}
+
+// Takes in one report, in which the sensor was heard for `elapsed`. Returns whether it has just
+// passed its pending test.
+pub fn Health.follow_test(edit self, answer: Answer?, elapsed: Duration, now: Moment) -> Bool {
+  pending = @pending else return false
+  if answer is some(given) and given.number == pending.number {
+    @end_test(if given.passed { :passed } else { :failed }, now)
+    return given.passed
+  }
+
+  waited = pending.waited + elapsed
+  if waited < answer_limit {
+    @pending = SelfTest { ..pending, waited }
+  } else {
+    @end_test(:unanswered, now)
+  }
+
+  false
+}
+
+fn Health.end_test(edit self, outcome: TestResult, now: Moment) {
+  if @trust is :doubted(_) and outcome is :passed { @cleared_at = now }
+  @trust = trust_after(@trust, outcome)
+  @last_result = outcome
+  @pending = none
+}
+
+table trust_after(trust: Trust, outcome: TestResult) -> Trust {
+  :trusted or :doubted(_) | :passed     => :trusted
+  :trusted                | :failed     => :distrusted(:failed_test)
+  :trusted                | :unanswered => :distrusted(:unanswered_test)
+  :doubted(fault)         | _           => :distrusted(fault)
+  :distrusted(_)          | _           => trust
+}
