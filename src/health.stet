@@ -8,7 +8,7 @@ const answer_limit = 10m
 // A sensor that's doubted again this soon after a self-test cleared it needs an attendant.
 const probation = 168h
 
-pub type Fault = flickering | failed_test | unanswered_test
+pub type Fault = flickering | stuck | unanswered_test
 pub Fault is Json
 
 pub type Trust =
@@ -45,6 +45,11 @@ pub fn Health.suspect(edit self, fault: Fault, now: Moment) {
   @order_test()
 }
 
+// Orders a test without any doubt, so the sensor stays trusted while it's pending.
+pub fn Health.order_routine_test(edit self) {
+  if @is_trusted() and @pending is none { @order_test() }
+}
+
 fn Health.order_test(edit self) {
   @tests_ordered += 1
   @pending = SelfTest { number: @tests_ordered }
@@ -78,7 +83,7 @@ fn Health.end_test(edit self, outcome: TestResult, now: Moment) {
 
 table trust_after(trust: Trust, outcome: TestResult) -> Trust {
   :trusted or :doubted(_) | :passed     => :trusted
-  :trusted                | :failed     => :distrusted(:failed_test)
+  :trusted                | :failed     => :distrusted(:stuck)
   :trusted                | :unanswered => :distrusted(:unanswered_test)
   :doubted(fault)         | _           => :distrusted(fault)
   :distrusted(_)          | _           => trust

@@ -11,7 +11,7 @@ with scenarios
 const admin_token = "a-long-token-for-the-admin"
 
 fn with_server(scene: fn()) {
-  scenarios.run(main, settings: ["ADMIN_TOKENS=boss:{admin_token}"], scene)
+  scenarios.run(main, settings: ["ADMIN_TOKENS=boss:{admin_token}", "OVERSTAY_DAYS=1"], scene)
 }
 
 fn admin() -> TestClient {
@@ -225,7 +225,7 @@ test "reports that arrive together are all counted, and the newest for a rack wi
   })
 }
 
-test "a bicycle's time survives a power cut, and the outage isn't watched time" {
+test "a bicycle's time survives a power cut, and the outage isn't counted" {
   with_server(() => {
     _ = put_aisle("a")
     controller = add_rack("r", "a", 1)
@@ -241,7 +241,7 @@ test "a bicycle's time survives a power cut, and the outage isn't watched time" 
     bicycle = admin().get("/racks/r")
     expect bicycle.text_at("slots.0.bicycle.parked_at") == parked_at
     expect bicycle.int_at("slots.0.bicycle.parked_seconds") / 3600 == 5
-    expect bicycle.int_at("slots.0.bicycle.watched_seconds") == 60
+    expect bicycle.int_at("slots.0.bicycle.unconfirmed_seconds") == 60
   })
 }
 
@@ -292,5 +292,28 @@ test "a flickering slot is off the sign until it passes a self-test, even across
 
     expect controller.answer("..", slot: 1, test: 1, passed: true).json_at("self_tests") == "[]"
     expect spaces("") == 2
+  })
+}
+
+// Reports the same picture for a little over a day.
+fn Controller.report_for_a_day(self, picture: Str) {
+  for _ in 0..=24h / 86s + 1 {
+    move_clock(86s)
+    expect @send(report_body(picture).finish()).status() == 200
+  }
+}
+
+test "of two slots that show a bicycle past the limit, only the one that passes its test is overdue" {
+  set_time_limit(120s)
+  with_server(() => {
+    _ = put_aisle("a")
+    controller = add_rack("r", "a", 3)
+    controller.report_for_a_day("B.B")
+    expect slot_field("r", 1, "bicycle.is_overdue") == "false"
+
+    _ = controller.answer("B.B", slot: 1, test: 1, passed: true)
+    _ = controller.answer("B.B", slot: 3, test: 1, passed: false)
+    expect [1, 3].map(n => slot_field("r", n, "bicycle.is_overdue")) == ["true", "false"]
+    expect slot_field("r", 3, "sensor.fault") == "stuck"
   })
 }

@@ -5,6 +5,8 @@ import ./signal { Reading, Signal }
 import ./stay { Stay }
 import ./symptoms { Symptoms }
 
+const routine_test_interval = 24h
+
 pub type Slot {
   pub readonly signal: Signal = Signal {},
   pub readonly health: Health = Health(),
@@ -27,6 +29,11 @@ pub fn Slot.was_taken_within(self, span: Duration, now: Moment) -> Bool {
     and (now - stay.parked_at).abs() < span
 }
 
+pub fn Slot.is_overdue(self, limit: Duration, now: Moment) -> Bool {
+  stay = @stay else return false
+  @health.is_trusted() and @signal.reading(now) is :occupied and stay.confirmed >= limit
+}
+
 // One slot's part of a report.
 pub data News { reading: Reading, answer: Answer? = none }
 
@@ -37,12 +44,30 @@ pub fn Slot.hear(edit self, news: News, now: Moment) {
   @signal = @signal.after(reading, now)
   @follow_stay(reading, is_change, now)
 
-  _ = @health.follow_test(answer, elapsed, now)
-  if @health.is_trusted() and @symptoms.observe(is_change, now) is some(fault) {
+  if @health.is_trusted() and @symptoms.observe(is_change, elapsed, now) is some(fault) {
     @health.suspect(fault, now)
   }
 
-  if not @health.is_trusted() { @symptoms = Symptoms() }
+  // This comes before the answer, which mustn't confirm time that has just been put in doubt.
+  @forget_if_untrusted()
+  if @health.follow_test(answer, elapsed, now) {
+    @symptoms.note_passed_test()
+    if edit @stay is some(stay) { stay.confirm() }
+  }
+
+  @forget_if_untrusted()
+  if @needs_routine_test() { @health.order_routine_test() }
+}
+
+fn Slot.forget_if_untrusted(edit self) {
+  if @health.is_trusted() { return }
+  @symptoms = Symptoms()
+  if edit @stay is some(stay) { stay.doubt() }
+}
+
+// A stuck sensor looks just like a slot that nobody uses, or a bicycle that nobody fetches.
+fn Slot.needs_routine_test(self) -> Bool {
+  max(@symptoms.quiet, @stay?.unconfirmed else 0s) >= routine_test_interval
 }
 
 fn Slot.follow_stay(edit self, reading: Reading, is_change: Bool, now: Moment) {

@@ -1,3 +1,5 @@
+import ./health { TestResult }
+
 // A slot on a test bench, with its own clock.
 data Bench { slot: Slot = Slot.new(), now: Moment = Moment.from_seconds(1_800_000_000) }
 
@@ -27,24 +29,24 @@ test "a stay lasts through a silence, which adds nothing to it" {
   parked_at = bench.stay().parked_at
   if each(true, false) { bench.now += 72h } else { bench.keep(:unknown, 1m) }
   bench.report(:occupied)
-  expect bench.stay().parked_at == parked_at and bench.stay().watched == 1h
+  expect bench.stay().parked_at == parked_at and bench.stay().unconfirmed == 1h
 
   bench.keep(:occupied, 1h)
-  expect bench.stay().watched == 2h
+  expect bench.stay().unconfirmed == 2h
 }
 
 test "a stay lasts through a blip" {
   var bench = parked()
   bench.report(:empty)
   bench.report(:occupied, after: 9s)
-  expect bench.stay().watched == 1h
+  expect bench.stay().unconfirmed == 1h
 }
 
 test "the next bicycle starts from nothing" {
   var bench = parked()
   bench.report(:empty)
   bench.report(:occupied, after: each(10s, 72h, -1h))
-  expect bench.stay().parked_at == bench.now and bench.stay().watched == 0s
+  expect bench.stay().parked_at == bench.now and bench.stay().unconfirmed == 0s
 }
 
 test "a bicycle that turns up after a silence wasn't seen arriving" {
@@ -57,7 +59,7 @@ test "a bicycle that turns up after a silence wasn't seen arriving" {
 test "a jump of the clock adds nothing to a stay" {
   var bench = parked()
   bench.report(:occupied, after: each(-1s, -1h, 100_000h))
-  expect bench.stay().watched == 1h
+  expect bench.stay().unconfirmed == 1h
 }
 
 fn Bench.flicker(edit self, changes: Int = 6, apart: Duration = 1s) {
@@ -124,4 +126,88 @@ test "a test goes unanswered after ten minutes of reports, and an outage isn't p
   bench.report(:empty)
   expect bench.slot.health.trust == :distrusted(:flickering)
   expect bench.slot.health.last_result == :unanswered
+}
+
+const two_weeks = 336h
+
+// Like `keep`, but the sensor passes each test that's ordered.
+fn Bench.keep_healthy(edit self, reading: Reading, length: Duration) {
+  for _ in 0..length / 30s {
+    @report(reading)
+    if @slot.health.pending is not none { @answer(true) }
+  }
+}
+
+fn Bench.is_overdue(self) -> Bool { @slot.is_overdue(two_weeks, @now) }
+
+test "a sensor that hasn't changed for a day is tested, and stays trusted unless that goes wrong" {
+  var bench = Bench {}
+  bench.keep(:empty, 24h)
+  expect bench.slot.health.pending is none
+  bench.report(:empty)
+  expect bench.pending() == 1 and bench.slot.is_free(bench.now)
+
+  match each(TestResult.all) {
+    :passed => {
+      bench.answer(true)
+      expect bench.slot.is_free(bench.now) and bench.slot.health.pending is none
+    }
+    :failed => {
+      bench.answer(false)
+      expect bench.slot.health.trust == :distrusted(:stuck)
+    }
+    :unanswered => {
+      bench.keep(:empty, 10m)
+      expect bench.slot.health.trust == :distrusted(:unanswered_test)
+    }
+  }
+}
+
+test "a bicycle is overdue after two weeks of confirmed time, and only while it can be seen" {
+  var bench = parked()
+  bench.keep_healthy(:occupied, 334h)
+  expect not bench.is_overdue()
+  bench.keep_healthy(:occupied, 1h)
+  expect bench.is_overdue()
+
+  bench.report(:unknown)
+  expect not bench.is_overdue()
+  bench.report(:occupied)
+  expect bench.is_overdue()
+}
+
+test "a failed test loses the time since the last pass, and no more is counted" {
+  var bench = parked()
+  bench.keep_healthy(:occupied, 23h)
+  confirmed = bench.stay().confirmed
+  expect confirmed == 24h + 1s
+
+  bench.keep(:occupied, 24h)
+  bench.answer(false)
+  bench.keep_healthy(:occupied, two_weeks)
+  expect bench.stay().confirmed == confirmed and bench.stay().unconfirmed == 0s
+}
+
+test "a flicker loses only unconfirmed time, even if it comes with a passed test" {
+  var bench = parked()
+  bench.keep_healthy(:occupied, 23h)
+  before = bench.stay()
+  bench.keep(:occupied, 24h)
+  bench.flicker(5)
+  bench.slot.hear(
+    News { reading: :occupied, answer: Answer { number: each(2, 3), passed: true } },
+    bench.now,
+  )
+  expect bench.stay().parked_at == before.parked_at and bench.stay().confirmed == before.confirmed
+  expect bench.stay().unconfirmed == 0s
+}
+
+test "blips don't put off the test that confirms a stay" {
+  var bench = parked()
+  for _ in 0..3 {
+    bench.flicker(2)
+    bench.keep_healthy(:occupied, 10h)
+  }
+
+  expect bench.stay().confirmed >= 24h
 }

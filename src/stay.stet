@@ -1,4 +1,8 @@
 // How long one bicycle has been parked.
+//
+// A sensor that sticks goes on reporting its bicycle, and is only caught later. So the time that a
+// trusted sensor shows is unconfirmed until it next passes a self-test, and is lost if it's doubted
+// first. Only confirmed time makes a bicycle overdue.
 import server/store
 import ./signal { is_recent }
 
@@ -8,8 +12,9 @@ const shortest_vacancy = 10s
 pub type Stay {
   pub readonly parked_at: Moment,  // when it was first seen
   pub readonly was_seen_arriving: Bool,
-  pub readonly watched: Duration = 0s,
-  pub readonly seen_at: Moment? = none,      // none if the latest report didn't show it
+  pub readonly confirmed: Duration = 0s,
+  pub readonly unconfirmed: Duration = 0s,
+  pub readonly seen_at: Moment? = none,      // the latest report, if a trusted sensor showed it
   pub readonly empty_since: Moment? = none,  // set while it may have left
 }
 
@@ -22,12 +27,22 @@ pub fn Stay.new(parked_at: Moment, was_seen_arriving: Bool) -> Stay {
 // Time only adds up between two reports in a row that both show the bicycle, with no silence
 // between them. So an outage needs no bookkeeping, even if it's the server's own.
 pub fn Stay.see(edit self, now: Moment) {
-  if @seen_at is some(at) and at <= now and is_recent(at, now) { @watched += now - at }
+  if @seen_at is some(at) and at <= now and is_recent(at, now) { @unconfirmed += now - at }
   @seen_at = now
   @empty_since = none
 }
 
 pub fn Stay.lose_sight(edit self) { @seen_at = none }
+
+pub fn Stay.confirm(edit self) {
+  @confirmed += @unconfirmed
+  @unconfirmed = 0s
+}
+
+pub fn Stay.doubt(edit self) {
+  @unconfirmed = 0s
+  @seen_at = none
+}
 
 pub fn Stay.see_empty(edit self, now: Moment) {
   @seen_at = none
