@@ -8,7 +8,7 @@ const answer_limit = 10m
 // A sensor that's doubted again this soon after a self-test cleared it needs an attendant.
 const probation = 168h
 
-pub type Fault = flickering | stuck | unanswered_test
+pub type Fault = flickering | stuck | echoing | unanswered_test
 pub Fault is Json
 
 pub type Trust =
@@ -41,7 +41,9 @@ pub fn Health.suspect(edit self, fault: Fault, now: Moment) {
   require @is_trusted()
 
   is_relapse = @cleared_at is some(at) and now - at < probation
-  @trust = if is_relapse { :distrusted(fault) } else { :doubted(fault) }
+
+  // An echoing sensor works, and is only aimed badly, so a self-test can't clear it.
+  @trust = if is_relapse or fault is :echoing { :distrusted(fault) } else { :doubted(fault) }
   @order_test()
 }
 

@@ -1,10 +1,13 @@
 // A row of slots with one controller, which reports on all of them at once.
 import ./health { Answer }
-import ./signal { Reading }
+import ./signal { Reading, Signal }
 import ./slot { News, Slot }
+import ./symptoms { Surroundings }
 
 // How far a report's time may be from the server's, by delay or by a wrong clock.
 const max_skew = 15s
+
+const last_few_slots = 3
 
 pub data Rack {
   aisle: Text,
@@ -29,11 +32,32 @@ pub fn Rack.hear(edit self, report: Report, now: Moment) -> Bool fails Refusal {
   if @has_newer_than(report, now) { return false }
 
   @measured_at = report.measured_at
-  for i in 0..@slots.size {
-    @slots[i].hear(News { reading: report.readings[i], answer: report.answers.get(i) }, now)
+  for i, around in @surroundings(report.readings, now) {
+    @slots[i].hear(News { reading: report.readings[i], answer: report.answers.get(i), around }, now)
   }
 
   true
+}
+
+// What each slot has around it once these readings are in. It's worked out before any slot hears
+// them, so that left and right are treated alike.
+fn Rack.surroundings(self, readings: [Reading], now: Moment) -> List<Surroundings> {
+  var signals = List<Signal?>(), has_arrival = false
+  for i, slot in @slots {
+    is_trusted = slot.health.is_trusted()
+    signals.push(if is_trusted { slot.signal.after(readings[i], now) } else { none })
+    if is_trusted and readings[i] is :occupied and slot.signal.is_change(readings[i], now) {
+      has_arrival = true
+    }
+  }
+
+  is_filling_up = has_arrival and readings.count(reading => reading is :empty) <= last_few_slots
+  List.filled_by(signals.size, i => {
+    Surroundings {
+      neighbors: [signals.get(i - 1) else none, signals.get(i + 1) else none],
+      is_filling_up,
+    }
+  })
 }
 
 // A saved time that's now in the future is from before the clocks were set back. It mustn't shut

@@ -1,3 +1,5 @@
+import ./health { Trust }
+
 const noon = Moment.from_seconds(1_800_000_000)
 
 fn report_of(reading: Reading, measured_at: Moment) -> Report {
@@ -23,4 +25,101 @@ test "reports are still heard after the clocks are set back" {
   var rack = Rack("a", 0, 1)
   expect rack.hear(report_of(:empty, noon), noon)
   expect rack.hear(report_of(:occupied, noon - 1h), noon - 1h)
+}
+
+// A rack on a test bench, with its own clock. Its sensors pass every self-test.
+data Bench { rack: Rack, now: Moment = noon }
+
+// A picture has `.` for an empty slot and `B` for a bicycle.
+fn Bench.new(picture: Str) -> Bench {
+  var bench = Bench { rack: Rack("a", 0, picture.size) }
+  bench.report(picture)
+  bench
+}
+
+fn Bench.report(edit self, picture: Str, after: Duration = 90s) {
+  @now += after
+  readings = picture.bytes.map(c => if c == 'B' { Reading.occupied } else { Reading.empty })
+  var answers = Map<Int, Answer>()
+  for i, slot in @rack.slots {
+    if slot.health.pending is some(pending) {
+      answers[i] = Answer { number: pending.number, passed: true }
+    }
+  }
+
+  expect @rack.hear(Report { measured_at: @now, readings, answers }, @now)
+}
+
+fn Bench.play(edit self, pictures: [Str], times: Int = 1) {
+  for _ in 0..times {
+    for picture in pictures { @report(picture) }
+  }
+}
+
+fn Bench.trust(self) -> List<Trust> { @rack.slots.map(slot => slot.health.trust) }
+
+const echoing = Trust.distrusted(:echoing)
+
+test "a sensor that follows its neighbor four times is an echo, though it passes its test" {
+  (leader, follower) = each((0, 1), (1, 0))
+  (comes, goes) = if leader == 0 { ("B.", ".B") } else { (".B", "B.") }
+  var bench = Bench("..")
+  for _ in 0..2 {
+    expect bench.trust() == [:trusted, :trusted]
+    bench.report(comes)
+    bench.report("BB", after: 5s)
+    bench.report(goes)
+    bench.report("..", after: 1s)
+  }
+
+  bench.report("..")
+  expect bench.trust()[leader] == :trusted and bench.trust()[follower] == echoing
+  expect bench.rack.slots[follower].health.last_result == :passed
+}
+
+test "two sensors that change in the same reports are both distrusted" {
+  var bench = Bench("...")
+  bench.play(["BB.", "..."], times: 2)
+  expect bench.trust() == [echoing, echoing, :trusted]
+}
+
+test "people who arrive together and leave apart aren't echoes, nor are slots that aren't neighbors" {
+  var bench = Bench("...")
+  bench.play(["BB.", ".B.", "..."], times: 5)
+  bench.play(["B.B", "..."], times: 5)
+  expect bench.trust() == [:trusted, :trusted, :trusted]
+}
+
+test "changes that outages have bunched together aren't echoes" {
+  var bench = Bench("..")
+  for _ in 0..5 {
+    bench.report("BB", after: 1h)
+    bench.report("..", after: 1h)
+  }
+
+  expect bench.trust() == [:trusted, :trusted]
+}
+
+test "the echo of an abandoned bicycle gathers no time, and the bicycle does" {
+  var bench = Bench("..")
+  bench.report("B.")
+  bench.report("BB", after: 1s)
+  bench.play(["BB"], times: 25h / 90s)
+  expect bench.trust() == [:trusted, echoing]
+  expect bench.rack.slots.map(slot => slot.is_overdue(24h, bench.now)) == [true, false]
+  expect bench.rack.slots[1].stay?.confirmed == 0s
+}
+
+test "an empty slot that twenty people pass over in a crowded rack is doubted" {
+  var bench = Bench("....")
+  bench.play(["B...", "...."], times: 19)
+  expect bench.trust()[3] == :trusted
+  bench.report("B...")
+  expect bench.trust()[0] == :trusted and bench.trust()[3] == :doubted(:stuck)
+}
+
+test "an unpopular slot isn't doubted while its rack has plenty of room" {
+  var bench = Bench(".....")
+  bench.play(["B....", "....."], times: 50)
+  expect bench.trust().all(trust => trust == :trusted)
 }

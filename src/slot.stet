@@ -3,7 +3,7 @@ import server/store
 import ./health { Answer, Health }
 import ./signal { Reading, Signal }
 import ./stay { Stay }
-import ./symptoms { Symptoms }
+import ./symptoms { Surroundings, Symptoms }
 
 const routine_test_interval = 24h
 
@@ -35,17 +35,18 @@ pub fn Slot.is_overdue(self, limit: Duration, now: Moment) -> Bool {
 }
 
 // One slot's part of a report.
-pub data News { reading: Reading, answer: Answer? = none }
+pub data News { reading: Reading, answer: Answer? = none, around: Surroundings = Surroundings {} }
 
 pub fn Slot.hear(edit self, news: News, now: Moment) {
-  News { reading, answer } = news
+  News { reading, answer, around } = news
   is_change = @signal.is_change(reading, now)
   elapsed = @signal.elapsed(now)
   @signal = @signal.after(reading, now)
   @follow_stay(reading, is_change, now)
 
-  if @health.is_trusted() and @symptoms.observe(is_change, elapsed, now) is some(fault) {
-    @health.suspect(fault, now)
+  if @health.is_trusted() {
+    @symptoms.observe(@signal, around, is_change, elapsed, now)
+    if @symptoms.diagnose(@signal, around, now) is some(fault) { @health.suspect(fault, now) }
   }
 
   // This comes before the answer, which mustn't confirm time that has just been put in doubt.

@@ -1,14 +1,28 @@
 // The evidence against a trusted sensor. It starts afresh after each doubt.
 import server/store
 import ./health { Fault }
+import ./signal { Signal }
 
 const flicker_changes = 6
 const flicker_window = 5m
 
+const echo_changes = 4  // Two bicycles have come and gone.
+const echo_lag = 5s
+const longest_shared_stay = 24h
+
+const passes_when_stuck = 20
+
+// What a report shows of the rest of the rack.
+pub data Surroundings {
+  neighbors: [Signal?; 2] = [none, none],  // left and right, if their sensors are trusted
+  is_filling_up: Bool = false,             // Someone has just taken one of its last few slots.
+}
+
 pub type Symptoms {
   recent_changes: List<Moment> = [],
-  // how long it has been heard since it changed or passed a test
-  pub readonly quiet: Duration = 0s,
+  echoes: [Int; 2] = [0, 0],  // how many changes in a row have followed each neighbor's
+  passed_over: Int = 0,  // how often the rack has been filling up while this stayed empty
+  pub readonly quiet: Duration = 0s,  // how long it has been heard since a change or a passed test
 }
 
 pub Symptoms is store.Row
@@ -17,10 +31,57 @@ pub fn Symptoms.new() -> Symptoms { Symptoms {} }
 
 pub fn Symptoms.note_passed_test(edit self) { @quiet = 0s }
 
-// Takes in one report, and returns the fault that the evidence now points to.
-pub fn Symptoms.observe(edit self, is_change: Bool, elapsed: Duration, now: Moment) -> Fault? {
-  @quiet = if is_change { 0s } else { @quiet + elapsed }
+// Takes in one report, after which the sensor's signal is `signal`.
+pub fn Symptoms.observe(
+  edit self,
+  signal: Signal,
+  around: Surroundings,
+  is_change: Bool,
+  elapsed: Duration,
+  now: Moment,
+) {
   @recent_changes.retain(at => 0s <= now - at <= flicker_window)
-  if is_change { @recent_changes.push(now) }
-  if @recent_changes.size >= flicker_changes { :flickering } else { none }
+  if is_change {
+    @recent_changes.push(now)
+    for side in 0..2 {
+      @echoes[side] = if follows(signal, around.neighbors[side], now) {
+        @echoes[side] + 1
+      } else {
+        0
+      }
+    }
+  }
+
+  @quiet = if is_change { 0s } else { @quiet + elapsed }
+  match signal.reading(now) {
+    :occupied => @passed_over = 0
+    :empty => if around.is_filling_up { @passed_over += 1 }
+    :unknown => {}
+  }
+}
+
+pub fn Symptoms.diagnose(self, signal: Signal, around: Surroundings, now: Moment) -> Fault? {
+  if @recent_changes.size >= flicker_changes { return :flickering }
+  for side in 0..2 {
+    if @echoes[side] >= echo_changes { return :echoing }
+    if @echoes[side] > 0 and shares_long_stay(signal, around.neighbors[side], now) {
+      return :echoing
+    }
+  }
+
+  if @passed_over >= passes_when_stuck { :stuck } else { none }
+}
+
+// Whether the sensor's last change was its neighbor's too, at the same time or just before.
+fn follows(signal: Signal, neighbor: Signal?, now: Moment) -> Bool {
+  other = neighbor else return false
+  (some(own_change), some(other_change)) = (signal.changed_at, other.changed_at) else return false
+  other.reading(now) == signal.last and 0s <= own_change - other_change <= echo_lag
+}
+
+// The echo of an abandoned bicycle changes only once, and passes every self-test. It has to be
+// doubted before the first of those confirms its time.
+fn shares_long_stay(signal: Signal, neighbor: Signal?, now: Moment) -> Bool {
+  since = signal.changed_at else return false
+  signal.last is :occupied and follows(signal, neighbor, now) and now - since >= longest_shared_stay
 }
