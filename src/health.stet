@@ -8,13 +8,14 @@ const answer_limit = 10m
 // A sensor that's doubted again this soon after a self-test cleared it needs an attendant.
 const probation = 168h
 
-pub type Fault = flickering | stuck | echoing | unanswered_test
+pub type Fault = flickering | stuck | echoing | unanswered_test | contradicted
 pub Fault is Json
 
 pub type Trust =
   | trusted
   | doubted(Fault)     // Passing its self-test restores it.
   | distrusted(Fault)  // Only an attendant restores it.
+  | retired            // An attendant has taken it out of use.
 
 pub type TestResult = passed | failed | unanswered
 pub TestResult is Json
@@ -45,6 +46,13 @@ pub fn Health.suspect(edit self, fault: Fault, now: Moment) {
   // An echoing sensor works, and is only aimed badly, so a self-test can't clear it.
   @trust = if is_relapse or fault is :echoing { :distrusted(fault) } else { :doubted(fault) }
   @order_test()
+}
+
+// An attendant's word settles any doubt, along with the test and the probation that came of it.
+pub fn Health.overrule(edit self, trust: Trust) {
+  @trust = trust
+  @pending = none
+  @cleared_at = none
 }
 
 // Orders a test without any doubt, so the sensor stays trusted while it's pending.
@@ -84,9 +92,9 @@ fn Health.end_test(edit self, outcome: TestResult, now: Moment) {
 }
 
 table trust_after(trust: Trust, outcome: TestResult) -> Trust {
-  :trusted or :doubted(_) | :passed     => :trusted
-  :trusted                | :failed     => :distrusted(:stuck)
-  :trusted                | :unanswered => :distrusted(:unanswered_test)
-  :doubted(fault)         | _           => :distrusted(fault)
-  :distrusted(_)          | _           => trust
+  :trusted or :doubted(_)    | :passed     => :trusted
+  :trusted                   | :failed     => :distrusted(:stuck)
+  :trusted                   | :unanswered => :distrusted(:unanswered_test)
+  :doubted(fault)            | _           => :distrusted(fault)
+  :distrusted(_) or :retired | _           => trust
 }

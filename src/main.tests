@@ -317,3 +317,39 @@ test "of two slots that show a bicycle past the limit, only the one that passes 
     expect slot_field("r", 3, "sensor.fault") == "stuck"
   })
 }
+
+fn send_finding(client: TestClient, rack: Str, slot: Int, saw: Str, sensor: Str) -> Reply {
+  body = json.object().put("saw", saw).put("sensor", sensor).finish()
+  client.post("/racks/{rack}/slots/{slot}/findings", body)
+}
+
+test "an attendant's findings restore and retire sensors, and a controller's don't" {
+  with_server(() => {
+    _ = put_aisle("a")
+    (controller, ann) = (add_rack("r", "a", 2), with_new_key("attendant", "ann"))
+    controller.flicker()
+    _ = controller.answer("..", slot: 1, test: 1, passed: false)
+    expect send_finding(controller.client, "r", 1, "empty", "working").status() == 403
+    expect send_finding(ann, "r", each(0, 3), "empty", "working").status() == 404
+    expect spaces("") == 1
+
+    expect send_finding(ann, "r", 1, "empty", "working").text_at("outcome") == "restored"
+    expect spaces("") == 2 and slot_field("r", 1, "last_finding.by") == "attendant:ann"
+    expect send_finding(ann, "r", 2, "empty", "broken").text_at("slot.sensor.state") == "retired"
+    expect spaces("") == 1
+  })
+}
+
+test "whatever fails, a report at the same time doesn't undo an acknowledged retirement" {
+  with_server(() => {
+    _ = put_aisle("a")
+    (controller, ann) = (add_rack("r", "a", 2), with_new_key("attendant", "ann"))
+    body = report_body("B.").finish()
+    (reported, retired) = simulate(() => {
+      tasks.all(() => controller.send(body), () => send_finding(ann, "r", 2, "empty", "broken"))
+    })
+
+    if reported.end is :status(200) { expect slot_field("r", 1, "bicycle.is_overdue") == "false" }
+    if retired.end is :status(200) { expect slot_field("r", 2, "sensor.state") == "retired" }
+  })
+}

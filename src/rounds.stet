@@ -2,18 +2,21 @@
 import error
 import json { Json }
 import settings
-import server/http { Request }
+import server/http { Request, Response }
 import server/verbs { Verbs }
 import ./access { Attendant }
 import ./health { Fault, Health, TestResult, Trust }
 import ./signal { Reading }
-import ./slot { Slot }
-import ./state { Name, database }
+import ./slot { Finding, Outcome, Sight, Slot, Verdict }
+import ./state { Name, SlotNumber, database }
 
 // `overstay` is how much confirmed time makes a bicycle overdue.
 pub data Policy { overstay: Duration }
 
-pub fn add_routes(edit router: http.Router<Text>) { router.read("GET /racks/:name", show_rack) }
+pub fn add_routes(edit router: http.Router<Text>) {
+  router.read("GET /racks/:name", show_rack)
+  router.write("POST /racks/:name/slots/:number/findings", add_finding)
+}
 
 data BicycleView {
   parked_at: Moment,
@@ -24,7 +27,15 @@ data BicycleView {
 }
 
 data SensorView { state: Literal, fault: Fault?, is_testing: Bool, last_test: TestResult? }
-data SlotView is Json { slot: Int, reading: Reading, sensor: SensorView, bicycle: BicycleView? }
+
+data SlotView is Json {
+  slot: Int,
+  reading: Reading,
+  sensor: SensorView,
+  bicycle: BicycleView?,
+  last_finding: Finding?,
+}
+
 data RackView is Json { rack: Text, aisle: Text, slots: List<SlotView> }
 
 fn view_of(index: Size, slot: Slot, policy: Policy, now: Moment) -> SlotView {
@@ -33,6 +44,7 @@ fn view_of(index: Size, slot: Slot, policy: Policy, now: Moment) -> SlotView {
     reading: slot.signal.reading(now),
     sensor: sensor_of(slot.health),
     bicycle: bicycle_in(slot, policy, now),
+    last_finding: slot.last_finding,
   }
 }
 
@@ -45,6 +57,7 @@ table describe(trust: Trust) -> (Literal, Fault?) {
   :trusted           => ("trusted", none)
   :doubted(fault)    => ("doubted", fault)
   :distrusted(fault) => ("distrusted", fault)
+  :retired           => ("retired", none)
 }
 
 fn bicycle_in(slot: Slot, policy: Policy, now: Moment) -> BicycleView? {
@@ -64,4 +77,28 @@ fn show_rack(_: Attendant, request: Request, name: Name) -> RackView {
   rack = error.found(database.read(request, state => state.racks.get(name)))
   slots = List.filled_by(rack.slots.size, i => view_of(i, rack.slots[i], policy, now))
   RackView { rack: name, aisle: rack.aisle, slots }
+}
+
+data SentFinding is Json { saw: Sight, sensor: Verdict }
+data FindingReply is Json { outcome: Outcome, slot: SlotView }
+
+fn add_finding(
+  attendant: Attendant,
+  request: Request,
+  name: Name,
+  number: SlotNumber,
+  sent: SentFinding,
+) -> Response {
+  policy = settings.Given<Policy>.get()
+  database.write(request, attendant.caller, (state, tx) => {
+    var rack = error.found(state.racks.get(name))
+    index = number - 1
+    if index >= rack.slots.size { fail error.not_found() }
+
+    finding = Finding { saw: sent.saw, sensor: sent.sensor, by: tx.user_id, at: tx.now }
+    outcome = rack.slots[index].inspect(finding, tx.now)
+    slot = view_of(index, rack.slots[index], policy, tx.now)
+    state.racks.put(name, rack)
+    http.json_of(200, FindingReply { outcome, slot })
+  })
 }

@@ -1,4 +1,5 @@
 // One parking slot, and all the ways that it can change.
+import json { Json }
 import server/store
 import ./health { Answer, Health }
 import ./signal { Reading, Signal }
@@ -7,10 +8,21 @@ import ./symptoms { Surroundings, Symptoms }
 
 const routine_test_interval = 24h
 
+pub type Sight = empty | bicycle
+pub type Verdict = working | broken
+pub data Finding { saw: Sight, sensor: Verdict, by: Text, at: Moment }
+
+pub type Outcome = restored | retired | contradicted | silent
+
+pub Sight is Json
+pub Verdict is Json
+pub Outcome is Json
+
 pub type Slot {
   pub readonly signal: Signal = Signal {},
   pub readonly health: Health = Health(),
   pub readonly stay: Stay? = none,
+  pub readonly last_finding: Finding? = none,
   symptoms: Symptoms = Symptoms(),
 }
 
@@ -72,6 +84,7 @@ fn Slot.needs_routine_test(self) -> Bool {
 }
 
 fn Slot.follow_stay(edit self, reading: Reading, is_change: Bool, now: Moment) {
+  if @health.trust is :retired { return }
   if @stay is some(stay) and stay.has_ended(now) { @stay = none }
   if @stay is none and reading is :occupied { @stay = Stay(now, was_seen_arriving: is_change) }
 
@@ -81,4 +94,34 @@ fn Slot.follow_stay(edit self, reading: Reading, is_change: Bool, now: Moment) {
     :empty => stay.see_empty(now)
     :unknown => stay.lose_sight()
   }
+}
+
+// A sensor is only restored if it reads what the attendant sees, whatever they think of it.
+pub fn Slot.inspect(edit self, take finding: Finding, now: Moment) -> Outcome {
+  outcome = outcome_of(finding.sensor, finding.saw, @signal.reading(now))
+  match outcome {
+    :restored => {
+      @health.overrule(:trusted)
+      @symptoms = Symptoms()
+    }
+    :retired => @health.overrule(:retired)
+    :contradicted => if @health.trust is not :retired {
+      @health.overrule(:distrusted(:contradicted))
+    }
+    :silent => {}
+  }
+
+  // Nothing watches a retired slot, so a stay there could pass from one bicycle to the next.
+  if finding.saw is :empty or outcome is :retired { @stay = none }
+  @forget_if_untrusted()
+  @last_finding = finding
+  outcome
+}
+
+table outcome_of(verdict: Verdict, saw: Sight, reading: Reading) -> Outcome {
+  :broken  | _        | _         => :retired
+  :working | _        | :unknown  => :silent
+  :working | :empty   | :empty    => :restored
+  :working | :bicycle | :occupied => :restored
+  :working | _        | _         => :contradicted
 }

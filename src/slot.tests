@@ -211,3 +211,59 @@ test "blips don't put off the test that confirms a stay" {
 
   expect bench.stay().confirmed >= 24h
 }
+
+fn Bench.inspect(edit self, saw: Sight, sensor: Verdict) -> Outcome {
+  @slot.inspect(Finding { saw, sensor, by: "ann", at: @now }, @now)
+}
+
+test "an attendant restores a sensor only if it's heard and reads what they see" {
+  var bench = doubted()
+  bench.answer(false)
+  expect bench.inspect(:bicycle, :working) == :contradicted and not bench.slot.is_free(bench.now)
+
+  bench.now += 1h
+  expect bench.inspect(:empty, :working) == :silent
+  bench.report(:empty)
+  expect not bench.slot.is_free(bench.now)
+  expect bench.inspect(:empty, :working) == :restored and bench.slot.is_free(bench.now)
+}
+
+test "a trusted sensor that misses a bicycle is distrusted at once" {
+  var bench = Bench {}
+  bench.report(:empty)
+  expect bench.inspect(:bicycle, :working) == :contradicted
+  expect bench.slot.health.trust == :distrusted(:contradicted)
+}
+
+test "an attendant who finds no bicycle ends the stay" {
+  var bench = parked()
+  bench.now += each(0s, 1h)
+  _ = bench.inspect(:empty, :working)
+  expect bench.slot.stay is none
+}
+
+test "a retired sensor stays out of use until it's restored, even if its test passes" {
+  var bench = doubted()
+  number = bench.pending()
+  expect bench.inspect(:empty, :broken) == :retired
+  bench.answer(true, number)
+  bench.keep_healthy(:occupied, 48h)
+  expect bench.slot.stay is none
+  expect bench.inspect(:empty, :working) == :contradicted and bench.slot.health.trust == :retired
+
+  bench.report(:empty)
+  expect not bench.slot.is_free(bench.now)
+  expect bench.inspect(:empty, :working) == :restored and bench.slot.is_free(bench.now)
+}
+
+test "a restored sensor's stay goes on, without any of the time before it was restored" {
+  var bench = parked()
+  parked_at = bench.stay().parked_at
+  bench.flicker()
+  bench.answer(false)
+  bench.now += 20s
+  expect bench.inspect(:bicycle, :working) == :restored
+  bench.report(:occupied, after: 10s)
+  bench.report(:occupied)
+  expect bench.stay().parked_at == parked_at and bench.stay().unconfirmed == 30s
+}
