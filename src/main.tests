@@ -315,6 +315,12 @@ test "of two slots that show a bicycle past the limit, only the one that passes 
     _ = controller.answer("B.B", slot: 3, test: 1, passed: false)
     expect [1, 3].map(n => slot_field("r", n, "bicycle.is_overdue")) == ["true", "false"]
     expect slot_field("r", 3, "sensor.fault") == "stuck"
+    expect admin().get("/route").json_at("stops.0.slots")
+      == `[{"slot":1,"reason":"overdue"},{"slot":3,"reason":"doubtful","fault":"stuck"}]`
+
+    // Once the bicycle is taken away, only the sensor is left to look at.
+    _ = controller.report("..B")
+    expect admin().get("/route").int_at("stops.0.slots.size") == 1
   })
 }
 
@@ -351,5 +357,52 @@ test "whatever fails, a report at the same time doesn't undo an acknowledged ret
 
     if reported.end is :status(200) { expect slot_field("r", 1, "bicycle.is_overdue") == "false" }
     if retired.end is :status(200) { expect slot_field("r", 2, "sensor.state") == "retired" }
+  })
+}
+
+// Each stop's rack and slots, as in "a1 [1, 2]".
+fn route_of(client: TestClient, query: Str = "") -> List<Text> {
+  reply = client.get("/route{query}")
+  List.filled_by(reply.int_at("stops.size"), i => {
+    slots = List.filled_by(
+      reply.int_at("stops.{i}.slots.size"),
+      j => reply.int_at("stops.{i}.slots.{j}.slot"),
+    )
+    "{reply.text_at("stops.{i}.rack")} {slots}"
+  })
+}
+
+test "the route snakes through the aisles that need a visit, a floor at a time" {
+  with_server(() => {
+    ann = with_new_key("attendant", "ann")
+    for position, aisle in ["a", "b", "c", "d"] { _ = put_aisle(aisle, position: position) }
+    _ = put_aisle("e", floor: -1)
+    pictures = [("a", "?.?"), ("b", "..."), ("c", "?.?"), ("d", ".?."), ("e", "..?")]
+    for (aisle, picture) in pictures {
+      for n in 1..=2 {
+        _ = add_rack("{aisle}{n}", aisle, 3, position: n).report(picture)
+      }
+    }
+
+    ground: List<Text> = ["a1 [1, 3]", "a2 [1, 3]", "c2 [3, 1]", "c1 [3, 1]", "d1 [2]", "d2 [2]"]
+    expect route_of(ann, "?floor=0") == ground
+    expect route_of(ann).join("; ") == "e1 [3]; e2 [3]; {ground.join("; ")}"
+    expect ann.get("/route?floor=7").status() == 404 and anonymous().get("/route").status() == 401
+  })
+}
+
+test "a silent rack is one stop, and a retired slot is none" {
+  with_server(() => {
+    _ = put_aisle("a")
+    controller = add_rack("r", "a", 2)
+    controller.flicker()
+    wait(2m)
+    expect route_of(admin()) == ["r [1]"]
+      and admin().get("/route").text_at("stops.0.is_silent") == "true"
+
+    _ = send_finding(admin(), "r", 1, "empty", "broken")
+    expect route_of(admin()) == ["r []"]
+    _ = controller.report("?.")
+    expect route_of(admin()).is_empty()
   })
 }

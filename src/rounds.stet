@@ -6,16 +6,35 @@ import server/http { Request, Response }
 import server/verbs { Verbs }
 import ./access { Attendant }
 import ./health { Fault, Health, TestResult, Trust }
+import ./route { Stop }
 import ./signal { Reading }
 import ./slot { Finding, Outcome, Sight, Slot, Verdict }
-import ./state { Name, SlotNumber, database }
+import ./state { Floor, Name, SlotNumber, database }
 
 // `overstay` is how much confirmed time makes a bicycle overdue.
 pub data Policy { overstay: Duration }
 
 pub fn add_routes(edit router: http.Router<Text>) {
+  router.read("GET /route", show_route)
   router.read("GET /racks/:name", show_rack)
   router.write("POST /racks/:name/slots/:number/findings", add_finding)
+}
+
+data Wanted is http.Query { floor: Floor? }
+data Route is Json { stops: List<Stop> }
+
+fn show_route(_: Attendant, request: Request, wanted: Wanted) -> Route {
+  (policy, now) = (settings.Given<Policy>.get(), Clock.now())
+  database.read(request, state => {
+    var floors = state.floors()
+    if wanted.floor is some(only) {
+      // An empty route would say that all is well there.
+      if not floors.has(only) { fail error.not_found() }
+      floors = [only]
+    }
+
+    Route { stops: floors.flat_map(floor => route.floor_route(state, floor, policy.overstay, now)) }
+  })
 }
 
 data BicycleView {

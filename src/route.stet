@@ -1,0 +1,64 @@
+// An attendant's route past the slots that need a look.
+import json { Json }
+import ./health { Fault }
+import ./rack { Rack }
+import ./slot { Slot }
+import ./state { State }
+
+pub type Reason = doubtful | silent | overdue
+pub data Errand { slot: Int, reason: Reason, fault: Fault? = none }
+
+// One rack. If all of it is silent, then its controller needs the look, and not each slot.
+pub data Stop { floor: Int, aisle: Text, rack: Text, is_silent: Bool, slots: List<Errand> }
+pub Stop is Json
+
+// Walks up one aisle and back down the next that has a stop, so that none is walked twice.
+pub fn floor_route(state: State, floor: Int, overstay: Duration, now: Moment) -> List<Stop> {
+  var route = List<Stop>(), is_coming_back = false
+  for (aisle, _) in state.aisles_on(floor) {
+    var stops = List<Stop>()
+    for (name, rack) in state.racks_in(aisle) {
+      is_silent = is_all_silent(rack, now)
+      slots =
+        errands(rack, overstay, now).filter(errand => not (is_silent and errand.reason is :silent))
+      if is_silent or not slots.is_empty() {
+        stops.push(Stop { floor, aisle, rack: name, is_silent, slots })
+      }
+    }
+
+    if stops.is_empty() { continue }
+    if is_coming_back {
+      stops.reverse()
+      for edit stop in stops { stop.slots.reverse() }
+    }
+
+    route.append(stops)
+    is_coming_back = not is_coming_back
+  }
+
+  route
+}
+
+fn is_all_silent(rack: Rack, now: Moment) -> Bool {
+  rack.slots.any(slot => slot.health.trust is not :retired)
+    and rack.slots.all(slot => slot.signal.reading(now) is :unknown)
+}
+
+fn errands(rack: Rack, overstay: Duration, now: Moment) -> List<Errand> {
+  var found = List<Errand>()
+  for index, slot in rack.slots {
+    if errand_at(index + 1, slot, overstay, now) is some(errand) { found.push(errand) }
+  }
+
+  found
+}
+
+fn errand_at(number: Int, slot: Slot, overstay: Duration, now: Moment) -> Errand? {
+  match slot.health.trust {
+    :retired => none
+    :doubted(fault) | :distrusted(fault) => Errand { slot: number, reason: :doubtful, fault }
+    :trusted if slot.signal.reading(now) is :unknown => Errand { slot: number, reason: :silent }
+    :trusted if slot.is_overdue(overstay, now) => Errand { slot: number, reason: :overdue }
+    :trusted => none
+  }
+}
