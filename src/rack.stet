@@ -27,6 +27,14 @@ pub fn Rack.new(aisle: Str, position: Int, slot_count: Size) -> Rack {
 // Returns false for a report that's a repeat or was overtaken, which changes nothing. The
 // controller's clock only puts reports in order, and every duration is taken from `now`.
 pub fn Rack.hear(edit self, report: Report, now: Moment) -> Bool fails Refusal {
+  claim if succeeds and result {
+    @slots.size == report.readings.size and every i in 0..@slots.size {
+      @slots[i].signal == (old @slots)[i].signal.after(report.readings[i], now)
+    }
+  } else {
+    self == old self
+  }
+
   if report.readings.size != @slots.size { fail Refusal.wrong_slot_count }
   if (report.measured_at - now).abs() > max_skew { fail Refusal.not_current }
   if @has_newer_than(report, now) { return false }

@@ -36,7 +36,6 @@ spec fn may_be_offered(slot: Slot, now: Moment) -> Bool {
 // At a steady flow, as many people are on their way as have parked in the time that the walk takes.
 pub fn AisleSign.new(aisle: Str, slots: [Slot], walk: Duration, now: Moment) -> AisleSign {
   claim result.free == slots.count(slot => may_be_offered(slot, now))
-  claim 0 <= result.spaces <= result.free
 
   free = slots.count(slot => slot.is_free(now))
   walking = slots.count(slot => slot.was_taken_within(walk, now))

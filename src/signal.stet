@@ -39,6 +39,12 @@ pub fn Signal.elapsed(self, now: Moment) -> Duration {
 }
 
 pub fn Signal.after(self, reading: Reading, now: Moment) -> Signal {
+  claim if reading is :unknown {
+    result.heard_at is none
+  } else {
+    result.heard_at == now and result.last == reading
+  }
+
   if reading is :unknown { return Signal { ..self, heard_at: none } }
   if reading == @last { return Signal { ..self, heard_at: now } }
   changed_at: Moment? = if @is_change(reading, now) { now } else { none }

@@ -25,6 +25,12 @@ pub type Slot {
   pub readonly last_finding: Finding? = none,
   symptoms: Symptoms = Symptoms(),
 }
+  // An untrusted sensor holds no time that a later test could confirm, and adds none.
+  claim if @stay is some(stay) and @health.trust is not :trusted {
+    stay.unconfirmed == 0s and stay.seen_at is none
+  }
+
+  claim if @stay?.seen_at is some(at) { @signal.heard_at == at and @signal.last is :occupied }
 
 pub Slot is store.Row
 
@@ -42,6 +48,8 @@ pub fn Slot.was_taken_within(self, span: Duration, now: Moment) -> Bool {
 }
 
 pub fn Slot.is_overdue(self, limit: Duration, now: Moment) -> Bool {
+  claim if result { confirmed(self) >= limit }
+
   stay = @stay else return false
   @health.is_trusted() and @signal.reading(now) is :occupied and stay.confirmed >= limit
 }
@@ -50,45 +58,70 @@ pub fn Slot.is_overdue(self, limit: Duration, now: Moment) -> Bool {
 pub data News { reading: Reading, answer: Answer? = none, around: Surroundings = Surroundings {} }
 
 pub fn Slot.hear(edit self, news: News, now: Moment) {
+  claim @signal == (old @signal).after(news.reading, now)
+
+  // A stay gains no more than the time since a trusted sensor last showed the bicycle.
+  claim counted(self) <= counted(old self) + time_in_view(old self, news, now)
+
+  // Time is only confirmed when a sensor that's trusted throughout passes its pending test.
+  claim if confirmed(self) > confirmed(old self) {
+    (old @health).trust is :trusted and @health.trust is :trusted and passes(old self, news)
+  }
+
+  // Unless the slot has read empty, no gap between reports costs a bicycle anything. Only a doubt
+  // does, and never confirmed time.
+  claim if (old @stay) is some(was) and was.empty_since is none {
+    @stay is some(stay)
+      and stay.parked_at == was.parked_at
+      and stay.confirmed >= was.confirmed
+      and (@health.trust is not :trusted or counted(self) >= counted(old self))
+  }
+
+  // A bicycle doesn't inherit the time of one that had left.
+  claim if (old @stay)?.empty_since is some(since)
+      and now - since >= 10s
+      and @health.trust is not :retired {
+    counted(self) == 0s
+  }
+
+  // A report only restores a sensor by passing its test, and never one that needs an attendant.
+  claim match (old @health).trust {
+    :trusted => true
+    :doubted(_) => (@health.trust is :trusted) == passes(old self, news)
+    :distrusted(_) | :retired => @health.trust == (old @health).trust
+  }
+
   News { reading, answer, around } = news
   is_change = @signal.is_change(reading, now)
   elapsed = @signal.elapsed(now)
   @signal = @signal.after(reading, now)
-  @follow_stay(reading, is_change, now)
+  if @health.trust is :retired { return }
 
-  if @health.is_trusted() {
-    @symptoms.observe(@signal, around, is_change, elapsed, now)
-    if @symptoms.diagnose(@signal, around, now) is some(fault) { @health.suspect(fault, now) }
-  }
+  follow_stay(edit @stay, reading, is_change, now)
+  @symptoms.observe(@signal, around, is_change, elapsed, now)
 
-  // This comes before the answer, which mustn't confirm time that has just been put in doubt.
-  @forget_if_untrusted()
-  if @health.follow_test(answer, elapsed, now) {
+  // A new doubt outranks a passed test, which mustn't confirm the time that's now in question.
+  if @health.is_trusted() and @symptoms.diagnose(@signal, around, now) is some(fault) {
+    @health.suspect(fault, now)
+  } else if @health.follow_test(answer, elapsed, now) {
     @symptoms.note_passed_test()
     if edit @stay is some(stay) { stay.confirm() }
   }
 
-  @forget_if_untrusted()
-  if @needs_routine_test() { @health.order_routine_test() }
+  if not @health.is_trusted() {
+    @symptoms = Symptoms()
+    if edit @stay is some(stay) { stay.doubt() }
+  } else if max(@symptoms.quiet, @stay?.unconfirmed else 0s) >= routine_test_interval {
+    // A stuck sensor looks just like a slot that nobody uses, or a bicycle that nobody fetches.
+    @health.order_routine_test()
+  }
 }
 
-fn Slot.forget_if_untrusted(edit self) {
-  if @health.is_trusted() { return }
-  @symptoms = Symptoms()
-  if edit @stay is some(stay) { stay.doubt() }
-}
+fn follow_stay(edit current: Stay?, reading: Reading, is_change: Bool, now: Moment) {
+  if current is some(stay) and stay.has_ended(now) { current = none }
+  if current is none and reading is :occupied { current = Stay(now, was_seen_arriving: is_change) }
 
-// A stuck sensor looks just like a slot that nobody uses, or a bicycle that nobody fetches.
-fn Slot.needs_routine_test(self) -> Bool {
-  max(@symptoms.quiet, @stay?.unconfirmed else 0s) >= routine_test_interval
-}
-
-fn Slot.follow_stay(edit self, reading: Reading, is_change: Bool, now: Moment) {
-  if @health.trust is :retired { return }
-  if @stay is some(stay) and stay.has_ended(now) { @stay = none }
-  if @stay is none and reading is :occupied { @stay = Stay(now, was_seen_arriving: is_change) }
-
-  edit stay = @stay else return
+  edit stay = current else return
   match reading {
     :occupied => stay.see(now)
     :empty => stay.see_empty(now)
@@ -97,7 +130,16 @@ fn Slot.follow_stay(edit self, reading: Reading, is_change: Bool, now: Moment) {
 }
 
 // A sensor is only restored if it reads what the attendant sees, whatever they think of it.
-pub fn Slot.inspect(edit self, take finding: Finding, now: Moment) -> Outcome {
+pub fn Slot.inspect(edit self, finding: Finding, now: Moment) -> Outcome {
+  // A finding adds no time, and doesn't start the count before the next report.
+  claim counted(self) <= counted(old self) and confirmed(self) <= confirmed(old self)
+  claim @stay?.seen_at is none or @stay?.seen_at == (old @stay)?.seen_at
+
+  claim (@health.trust is :retired) or finding.sensor is :working
+  claim if @health.trust is :trusted and (old @health).trust is not :trusted {
+    @signal.reading(now) == if finding.saw is :empty { Reading.empty } else { Reading.occupied }
+  }
+
   outcome = outcome_of(finding.sensor, finding.saw, @signal.reading(now))
   match outcome {
     :restored => {
@@ -113,7 +155,7 @@ pub fn Slot.inspect(edit self, take finding: Finding, now: Moment) -> Outcome {
 
   // Nothing watches a retired slot, so a stay there could pass from one bicycle to the next.
   if finding.saw is :empty or outcome is :retired { @stay = none }
-  @forget_if_untrusted()
+  if not @health.is_trusted() and edit @stay is some(stay) { stay.doubt() }
   @last_finding = finding
   outcome
 }
@@ -124,4 +166,19 @@ table outcome_of(verdict: Verdict, saw: Sight, reading: Reading) -> Outcome {
   :working | :empty   | :empty    => :restored
   :working | :bicycle | :occupied => :restored
   :working | _        | _         => :contradicted
+}
+
+// The terms of the claims above.
+spec fn confirmed(slot: Slot) -> Duration { slot.stay?.confirmed else 0s }
+spec fn counted(slot: Slot) -> Duration { confirmed(slot) + (slot.stay?.unconfirmed else 0s) }
+
+spec fn time_in_view(slot: Slot, news: News, now: Moment) -> Duration {
+  seen_at = slot.stay?.seen_at else return 0s
+  is_in_view =
+    slot.health.trust is :trusted and news.reading is :occupied and 0s <= now - seen_at <= 90s
+  if is_in_view { now - seen_at } else { 0s }
+}
+
+spec fn passes(slot: Slot, news: News) -> Bool {
+  news.answer is some(answer) and answer.passed and slot.health.pending?.number == answer.number
 }

@@ -17,6 +17,7 @@ pub type Stay {
   pub readonly seen_at: Moment? = none,      // the latest report, if a trusted sensor showed it
   pub readonly empty_since: Moment? = none,  // set while it may have left
 }
+  claim @confirmed >= 0s and @unconfirmed >= 0s
 
 pub Stay is store.Row
 
