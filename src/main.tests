@@ -1,6 +1,8 @@
 // These tests run the real server on a simulated network, disk and clock.
 import json
 import tasks
+import server/access_test { Customer }
+import server/request_search
 import server/scenarios {
   Reply, TestClient, anonymous, as_user, checkpoint, count_writes_containing, kill, move_clock,
   power_loss, start, wait,
@@ -405,4 +407,38 @@ test "a silent rack is one stop, and a retired slot is none" {
     _ = controller.report("?.")
     expect route_of(admin()).is_empty()
   })
+}
+
+// There's one garage, so its staff and controllers share everything that their role allows. The
+// generated requests can't make a report that's current, so controllers are only tried on the
+// routes that have to refuse them.
+fn set_up_customer(name: Str) -> Customer {
+  _ = put_aisle(name)
+  (controller, attendant) = (add_rack(name, name, 2), with_new_key("attendant", name))
+  controller.flicker()
+  _ = controller.answer("..", slot: 1, test: 1, passed: false)
+  _ = send_finding(attendant, name, 2, "empty", "working")
+  _ = put_aisle("{name}-spare")
+  _ = admin().delete("/aisles/{name}-spare")
+  Customer {
+    people: [admin(), attendant],
+    refused: [
+      (attendant, "/* except /route /signs/* /healthz /racks/:name /racks/:name/slots/*"),
+      (attendant, "PUT DELETE /racks/:name"),
+      (controller.client, "/* except /signs/* /healthz /racks/:name/reports"),
+    ],
+  }
+}
+
+test "no role can use a route that isn't for it" {
+  set_time_limit(5m)
+  access_test.run(with_server, set_up_customer, [
+    :shared("/*"),
+    :shared_reply("GET /signs"),
+    :shared_reply("GET /signs/floors/:floor"),
+  ])
+}
+
+test "no sequence of requests breaks a rule or gets a 500" (seed: request_search.Seed) {
+  request_search.run(with_server, seed, set_up_customer)
 }

@@ -1,3 +1,4 @@
+import random
 import ./health { Trust }
 
 const noon = Moment.from_seconds(1_800_000_000)
@@ -122,4 +123,34 @@ test "an unpopular slot isn't doubted while its rack has plenty of room" {
   var bench = Bench(".....")
   bench.play(["B....", "....."], times: 50)
   expect bench.trust().all(trust => trust == :trusted)
+}
+
+// Commuters arrive through the morning, take any free slot and stay for 6 to 11 hours. The first
+// slot's sensor is stuck on empty if `is_stuck`, and nobody can use that slot.
+fn commute(seed: u64, days: Int, is_stuck: Bool) -> Bench {
+  var bench = Bench(".".repeat(24)), rng = random.new(seed)
+  var leaves_at = List.filled(24, noon)
+  for _ in 0..days {
+    for tick in 0..24h / 30s {
+      free = List
+        .filled_by(24, i => i)
+        .filter(i => leaves_at[i] <= bench.now and not (is_stuck and i == 0))
+      odds = if tick < 3h / 30s { 10 } else { 60 }
+      if rng.below(odds) == 0 and rng.choice(free) is some(i) {
+        leaves_at[i] = bench.now + 6h + 1m * rng.below(300)
+      }
+
+      bench.report(leaves_at.map(at => if at > bench.now { "B" } else { "." }).join(""), after: 30s)
+    }
+  }
+
+  bench
+}
+
+test "a week of commuters sends no attendant to a healthy sensor, but does to a stuck one" {
+  set_time_limit(120s)
+  is_stuck = each(false, true)
+  trust = commute(each(1, 2, 3), 7, is_stuck).trust()
+  expect trust[0] == if is_stuck { :distrusted(:stuck) } else { :trusted }
+  expect trust[1..].all(state => state == :trusted)
 }

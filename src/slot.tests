@@ -267,3 +267,46 @@ test "a restored sensor's stay goes on, without any of the time before it was re
   bench.report(:occupied)
   expect bench.stay().parked_at == parked_at and bench.stay().unconfirmed == 30s
 }
+
+type Gap = instant | usual | longest | outage
+type Step = report(Reading, Gap) | flicker | hold_for_a_day | answer(Bool) | inspect(Sight, Verdict)
+
+table length_of(gap: Gap) -> Duration {
+  :instant => 1s
+  :usual   => 30s
+  :longest => 90s
+  :outage  => 5h
+}
+
+// Keeps its own account of the time when the sensor was trusted and showed a bicycle.
+data Audit { bench: Bench = Bench {}, good_time: Duration = 0s, was_good: Bool = false }
+
+fn Audit.report(edit self, reading: Reading, gap: Duration, answer: Answer? = none) {
+  @bench.now += gap
+  @bench.slot.hear(News { reading, answer }, @bench.now)
+  is_good = reading is :occupied and @bench.slot.health.trust is :trusted
+  if @was_good and is_good and gap <= 90s { @good_time += gap }
+  @was_good = is_good
+}
+
+test "whatever happens, a bicycle is never overdue on more time than a trusted sensor has shown" (
+  steps: List<Step>,
+) {
+  var audit = Audit {}
+  for step in steps {
+    match step {
+      :report(reading, gap) => audit.report(reading, length_of(gap))
+      :flicker => for reading in [Reading.empty, Reading.occupied] { audit.report(reading, 1s) }
+      :hold_for_a_day => for _ in 0..=24h / 90s { audit.report(:occupied, 90s) }
+      :answer(passed) => if audit.bench.slot.health.pending is some(pending) {
+        audit.report(:occupied, 1s, Answer { number: pending.number, passed })
+      }
+      :inspect(saw, verdict) => {
+        _ = audit.bench.inspect(saw, verdict)
+        if audit.bench.slot.health.trust is not :trusted { audit.was_good = false }
+      }
+    }
+
+    expect not audit.bench.slot.is_overdue(audit.good_time + 1ms, audit.bench.now)
+  }
+}
