@@ -1,0 +1,92 @@
+// Runs the largest garage that the quotas allow through the built server, and kills it partway.
+import exec
+import json { Json }
+import settings
+import tasks
+import web
+
+const admin_token = "a-long-token-for-the-admin"
+const aisle_count = 200
+const rack_count = 1_000
+const slot_count = 64
+
+data IssuedKey is Json { key: Text }
+data Receipt is Json { accepted: Bool }
+data Sign is Json { spaces: Int }
+data Errand { slot: Int }
+data Stop { slots: List<Errand> }
+data Route is Json { stops: List<Stop> }
+
+fn start() -> exec.Child {
+  program = settings.program("PROGRAM") else panic("PROGRAM isn't set")
+  var options = exec.Start { output: :pipe, overrides: exec.any_environment() }
+  options.env.push(exec.Variable { name: "ADMIN_TOKENS", value: "boss:{admin_token}" })
+  :started(server) = exec.start(program, options) else panic("the server didn't start")
+  if Exec.stream(server, :output)?.next() is none { panic("the server didn't start") }
+  server
+}
+
+fn client(token: Str) -> web.Client {
+  url = settings.url("URL") else panic("URL isn't set")
+  web.Client { site: web.site(url), auth: web.bearer_from_secret(token, url) }
+}
+
+fn put(path: Url, body: json.Writer) -> Int {
+  request = web.Request { method: "PUT", body: :json(body.finish()) }
+  client(admin_token).send(path, request).status() else panic("there was no reply")
+}
+
+fn put_aisle(n: Int) -> Int {
+  put("/aisles/a{n}", json.object().put("floor", n % 4).put("position", n).put("walk_seconds", 0))
+}
+
+fn put_rack(n: Int) -> Int {
+  body =
+    json.object().put("aisle", "a{n % aisle_count}").put("position", n).put("slots", slot_count)
+  put("/racks/r{n}", body)
+}
+
+// Each rack has one empty slot and no reading for the rest, which makes the longest route.
+fn report(n: Int, key: Str) {
+  readings = List.filled_by(slot_count, i => if i == 0 { "empty" } else { "unknown" })
+  body = json.object().put("measured_at", Clock.now()).put("readings", readings).finish()
+  expect_that(
+    client(key).post_json<Receipt>("/racks/r{n}/reports", body).accepted,
+    "a report is heard",
+  )
+}
+
+fn expect_that(holds: Bool, what: Literal) {
+  if holds { return }
+  Log.line("it isn't so that {what}")
+  panic("a check failed")
+}
+
+fn main() {
+  var server = start()
+  admin = client(admin_token)
+  for n in 0..aisle_count { expect_that(put_aisle(n) == 201, "an aisle is added") }
+  for n in 0..rack_count { expect_that(put_rack(n) == 201, "a rack is added") }
+  expect_that(put_aisle(aisle_count) == 409 and put_rack(rack_count) == 409, "the quotas hold")
+
+  var keys = List<Text>()
+  for n in 0..rack_count {
+    keys.push(admin.post_json<IssuedKey>("/keys/controller/r{n}", "\{}").key)
+  }
+
+  began = Clock.monotonic()
+  _ = tasks.map_index(20, first => for n in first..rack_count by 20 { report(n, keys[n]) })
+  Console.print("{rack_count} reports took {Clock.monotonic() - began}")
+
+  _ = exec.stop(server, :kill, 0s)
+  server = start()
+  read_at = Clock.monotonic()
+  expect_that(admin.get_json<Sign>("/signs").spaces == rack_count, "every rack is on the sign")
+  Console.print("the garage's sign took {Clock.monotonic() - read_at}")
+
+  errands = admin.get_json<Route>("/route").stops.sum(stop => stop.slots.size)
+  expect_that(errands == rack_count * (slot_count - 1), "every silent slot is on the route")
+  _ = admin.get("/layout")
+  _ = admin.get("/keys")
+  expect_that(exec.stop(server, :term, 10s) is :exited(0), "the server stops cleanly")
+}
