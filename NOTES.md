@@ -16,3 +16,26 @@ SPEC.md is a brief, so these were decided here. The owner may want them otherwis
 4. An outage neither erases nor shortens the time that a bicycle has been parked.
 5. A sensor that's retired, or waiting for an attendant, comes back only on an attendant's word.
 6. Only a rack's own controller reports for it, and only staff restore or retire a sensor.
+
+## Other rules
+Sensors
+- A sensor is silent until its first reading, after 90 seconds without one, and while it's reported as `unknown`. It comes back with its next reading. Changes across a silence are no evidence of a fault.
+- It's *flickering* at 6 changes within 5 minutes.
+- It's *stuck* if it goes on reading empty through 20 arrivals that each leave at most 3 of its rack's slots empty.
+- It's *echoing* if 4 changes in a row each came with the same trusted neighbor's, or up to 5 seconds after it. So is one that followed a neighbor in when both have stayed for a day. If the two change in the same report, both are suspected.
+- Each of those takes the slot off the signs and orders a self-test. The sensor is then `doubted`, and a pass restores it. But an echo, or a second doubt within a week of being cleared, makes it `distrusted`, which takes an attendant.
+- A trusted sensor gets a routine test after a day without a change, and for each day of a bicycle's stay. It stays trusted meanwhile.
+- A sensor that fails a test, or is heard for 10 minutes without answering it, is `distrusted`.
+
+Bicycles
+- A stay ends once its slot has read empty for 10 seconds, even if the sensor is in doubt. Losing a bicycle's time does less harm than giving it to the next one.
+- A bicycle is only shown as overdue while its sensor is trusted and reads occupied. Removing it needs no request, since the sensor sees it go.
+- A stay also ends when an attendant finds the slot empty or retires its sensor. No bicycle is timed in a retired slot.
+
+Attendants
+- `working` restores a sensor only if it reads what the attendant saw. If it reads otherwise it's distrusted, unless it's retired, and if it's silent its state stays as it was.
+- The route takes floors from the lowest up, and goes up one aisle and back down the next that has a stop, so it assumes that aisles are open at both ends. A rack that's wholly silent is one stop, with `is_silent`.
+
+Layout
+- Names are 1 to 40 lower-case letters, digits or hyphens. A garage has at most 200 aisles, 1,000 racks of 64 slots, and 2,000 keys.
+- Slots with consecutive numbers in a rack are neighbors. A rack can move, but not change its size. Removing it forgets its stays, its sensors' states and its key, and an aisle has to be empty to be removed.
