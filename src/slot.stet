@@ -31,6 +31,8 @@ pub type Slot {
   }
 
   claim if @stay?.seen_at is some(at) { @signal.heard_at == at and @signal.last is :occupied }
+  claim if @stay?.empty_since is not none { @signal.last is :empty }
+  claim if @health.trust is :retired { @stay is none }
 
 pub Slot is store.Row
 
@@ -78,11 +80,7 @@ pub fn Slot.hear(edit self, news: News, now: Moment) {
   }
 
   // A bicycle doesn't inherit the time of one that had left.
-  claim if (old @stay)?.empty_since is some(since)
-      and now - since >= 10s
-      and @health.trust is not :retired {
-    counted(self) == 0s
-  }
+  claim if (old @stay)?.empty_since is some(since) and now - since >= 10s { counted(self) == 0s }
 
   // A report only restores a sensor by passing its test, and never one that needs an attendant.
   claim match (old @health).trust {
