@@ -31,7 +31,7 @@ fn client(token: Str) -> web.Client {
   web.Client { site: web.site(url), auth: web.bearer_from_secret(token, url) }
 }
 
-fn put(path: Url, body: json.Writer) -> Int {
+fn put(path: Url, take body: json.Writer) -> Int {
   request = web.Request { method: "PUT", body: :json(body.finish()) }
   client(admin_token).send(path, request).status() else panic("there was no reply")
 }
