@@ -227,7 +227,7 @@ test "reports that arrive together are all counted, and the newest for a rack wi
   })
 }
 
-test "a bicycle's time survives a power cut, and the outage isn't counted" {
+test "a bicycle's time survives a power cut and an attendant's visit, and the outage isn't counted" {
   with_server(() => {
     _ = put_aisle("a")
     controller = add_rack("r", "a", 1)
@@ -239,6 +239,7 @@ test "a bicycle's time survives a power cut, and the outage isn't counted" {
     power_loss()
     move_clock(5h)
     start([])
+    expect send_finding(admin(), "r", 1, "bicycle", "working").text_at("outcome") == "silent"
     _ = controller.report("B")
     bicycle = admin().get("/racks/r")
     expect bicycle.text_at("slots.0.bicycle.parked_at") == parked_at

@@ -23,6 +23,8 @@ pub fn is_recent(heard_at: Moment, now: Moment) -> Bool {
 
 // This is unknown if the sensor is silent.
 pub fn Signal.reading(self, now: Moment) -> Reading {
+  claim result == if @heard_at is some(at) and -5s <= now - at <= 90s { @last } else { :unknown }
+
   if @heard_at is some(at) and is_recent(at, now) { @last } else { :unknown }
 }
 

@@ -133,10 +133,33 @@ pub fn Slot.inspect(edit self, finding: Finding, now: Moment) -> Outcome {
   claim counted(self) <= counted(old self) and confirmed(self) <= confirmed(old self)
   claim @stay?.seen_at is none or @stay?.seen_at == (old @stay)?.seen_at
 
+  // A stay ends if the slot is found empty or its sensor is retired. Any other bicycle keeps its
+  // stay, and only loses unconfirmed time, if its sensor is in doubt.
+  claim if finding.saw is :empty or finding.sensor is :broken {
+    @stay is none
+  } else {
+    @stay?.parked_at == (old @stay)?.parked_at
+      and confirmed(self) == confirmed(old self)
+      and (@health.trust is not :trusted or @stay == old @stay)
+  }
+
+  // Silence is no evidence against a sensor, so looking in during an outage costs a bicycle
+  // nothing.
+  claim if finding.sensor is :working and @signal.reading(now) is :unknown {
+    @health == old @health and (finding.saw is :empty or @stay == old @stay)
+  }
+
   claim (@health.trust is :retired) or finding.sensor is :working
   claim if @health.trust is :trusted and (old @health).trust is not :trusted {
-    @signal.reading(now) == if finding.saw is :empty { Reading.empty } else { Reading.occupied }
+    reads_what_was_seen(self, finding, now)
   }
+
+  // A sensor that's heard, and is called working, is believed exactly if it reads what was seen.
+  claim if finding.sensor is :working and @signal.reading(now) is not :unknown {
+    (@health.trust is :trusted) == reads_what_was_seen(self, finding, now)
+  }
+
+  claim @signal == old @signal and @last_finding == finding
 
   outcome = outcome_of(finding.sensor, finding.saw, @signal.reading(now))
   match outcome {
@@ -179,4 +202,8 @@ spec fn time_in_view(slot: Slot, news: News, now: Moment) -> Duration {
 
 spec fn passes(slot: Slot, news: News) -> Bool {
   news.answer is some(answer) and answer.passed and slot.health.pending?.number == answer.number
+}
+
+spec fn reads_what_was_seen(slot: Slot, finding: Finding, now: Moment) -> Bool {
+  slot.signal.reading(now) == if finding.saw is :empty { Reading.empty } else { Reading.occupied }
 }

@@ -242,6 +242,17 @@ test "an attendant who finds no bicycle ends the stay" {
   expect bench.slot.stay is none
 }
 
+test "an attendant who sees a bicycle at a silent sensor leaves its stay as it was" {
+  var bench = parked()
+  bench.keep_healthy(:occupied, 24h)
+  if each(true, false) { bench.now += 1h } else { bench.report(:unknown) }
+  before = bench.stay()
+  expect before.confirmed > 0s and before.unconfirmed > 0s
+
+  expect bench.inspect(:bicycle, :working) == :silent
+  expect bench.stay() == before and bench.slot.health.trust == :trusted
+}
+
 test "a retired sensor stays out of use until it's restored, even if its test passes" {
   var bench = doubted()
   number = bench.pending()
