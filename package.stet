@@ -9,3 +9,4 @@ limits src/main.stet
   // Only an attendant's finding restores or retires a sensor, and only a report is heard.
   only src/rounds may use src/slot.Slot.inspect
   only src/reports may use src/rack.Rack.hear
+  nobody may use saved_state.Tx.skip_proof

@@ -349,6 +349,32 @@ test "an attendant's findings restore and retire sensors, and a controller's don
   })
 }
 
+test "a rack that's moved, or put back where it is, keeps its doubts, retirements and bicycles" {
+  with_server(() => {
+    _ = put_aisle("a")
+    _ = put_aisle("b", floor: 1)
+    controller = add_rack("r", "a", 4)
+    overtaken = report_body("....").finish()
+    _ = controller.report("..B.")
+    _ = send_finding(admin(), "r", 1, "empty", "broken")
+    _ = send_finding(admin(), "r", 2, "bicycle", "working")
+    wait(9s)
+    _ = controller.report("..B.")
+    parked_at = slot_field("r", 3, "bicycle.parked_at")
+
+    aisle = each("a", "b")
+    expect put_rack("r", aisle, 4).status() == 200
+    expect spaces("/aisles/{aisle}") == 1 and spaces("") == 1
+    expect controller.send(overtaken).text_at("accepted") == "false"
+
+    expect controller.report("..B.").text_at("accepted") == "true"
+    expect [1, 2].map(n => slot_field("r", n, "sensor.state")) == ["retired", "distrusted"]
+    expect slot_field("r", 3, "bicycle.parked_at") == parked_at
+    expect slot_field("r", 3, "bicycle.unconfirmed_seconds") == "11"
+    expect spaces("/aisles/{aisle}") == 1 and spaces("") == 1
+  })
+}
+
 test "whatever fails, a report at the same time doesn't undo an acknowledged retirement" {
   with_server(() => {
     _ = put_aisle("a")

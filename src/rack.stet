@@ -1,5 +1,6 @@
 // A row of slots with one controller, which reports on all of them at once.
 import ./health { Answer }
+import ./rack_rules { keeps_stay, waits_for_attendant }
 import ./signal { Reading, Signal }
 import ./slot { News, Slot }
 import ./symptoms { Surroundings }
@@ -33,6 +34,12 @@ pub fn Rack.hear(edit self, report: Report, now: Moment) -> Bool fails Refusal {
     }
   } else {
     self == old self
+  }
+
+  // These carry a slot's claims over to the rules about saved racks.
+  claim every i in 0..@slots.size {
+    waits_for_attendant((old @slots)[i], @slots[i], now)
+      and keeps_stay((old @slots)[i], @slots[i], now)
   }
 
   if report.readings.size != @slots.size { fail Refusal.wrong_slot_count }

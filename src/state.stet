@@ -4,6 +4,8 @@ import json { Json }
 import server/saved_state { Tx }
 import server/store
 import ./rack { Rack }
+import ./rack_rules { all_slots, keeps_slots, keeps_stay, waits_for_attendant }
+import ./slot { Slot }
 
 const name_characters = ascii_set_where(c => c is 'a'..='z' | '0'..='9' | '-')
 
@@ -97,5 +99,31 @@ pub State is saved_state.Stored {
     tx.guard_rule("aisle quota", aisles.size() <= 200, message: "A garage has at most 200 aisles.")
     tx.guard_rule("rack quota", racks.size() <= 1_000, message: "A garage has at most 1,000 racks.")
     tx.guard_rule("key quota", keys.size() <= 2_000, message: "A garage has at most 2,000 keys.")
+
+    now: Moment = tx.now
+    slots_stay = all_edited_racks(before, after, (was, rack) => keeps_slots(was, rack, now))
+    kept_slots = tx.keeps_rule("only a report or a finding changes a slot", slots_stay)
+    proved require kept_slots
+
+    sensors_wait =
+      all_slot_changes(before, after, (was, slot) => waits_for_attendant(was, slot, now))
+    kept_sensors = tx.keeps_rule("a sensor comes back only on an attendant's word", sensors_wait)
+    proved require kept_sensors
+
+    stays_go_on = all_slot_changes(before, after, (was, slot) => keeps_stay(was, slot, now))
+    kept_stays = tx.keeps_rule("a parked bicycle keeps its time", stays_go_on)
+    proved require kept_stays
   }
+}
+
+// Whether `rule` is true of each rack that was edited. Those added or removed are left out.
+inline fn all_edited_racks(before: State, after: State, rule: fn(Rack, Rack) -> Bool) -> Bool {
+  after.racks.all_changes(before.racks, (_, old_rack, new_rack) => {
+    (some(was), some(rack)) = (old_rack, new_rack) else return true
+    rule(was, rack)
+  })
+}
+
+inline fn all_slot_changes(before: State, after: State, rule: fn(Slot, Slot) -> Bool) -> Bool {
+  all_edited_racks(before, after, (was, rack) => all_slots(was, rack, rule))
 }

@@ -1,0 +1,52 @@
+// What one saved change may do to a rack, whichever route made it. `State.rules` asks these about
+// the rack as it was and as it is. They share no logic with the code that they judge.
+import ./rack { Rack }
+import ./slot { Finding, Slot }
+
+// Whether the rack still has each of its slots, and `rule` is true of each one's two versions.
+pub inline fn all_slots(was: Rack, rack: Rack, rule: fn(Slot, Slot) -> Bool) -> Bool {
+  rack.slots.size == was.slots.size
+    and every i in 0..rack.slots.size { rule(was.slots[i], rack.slots[i]) }
+}
+
+// Only a report or a finding changes a slot, so a move doesn't.
+pub fn keeps_slots(was: Rack, rack: Rack, now: Moment) -> Bool {
+  is_reported = rack.measured_at is not none and rack.measured_at != was.measured_at
+  (is_reported or rack.measured_at == was.measured_at) and all_slots(was, rack, (before, slot) => {
+    is_reported or slot == before or finding_at(slot, now) is not none
+  })
+}
+
+// Only a finding retires a sensor, or changes one that's retired or waiting for an attendant.
+pub fn waits_for_attendant(was: Slot, slot: Slot, now: Moment) -> Bool {
+  verdict = finding_at(slot, now)?.sensor
+  match (was.health.trust, slot.health.trust) {
+    (:retired, :retired) | (:distrusted(_), :distrusted(_)) => true
+    (_, :retired) => verdict == :broken
+    (:retired | :distrusted(_), :trusted) => verdict == :working
+    (:retired, _) | (:distrusted(_), :doubted(_)) => false
+    (:trusted | :doubted(_), _) => true
+  }
+}
+
+// A stay goes on until its slot reads empty, or a finding ends it. Only a doubt costs it any time,
+// and never confirmed time.
+pub fn keeps_stay(was: Slot, slot: Slot, now: Moment) -> Bool {
+  before = was.stay else return true
+  if before.empty_since is not none { return true }
+
+  stay = slot.stay
+    else return finding_at(slot, now) is some(found)
+      and (found.saw is :empty or found.sensor is :broken)
+
+  stay.parked_at == before.parked_at
+    and stay.confirmed >= before.confirmed
+    and (slot.health.trust is not :trusted or counted(slot) >= counted(was))
+}
+
+fn finding_at(slot: Slot, now: Moment) -> read Finding? {
+  if slot.last_finding is some(finding) and finding.at == now { finding } else { none }
+}
+
+fn confirmed(slot: Slot) -> Duration { slot.stay?.confirmed else 0s }
+fn counted(slot: Slot) -> Duration { confirmed(slot) + (slot.stay?.unconfirmed else 0s) }

@@ -1,0 +1,94 @@
+// Each test breaks a rule in `State.rules` on purpose, so that it's noticed if one is weakened.
+import ./health { Answer }
+import ./signal { Reading }
+import ./slot { Finding, News, Sight, Verdict }
+
+const noon = Moment.from_seconds(1_800_000_000)
+
+fn Slot.heard(take self, reading: Reading, at: Moment, answer: Answer? = none) -> Slot {
+  @hear(News { reading, answer }, at)
+  self
+}
+
+fn Slot.found(take self, saw: Sight, sensor: Verdict, at: Moment = noon) -> Slot {
+  _ = @inspect(Finding { saw, sensor, by: "attendant:ann", at }, at)
+  self
+}
+
+// The slots below are as they were a second before noon.
+const earlier = noon - 1s
+
+fn free() -> Slot { Slot.new().heard(:empty, earlier) }
+fn retired() -> Slot { free().found(:empty, :broken, earlier) }
+fn distrusted() -> Slot { free().found(:bicycle, :working, earlier) }
+
+// Its bicycle has been watched for `length`, which is whole minutes.
+fn parked(length: Duration) -> Slot {
+  var slot = Slot.new()
+  for minutes in reverse 0..=length / 1m { slot = slot.heard(:occupied, earlier - 1m * minutes) }
+  slot
+}
+
+fn rack_of(slots: [Slot], measured_at: Moment = earlier) -> Rack {
+  Rack { aisle: "a", position: 0, slots, measured_at }
+}
+
+// The rule that refuses this change to a rack at noon, if one does.
+fn refusal(was: Rack, rack: Rack) -> Text? {
+  var before = State {}
+  before.aisles.put("a", Aisle { floor: 0, position: 0, walk_seconds: 0 })
+  before.racks.put("r", was)
+  var after = copy before, tx = saved_state.fake_tx("", noon)
+  after.racks.put("r", rack)
+  saved_state.run_rules(before, after, edit tx)
+  (tx.broken_rule?.text()).map(line => copy Str(line))
+}
+
+fn refusal_of_report(was: Slot, slot: Slot) -> Text? {
+  refusal(rack_of([free(), was]), rack_of([free(), slot], noon))
+}
+
+fn refusal_of_finding(was: Slot, slot: Slot) -> Text? {
+  refusal(rack_of([free(), was]), rack_of([free(), slot]))
+}
+
+test "a rack may move, but not be replaced, resized or shuffled" {
+  was = rack_of([free(), parked(1m)])
+  expect refusal(was, Rack { ..was, position: 1 }) is none
+
+  rack = each(
+    Rack("a", 0, 2),
+    Rack { ..was, measured_at: none },
+    rack_of([Slot.new(), parked(1m)]),
+    rack_of([parked(1m), free()]),
+    rack_of([free()], noon),
+  )
+
+  expect refusal(was, rack) == "only a report or a finding changes a slot"
+}
+
+test "only a finding that's made now brings a sensor back, or retires one" {
+  rule = "a sensor comes back only on an attendant's word"
+  was = each(retired(), distrusted())
+  expect refusal_of_finding(was, was.found(:empty, :working)) is none
+  expect refusal_of_report(was, free()) == rule
+  expect refusal_of_report(was, was.found(:empty, :working, earlier)) == rule
+  expect refusal_of_report(retired(), distrusted()) == rule
+
+  expect refusal_of_finding(free(), free().found(:empty, :broken)) is none
+  expect refusal_of_report(free(), retired()) == rule
+}
+
+test "a stay isn't dropped or begun again, unless a finding ends it" {
+  rule = "a parked bicycle keeps its time"
+  was = parked(1h)
+  expect refusal_of_report(was, was.heard(each(Reading.all), noon)) is none
+  expect refusal_of_finding(was, was.found(each(Sight.all), each(Verdict.all))) is none
+
+  expect refusal_of_report(was, Slot.new()) == rule
+  expect refusal_of_report(was, parked(1m)) == rule
+  expect refusal_of_finding(was, Slot.new().found(:bicycle, :working)) == rule
+
+  // This one arrived at the same time, but has none of the hour.
+  expect refusal_of_report(was, Slot.new().heard(:occupied, earlier - 1h)) == rule
+}
