@@ -1,6 +1,6 @@
 // A row of slots with one controller, which reports on all of them at once.
 import ./health { Answer }
-import ./rack_rules { keeps_stay, waits_for_attendant }
+import ./rack_rules { counts_only_trusted_time, keeps_stay, waits_for_attendant }
 import ./signal { Reading, Signal }
 import ./slot { News, Slot }
 import ./symptoms { Surroundings }
@@ -40,6 +40,16 @@ pub fn Rack.hear(edit self, report: Report, now: Moment) -> Bool fails Refusal {
   claim every i in 0..@slots.size {
     waits_for_attendant((old @slots)[i], @slots[i], now)
       and keeps_stay((old @slots)[i], @slots[i], now)
+      and counts_only_trusted_time((old @slots)[i], @slots[i], now)
+  }
+
+  // A self-test's result only helps the slot that it was sent for.
+  claim every i in 0..@slots.size {
+    if gains_from_test((old @slots)[i], @slots[i]) {
+      report.answers.get(i) is some(answer)
+        and answer.passed
+        and (old @slots)[i].health.pending?.number == answer.number
+    }
   }
 
   if report.readings.size != @slots.size { fail Refusal.wrong_slot_count }
@@ -79,4 +89,9 @@ fn Rack.surroundings(self, readings: [Reading], now: Moment) -> List<Surrounding
 // out every report until they catch up.
 fn Rack.has_newer_than(self, report: Report, now: Moment) -> Bool {
   @measured_at is some(latest) and report.measured_at <= latest <= now + max_skew
+}
+
+spec fn gains_from_test(was: Slot, slot: Slot) -> Bool {
+  (was.health.trust is not :trusted and slot.health.trust is :trusted)
+    or (slot.stay?.confirmed else 0s) > (was.stay?.confirmed else 0s)
 }

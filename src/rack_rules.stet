@@ -44,6 +44,31 @@ pub fn keeps_stay(was: Slot, slot: Slot, now: Moment) -> Bool {
     and (slot.health.trust is not :trusted or counted(slot) >= counted(was))
 }
 
+// A stay gains no more than the time between two readings in a row, at most 90 seconds apart, in
+// which a trusted sensor showed a bicycle. Only a passed self-test confirms any.
+pub fn counts_only_trusted_time(was: Slot, slot: Slot, now: Moment) -> Bool {
+  in_view = match (shows_bicycle_at(was), shows_bicycle_at(slot)) {
+    (some(from), some(to)) if to == now and 0s <= to - from <= 90s => to - from
+    else => 0s
+  }
+
+  has_passed = was.health.trust is :trusted
+    and slot.health.trust is :trusted
+    and was.health.pending is not none
+    and slot.health.pending is none
+    and slot.health.last_result == :passed
+
+  counted(slot) <= counted(was) + in_view and (has_passed or confirmed(slot) <= confirmed(was))
+}
+
+fn shows_bicycle_at(slot: Slot) -> Moment? {
+  if slot.health.trust is :trusted and slot.signal.last is :occupied {
+    slot.signal.heard_at
+  } else {
+    none
+  }
+}
+
 fn finding_at(slot: Slot, now: Moment) -> read Finding? {
   if slot.last_finding is some(finding) and finding.at == now { finding } else { none }
 }

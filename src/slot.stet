@@ -65,6 +65,17 @@ pub fn Slot.hear(edit self, news: News, now: Moment) {
   // A stay gains no more than the time since a trusted sensor last showed the bicycle.
   claim counted(self) <= counted(old self) + time_in_view(old self, news, now)
 
+  // It gains all of that time, and a passed test confirms it, unless the sensor is doubted.
+  claim if @health.trust is :trusted and (old @stay)?.empty_since is none {
+    counted(self) == counted(old self) + time_in_view(old self, news, now)
+      and (not passes(old self, news) or confirmed(self) == counted(self))
+  }
+
+  claim if @health.trust is :trusted and news.reading is :occupied { @stay?.seen_at == now }
+
+  // A day of unconfirmed time always has a test on its way to confirm it.
+  claim if counted(self) - confirmed(self) >= 24h { @health.pending is not none }
+
   // Time is only confirmed when a sensor that's trusted throughout passes its pending test.
   claim if confirmed(self) > confirmed(old self) {
     (old @health).trust is :trusted and @health.trust is :trusted and passes(old self, news)
@@ -77,6 +88,13 @@ pub fn Slot.hear(edit self, news: News, now: Moment) {
       and stay.parked_at == was.parked_at
       and stay.confirmed >= was.confirmed
       and (@health.trust is not :trusted or counted(self) >= counted(old self))
+  }
+
+  // No test runs out of time in a silence, which would cost a stay its unconfirmed time.
+  claim if is_silent(old self, now)
+      and news.answer is none
+      and (old @health).pending is some(test) {
+    @health.pending is not none or test.waited >= 10m
   }
 
   // A bicycle doesn't inherit the time of one that had left.
@@ -198,6 +216,10 @@ spec fn time_in_view(slot: Slot, news: News, now: Moment) -> Duration {
   is_in_view =
     slot.health.trust is :trusted and news.reading is :occupied and 0s <= now - seen_at <= 90s
   if is_in_view { now - seen_at } else { 0s }
+}
+
+spec fn is_silent(slot: Slot, now: Moment) -> Bool {
+  not (slot.signal.heard_at is some(at) and now - at <= 90s)
 }
 
 spec fn passes(slot: Slot, news: News) -> Bool {

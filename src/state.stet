@@ -4,7 +4,9 @@ import json { Json }
 import server/saved_state { Tx }
 import server/store
 import ./rack { Rack }
-import ./rack_rules { all_slots, keeps_slots, keeps_stay, waits_for_attendant }
+import ./rack_rules {
+  all_slots, counts_only_trusted_time, keeps_slots, keeps_stay, waits_for_attendant,
+}
 import ./slot { Slot }
 
 const name_characters = ascii_set_where(c => c is 'a'..='z' | '0'..='9' | '-')
@@ -113,6 +115,19 @@ pub State is saved_state.Stored {
     stays_go_on = all_slot_changes(before, after, (was, slot) => keeps_stay(was, slot, now))
     kept_stays = tx.keeps_rule("a parked bicycle keeps its time", stays_go_on)
     proved require kept_stays
+
+    time_is_earned =
+      all_slot_changes(before, after, (was, slot) => counts_only_trusted_time(was, slot, now))
+    kept_time = tx.keeps_rule("only a trusted sensor's time counts", time_is_earned)
+    proved require kept_time
+
+    // The rules above only see edits, so a rack mustn't begin with anything that they'd refuse.
+    starts_blank = racks.all_changes(before.racks, (_, was, rack) => {
+      was is not none or (rack?.slots.all(slot => slot == Slot.new()) else true)
+    })
+
+    kept_blank = tx.keeps_rule("a new rack has heard nothing", starts_blank)
+    proved require kept_blank
   }
 }
 

@@ -23,9 +23,9 @@ fn retired() -> Slot { free().found(:empty, :broken, earlier) }
 fn distrusted() -> Slot { free().found(:bicycle, :working, earlier) }
 
 // Its bicycle has been watched for `length`, which is whole minutes.
-fn parked(length: Duration) -> Slot {
+fn parked(length: Duration, until: Moment = earlier) -> Slot {
   var slot = Slot.new()
-  for minutes in reverse 0..=length / 1m { slot = slot.heard(:occupied, earlier - 1m * minutes) }
+  for minutes in reverse 0..=length / 1m { slot = slot.heard(:occupied, until - 1m * minutes) }
   slot
 }
 
@@ -34,10 +34,10 @@ fn rack_of(slots: [Slot], measured_at: Moment = earlier) -> Rack {
 }
 
 // The rule that refuses this change to a rack at noon, if one does.
-fn refusal(was: Rack, rack: Rack) -> Text? {
+fn refusal(was: Rack?, rack: Rack) -> Text? {
   var before = State {}
   before.aisles.put("a", Aisle { floor: 0, position: 0, walk_seconds: 0 })
-  before.racks.put("r", was)
+  if was is some(known) { before.racks.put("r", known) }
   var after = copy before, tx = saved_state.fake_tx("", noon)
   after.racks.put("r", rack)
   saved_state.run_rules(before, after, edit tx)
@@ -91,4 +91,36 @@ test "a stay isn't dropped or begun again, unless a finding ends it" {
 
   // This one arrived at the same time, but has none of the hour.
   expect refusal_of_report(was, Slot.new().heard(:occupied, earlier - 1h)) == rule
+}
+
+test "a stay gains no time while its sensor is silent or distrusted, or ahead of the clock" {
+  rule = "only a trusted sensor's time counts"
+  (unseen, watched) = (parked(0m, until: noon - 1h), parked(1h, until: noon))
+  expect refusal_of_report(unseen, unseen.heard(:occupied, noon)) is none
+  expect refusal_of_report(unseen, watched) == rule
+
+  was = parked(1m)
+  expect refusal_of_report(was, was.heard(:occupied, noon + 1s)) == rule
+  expect refusal_of_report(was.heard(:unknown, earlier), was.heard(:occupied, noon)) == rule
+
+  // It's distrusted, and shows a bicycle.
+  doubtful = distrusted().heard(:occupied, earlier)
+  restored = doubtful.found(:bicycle, :working).heard(:occupied, earlier).heard(:occupied, noon)
+  expect refusal_of_report(doubtful, restored) == rule
+}
+
+test "time is only confirmed by a test that was pending" {
+  was = parked(24h)
+  confirmed = was.heard(:occupied, noon, Answer { number: 1, passed: true })
+  expect confirmed.stay?.confirmed == 24h + 1s and refusal_of_report(was, confirmed) is none
+
+  // A finding has called the test off.
+  untested = was.found(:bicycle, :working, earlier)
+  expect refusal_of_report(untested, confirmed) == "only a trusted sensor's time counts"
+}
+
+test "a new rack has no readings, bicycles or findings" {
+  expect refusal(none, Rack("a", 0, 2)) is none
+  slot = each(free(), parked(1h), retired())
+  expect refusal(none, rack_of([Slot.new(), slot])) == "a new rack has heard nothing"
 }
