@@ -10,6 +10,7 @@ import server/saved_state
 import ./access
 import ./key_routes
 import ./layout
+import ./policy { Policy }
 import ./reports
 import ./rounds
 import ./sign_routes
@@ -29,8 +30,7 @@ fn main() {
   host = settings.host("HOST") else "127.0.0.1"
   port = settings.port("PORT") else 8080
   admins = config.tokens_from_env("ADMIN_TOKENS")
-  overstay_days = settings.int("OVERSTAY_DAYS", 1, 365) else 14
-  policy = rounds.Policy { overstay: 24h * overstay_days }
+  policy = Policy.from_settings()
   http_config = http.Config { max_body: 65_536 }
 
   // Check the settings first, since opening the data may upgrade it, and that can't be undone.

@@ -327,6 +327,29 @@ test "of two slots that show a bicycle past the limit, only the one that passes 
   })
 }
 
+test "a bicycle is overdue after the operator's number of days, or 14, and not a day sooner" {
+  set_time_limit(5m)
+  token_setting = "ADMIN_TOKENS=boss:{admin_token}"
+  (limit, chosen) = each((2, true), (14, false))
+  variables: List<Text> = if chosen {
+    [token_setting, "OVERSTAY_DAYS={limit}"]
+  } else {
+    [token_setting]
+  }
+
+  scenarios.run(main, settings: variables, () => {
+    _ = put_aisle("a")
+    controller = add_rack("r", "a", 1)
+    for days in 1..=limit {
+      controller.report_for_a_day("B")
+      _ = controller.answer("B", slot: 1, test: days, passed: true)
+      expect admin().get("/racks/r").int_at("slots.0.bicycle.confirmed_seconds") / 86_400 == days
+      expect slot_field("r", 1, "bicycle.is_overdue") == "{days == limit}"
+      expect admin().get("/route").contains("overdue") == (days == limit)
+    }
+  })
+}
+
 fn send_finding(client: TestClient, rack: Str, slot: Int, saw: Str, sensor: Str) -> Reply {
   body = json.object().put("saw", saw).put("sensor", sensor).finish()
   client.post("/racks/{rack}/slots/{slot}/findings", body)

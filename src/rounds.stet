@@ -6,13 +6,11 @@ import server/http { Request, Response }
 import server/verbs { Verbs }
 import ./access { Attendant }
 import ./health { Fault, Health, TestResult, Trust }
+import ./policy { Policy }
 import ./route { Stop }
 import ./signal { Reading }
 import ./slot { Finding, Outcome, Sight, Slot, Verdict }
 import ./state { Floor, Name, SlotNumber, database }
-
-// `overstay` is how much confirmed time makes a bicycle overdue.
-pub data Policy { overstay: Duration }
 
 pub fn add_routes(edit router: http.Router<Text>) {
   router.read("GET /route", show_route)
@@ -33,7 +31,7 @@ fn show_route(_: Attendant, request: Request, wanted: Wanted) -> Route {
       floors = [only]
     }
 
-    Route { stops: floors.flat_map(floor => route.floor_route(state, floor, policy.overstay, now)) }
+    Route { stops: floors.flat_map(floor => route.floor_route(state, floor, policy, now)) }
   })
 }
 
@@ -58,6 +56,8 @@ data SlotView is Json {
 data RackView is Json { rack: Text, aisle: Text, slots: List<SlotView> }
 
 fn view_of(index: Size, slot: Slot, policy: Policy, now: Moment) -> SlotView {
+  claim (result.bicycle?.is_overdue else false) == slot.is_overdue(policy.overstay, now)
+
   SlotView {
     slot: index + 1,
     reading: slot.signal.reading(now),

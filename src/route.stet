@@ -1,6 +1,7 @@
 // An attendant's route past the slots that need a look.
 import json { Json }
 import ./health { Fault }
+import ./policy { Policy }
 import ./rack { Rack }
 import ./slot { Slot }
 import ./state { State }
@@ -13,14 +14,17 @@ pub data Stop { floor: Int, aisle: Text, rack: Text, is_silent: Bool, slots: Lis
 pub Stop is Json
 
 // Walks up one aisle and back down the next that has a stop, so that none is walked twice.
-pub fn floor_route(state: State, floor: Int, overstay: Duration, now: Moment) -> List<Stop> {
+pub fn floor_route(state: State, floor: Int, policy: Policy, now: Moment) -> List<Stop> {
+  // No attendant is sent to remove a bicycle that isn't overdue.
+  claim every stop in result { names_only_overdue(state, stop, policy, now) }
+
   var route = List<Stop>(), is_coming_back = false
   for (aisle, _) in state.aisles_on(floor) {
     var stops = List<Stop>()
     for (name, rack) in state.racks_in(aisle) {
       is_silent = is_all_silent(rack, now)
       slots =
-        errands(rack, overstay, now).filter(errand => not (is_silent and errand.reason is :silent))
+        errands(rack, policy, now).filter(errand => not (is_silent and errand.reason is :silent))
       if is_silent or not slots.is_empty() {
         stops.push(Stop { floor, aisle, rack: name, is_silent, slots })
       }
@@ -44,21 +48,35 @@ fn is_all_silent(rack: Rack, now: Moment) -> Bool {
     and rack.slots.all(slot => slot.signal.reading(now) is :unknown)
 }
 
-fn errands(rack: Rack, overstay: Duration, now: Moment) -> List<Errand> {
+fn errands(rack: Rack, policy: Policy, now: Moment) -> List<Errand> {
+  claim every errand in result { is_due(rack, errand, policy, now) }
+
   var found = List<Errand>()
   for index, slot in rack.slots {
-    if errand_at(index + 1, slot, overstay, now) is some(errand) { found.push(errand) }
+    if errand_at(index + 1, slot, policy, now) is some(errand) { found.push(errand) }
   }
 
   found
 }
 
-fn errand_at(number: Int, slot: Slot, overstay: Duration, now: Moment) -> Errand? {
+fn errand_at(number: Int, slot: Slot, policy: Policy, now: Moment) -> Errand? {
+  claim (result?.reason == :overdue) == slot.is_overdue(policy.overstay, now)
+
   match slot.health.trust {
     :retired => none
     :doubted(fault) | :distrusted(fault) => Errand { slot: number, reason: :doubtful, fault }
     :trusted if slot.signal.reading(now) is :unknown => Errand { slot: number, reason: :silent }
-    :trusted if slot.is_overdue(overstay, now) => Errand { slot: number, reason: :overdue }
+    :trusted if slot.is_overdue(policy.overstay, now) => Errand { slot: number, reason: :overdue }
     :trusted => none
   }
+}
+
+spec fn names_only_overdue(state: State, stop: Stop, policy: Policy, now: Moment) -> Bool {
+  state.racks.row(stop.rack) is some(rack)
+    and every errand in stop.slots { is_due(rack, errand, policy, now) }
+}
+
+spec fn is_due(rack: Rack, errand: Errand, policy: Policy, now: Moment) -> Bool {
+  errand.reason is not :overdue
+    or (rack.slots.get(errand.slot - 1) is some(slot) and slot.is_overdue(policy.overstay, now))
 }

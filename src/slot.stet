@@ -51,6 +51,7 @@ pub fn Slot.was_taken_within(self, span: Duration, now: Moment) -> Bool {
 
 pub fn Slot.is_overdue(self, limit: Duration, now: Moment) -> Bool {
   claim if result { confirmed(self) >= limit }
+  claim result == (shows_bicycle(self, now) and confirmed(self) >= limit)
 
   stay = @stay else return false
   @health.is_trusted() and @signal.reading(now) is :occupied and stay.confirmed >= limit
@@ -220,6 +221,10 @@ spec fn time_in_view(slot: Slot, news: News, now: Moment) -> Duration {
 
 spec fn is_silent(slot: Slot, now: Moment) -> Bool {
   not (slot.signal.heard_at is some(at) and now - at <= 90s)
+}
+
+spec fn shows_bicycle(slot: Slot, now: Moment) -> Bool {
+  slot.stay is not none and slot.health.trust is :trusted and slot.signal.reading(now) is :occupied
 }
 
 spec fn passes(slot: Slot, news: News) -> Bool {

@@ -73,6 +73,8 @@ pub fn State.aisles_on(self, floor: Int) -> List<(Text, Aisle)> {
 }
 
 pub fn State.racks_in(self, aisle: Str) -> List<(Text, Rack)> {
+  claim every (name, rack) in result { @racks.row(name) == rack and rack.aisle == aisle }
+
   var racks = @racks.all_with_key(it => it.aisle, aisle).to_list()
   racks.sort_by(((_, rack)) => rack.position)
   racks
