@@ -9,4 +9,7 @@ limits src/main.stet
   // Only an attendant's finding restores or retires a sensor, and only a report is heard.
   only src/rounds may use src/slot.Slot.inspect
   only src/reports may use src/rack.Rack.hear
+  // Every sign is made by code that's proved to count the whole of its aisle or floor.
+  only src/tally may use src/sign.AisleSign.new, src/sign.FloorSign.new, src/sign.GarageSign.new
+  // No change is left out of the proofs of `State.rules`.
   nobody may use saved_state.Tx.skip_proof

@@ -26,16 +26,25 @@ pub FloorSign is Json
 pub GarageSign is Json
 
 // The slots that a sign may offer, worded apart from the code that counts them.
-spec fn may_be_offered(slot: Slot, now: Moment) -> Bool {
+pub spec fn may_be_offered(slot: Slot, now: Moment) -> Bool {
   slot.health.trust is :trusted
     and slot.signal.last is :empty
     and slot.signal.heard_at is some(at)
     and -5s <= now - at <= 90s
 }
 
+pub spec fn was_just_taken(slot: Slot, walk: Duration, now: Moment) -> Bool {
+  slot.health.trust is :trusted
+    and slot.stay is some(stay)
+    and stay.was_seen_arriving
+    and -walk < now - stay.parked_at < walk
+}
+
 // At a steady flow, as many people are on their way as have parked in the time that the walk takes.
 pub fn AisleSign.new(aisle: Str, slots: [Slot], walk: Duration, now: Moment) -> AisleSign {
   claim result.free == slots.count(slot => may_be_offered(slot, now))
+  claim result.walking == slots.count(slot => was_just_taken(slot, walk, now))
+  claim result.aisle == aisle
 
   free = slots.count(slot => slot.is_free(now))
   walking = slots.count(slot => slot.was_taken_within(walk, now))

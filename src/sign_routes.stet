@@ -4,7 +4,8 @@ import json { Json }
 import server/http { Anyone, Request, Response }
 import server/verbs { Verbs }
 import ./sign { AisleSign, FloorSign, GarageSign }
-import ./state { Aisle, Floor, Name, State, database }
+import ./state { Floor, Name, database }
+import ./tally { aisle_sign, floor_sign, garage_sign }
 
 pub fn add_routes(edit router: http.Router<Text>) {
   router.read("GET /signs", show_garage)
@@ -13,11 +14,17 @@ pub fn add_routes(edit router: http.Router<Text>) {
 }
 
 fn show_garage(_: Anyone, request: Request) -> Response {
+  claim before garage_sign(_, at) { Clock.now returned at }
+  claim before uncached<GarageSign>(sign) { garage_sign returned sign }
+
   now = Clock.now()
   uncached(database.read(request, state => garage_sign(state, now)))
 }
 
 fn show_floor(_: Anyone, request: Request, floor: Floor) -> Response {
+  claim before floor_sign(_, asked, at) { asked == floor and Clock.now returned at }
+  claim before uncached<FloorSign>(shown) { floor_sign returned shown }
+
   now = Clock.now()
   sign = database.read(request, state => floor_sign(state, floor, now))
   if sign.aisles.is_empty() { fail error.not_found() }
@@ -25,6 +32,12 @@ fn show_floor(_: Anyone, request: Request, floor: Floor) -> Response {
 }
 
 fn show_aisle(_: Anyone, request: Request, name: Name) -> Response {
+  claim before aisle_sign(state, asked, aisle, at) {
+    asked == name and state.aisles.row(name) == aisle and Clock.now returned at
+  }
+
+  claim before uncached<AisleSign>(shown) { aisle_sign returned shown }
+
   now = Clock.now()
   sign = database.read(request, state => {
     aisle_sign(state, name, error.found(state.aisles.get(name)), now)
@@ -36,20 +49,4 @@ fn show_aisle(_: Anyone, request: Request, name: Name) -> Response {
 // A cached count could offer slots whose sensors have since gone silent.
 fn uncached<T: Json>(sign: T) -> Response {
   http.json_of(200, sign).header("cache-control", "no-store")
-}
-
-fn garage_sign(state: State, now: Moment) -> GarageSign {
-  GarageSign(state.floors().map(floor => floor_sign(state, floor, now)))
-}
-
-fn floor_sign(state: State, floor: Int, now: Moment) -> FloorSign {
-  FloorSign(
-    floor,
-    state.aisles_on(floor).map(((name, aisle)) => aisle_sign(state, name, aisle, now)),
-  )
-}
-
-fn aisle_sign(state: State, name: Str, aisle: Aisle, now: Moment) -> AisleSign {
-  slots = state.racks_in(name).flat_map(((_, rack)) => rack.slots)
-  AisleSign(name, slots, Duration.from_seconds(aisle.walk_seconds), now)
 }

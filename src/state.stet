@@ -57,25 +57,47 @@ pub const database = saved_state.Database<State>.new()
 
 // These lists are in walking order. Ties go by name.
 pub fn State.ordered_aisles(self) -> List<(Text, Aisle)> {
+  claim is_permutation(result, @aisles.entries())
+  claim every j in 0..result.size {
+    every i in 0..j { result[i].1.floor <= result[j].1.floor }
+  }
+
   var aisles = @aisles.all().to_list()
   aisles.sort_by(((_, aisle)) => (aisle.floor, aisle.position))
   aisles
 }
 
 pub fn State.floors(self) -> List<Int> {
+  claim every j in 0..result.size {
+    every i in 0..j { result[i] < result[j] }
+  }
+
+  claim every (_, aisle) in @aisles.entries() { result.has(aisle.floor) }
+
   var floors = @ordered_aisles().map(((_, aisle)) => Int(aisle.floor))
   floors.dedup()
   floors
 }
 
 pub fn State.aisles_on(self, floor: Int) -> List<(Text, Aisle)> {
+  claim is_permutation(result, @aisles.entries().filter(((_, aisle)) => aisle.floor == floor))
+
   @ordered_aisles().filter(((_, aisle)) => aisle.floor == floor)
 }
 
 pub fn State.racks_in(self, aisle: Str) -> List<(Text, Rack)> {
   claim every (name, rack) in result { @racks.row(name) == rack and rack.aisle == aisle }
+  claim is_permutation(result, @racks.entries().filter(((_, rack)) => rack.aisle == aisle))
 
   var racks = @racks.all_with_key(it => it.aisle, aisle).to_list()
+  spec wanted = @racks.entries().filter(((_, rack)) => rack.aisle == aisle)
+  prove racks.all_distinct(row => row.0)
+  prove wanted.all_distinct(row => row.0)
+  prove every row in racks { wanted.has(row) }
+  prove every row in wanted { @racks.rows_with(it => it.aisle, aisle).has(row.0) }
+  prove every row in wanted { racks.map(each => each.0).has(row.0) }
+  prove every row in wanted { racks.has(row) }
+  proof same_rows(racks, wanted)
   racks.sort_by(((_, rack)) => rack.position)
   racks
 }
@@ -143,4 +165,15 @@ inline fn all_edited_racks(before: State, after: State, rule: fn(Rack, Rack) -> 
 
 inline fn all_slot_changes(before: State, after: State, rule: fn(Slot, Slot) -> Bool) -> Bool {
   all_edited_racks(before, after, (was, rack) => all_slots(was, rack, rule))
+}
+
+// Two lists with the same rows, and no name twice, differ only in their order.
+proof fn same_rows(a: [(Text, Rack)], b: [(Text, Rack)]) {
+  require a.all_distinct(row => row.0), b.all_distinct(row => row.0)
+  require every row in a { b.has(row) }
+  require every row in b { a.has(row) }
+  claim is_permutation(a, b)
+
+  prove every row in a { a.count_of(row) == 1 }
+  prove every row in b { b.count_of(row) == 1 }
 }
