@@ -4,6 +4,7 @@ import error
 import server/auth
 import server/config
 import server/http
+import server/saved_state { Tx }
 import server/verbs
 import ./state { Role, database }
 
@@ -36,6 +37,13 @@ pub Controller is verbs.Caller<Text> {
     Controller { caller: by, rack: given.name }
   }
 }
+
+// The same two tests for `State.rules`, which asks them of whoever made a change.
+pub fn is_by_controller(tx: Tx, rack: Str) -> Bool {
+  tx.role == controller_rank and tx.user_id == caller_id(:controller, rack)
+}
+
+pub fn is_by_staff(tx: Tx) -> Bool { tx.role >= attendant_rank }
 
 // The role is part of the id, so that an attendant and a rack can have the same name.
 fn caller_id(role: Role, name: Str) -> Text { "{role.name}:{name}" }

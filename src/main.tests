@@ -5,7 +5,7 @@ import server/access_test { Customer }
 import server/request_search
 import server/scenarios {
   Reply, TestClient, anonymous, as_user, checkpoint, count_writes_containing, kill, move_clock,
-  power_loss, start, wait,
+  power_loss, start, wait, write,
 }
 
 with scenarios
@@ -180,6 +180,27 @@ test "only a rack's own controller reports for it" {
     expect Controller { rack: "r", client: anonymous() }.report(".").status() == 401
     expect own.client.get("/racks/r").status() == 403
     expect slot_field("r", 1, "reading") == "unknown"
+  })
+}
+
+test "a report can't land on the rack that replaces its own" {
+  with_server(() => {
+    _ = put_aisle("a")
+    _ = put_rack("r", "a", 1)
+    body = report_body(".").finish()
+
+    // The request is signed in when its headers come, and its body only comes later.
+    head = "POST /racks/r/reports HTTP/1.1\r\nhost: localhost\r\ncontent-type: application/json\r\n"
+    key = admin().post("/keys/controller/r", "").text_at("key")
+    _ = write(
+      "slow",
+      "{head}authorization: Bearer {key}\r\ncontent-length: {body.size}\r\n\r\n",
+      1s,
+    )
+    expect admin().delete("/racks/r").status() == 204 and put_rack("r", "a", 1).status() == 201
+
+    expect write("slow", body, 1s)[0].status() == 401
+    expect spaces("") == 0
   })
 }
 

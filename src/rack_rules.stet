@@ -61,6 +61,19 @@ pub fn counts_only_trusted_time(was: Slot, slot: Slot, now: Moment) -> Bool {
   counted(slot) <= counted(was) + in_view and (has_passed or confirmed(slot) <= confirmed(was))
 }
 
+// Whether the change holds anything that only a report can say.
+pub fn has_news(was: Rack, rack: Rack) -> Bool {
+  rack.measured_at != was.measured_at
+    or not all_slots(was, rack, (before, slot) => slot.signal == before.signal)
+}
+
+// Whether the change holds anything that only an attendant can say.
+pub fn is_ruled_on(was: Slot, slot: Slot) -> Bool {
+  slot.last_finding != was.last_finding
+    or (slot.health.trust != was.health.trust
+      and (slot.health.trust is :retired or was.health.trust is :retired | :distrusted(_)))
+}
+
 fn shows_bicycle_at(slot: Slot) -> Moment? {
   if slot.health.trust is :trusted and slot.signal.last is :occupied {
     slot.signal.heard_at

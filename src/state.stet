@@ -3,9 +3,11 @@ import error
 import json { Json }
 import server/saved_state { Tx }
 import server/store
+import ./access
 import ./rack { Rack }
 import ./rack_rules {
-  all_slots, counts_only_trusted_time, keeps_slots, keeps_stay, waits_for_attendant,
+  all_slots, counts_only_trusted_time, has_news, is_ruled_on, keeps_slots, keeps_stay,
+  waits_for_attendant,
 }
 import ./slot { Slot }
 
@@ -127,7 +129,7 @@ pub State is saved_state.Stored {
     tx.guard_rule("key quota", keys.size() <= 2_000, message: "A garage has at most 2,000 keys.")
 
     now: Moment = tx.now
-    slots_stay = all_edited_racks(before, after, (was, rack) => keeps_slots(was, rack, now))
+    slots_stay = all_edited_racks(before, after, (_, was, rack) => keeps_slots(was, rack, now))
     kept_slots = tx.keeps_rule("only a report or a finding changes a slot", slots_stay)
     proved require kept_slots
 
@@ -152,19 +154,30 @@ pub State is saved_state.Stored {
 
     kept_blank = tx.keeps_rule("a new rack has heard nothing", starts_blank)
     proved require kept_blank
+
+    // A proof doesn't know who a route's caller is, so these two are only checked.
+    by_controller = all_edited_racks(before, after, (name, was, rack) => {
+      access.is_by_controller(tx, name) or not has_news(was, rack)
+    })
+
+    tx.guard_rule("only a rack's own controller reports for it", by_controller)
+
+    by_staff = access.is_by_staff(tx)
+      or all_slot_changes(before, after, (was, slot) => not is_ruled_on(was, slot))
+    tx.guard_rule("only staff restore or retire a sensor", by_staff)
   }
 }
 
 // Whether `rule` is true of each rack that was edited. Those added or removed are left out.
-inline fn all_edited_racks(before: State, after: State, rule: fn(Rack, Rack) -> Bool) -> Bool {
-  after.racks.all_changes(before.racks, (_, old_rack, new_rack) => {
+inline fn all_edited_racks(before: State, after: State, rule: fn(Str, Rack, Rack) -> Bool) -> Bool {
+  after.racks.all_changes(before.racks, (name, old_rack, new_rack) => {
     (some(was), some(rack)) = (old_rack, new_rack) else return true
-    rule(was, rack)
+    rule(name, was, rack)
   })
 }
 
 inline fn all_slot_changes(before: State, after: State, rule: fn(Slot, Slot) -> Bool) -> Bool {
-  all_edited_racks(before, after, (was, rack) => all_slots(was, rack, rule))
+  all_edited_racks(before, after, (_, was, rack) => all_slots(was, rack, rule))
 }
 
 // Two lists with the same rows, and no name twice, differ only in their order.

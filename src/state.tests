@@ -33,23 +33,31 @@ fn rack_of(slots: [Slot], measured_at: Moment = earlier) -> Rack {
   Rack { aisle: "a", position: 0, slots, measured_at }
 }
 
-// The rule that refuses this change to a rack at noon, if one does.
-fn refusal(was: Rack?, rack: Rack) -> Text? {
+table Author       | id: Str        | role: Int {
+  controller       | "controller:r" | 0
+  other_controller | "controller:s" | 0
+  attendant        | "attendant:r"  | 1
+  admin            | "boss"         | 2
+  nobody           | ""             | 0
+}
+
+// The rule that refuses this change to the rack "r" at noon, if one does.
+fn refusal(was: Rack?, rack: Rack, by: Author = :admin) -> Text? {
   var before = State {}
   before.aisles.put("a", Aisle { floor: 0, position: 0, walk_seconds: 0 })
   if was is some(known) { before.racks.put("r", known) }
-  var after = copy before, tx = saved_state.fake_tx("", noon)
+  var after = copy before, tx = saved_state.fake_tx(by.id, noon, by.role)
   after.racks.put("r", rack)
   saved_state.run_rules(before, after, edit tx)
   (tx.broken_rule?.text()).map(line => copy Str(line))
 }
 
 fn refusal_of_report(was: Slot, slot: Slot) -> Text? {
-  refusal(rack_of([free(), was]), rack_of([free(), slot], noon))
+  refusal(rack_of([free(), was]), rack_of([free(), slot], noon), :controller)
 }
 
 fn refusal_of_finding(was: Slot, slot: Slot) -> Text? {
-  refusal(rack_of([free(), was]), rack_of([free(), slot]))
+  refusal(rack_of([free(), was]), rack_of([free(), slot]), :attendant)
 }
 
 test "a rack may move, but not be replaced, resized or shuffled" {
@@ -123,4 +131,22 @@ test "a new rack has no readings, bicycles or findings" {
   expect refusal(none, Rack("a", 0, 2)) is none
   slot = each(free(), parked(1h), retired())
   expect refusal(none, rack_of([Slot.new(), slot])) == "a new rack has heard nothing"
+}
+
+test "a report is saved only for the rack's own controller" {
+  by = each(Author.all)
+  refused = refusal(rack_of([free()]), rack_of([free().heard(:occupied, noon)], noon), by)
+  expect refused
+    == if by is :controller { none } else { "only a rack's own controller reports for it" }
+}
+
+test "a finding is saved only for staff, and can't carry a reading" {
+  (by, was) = (each(Author.all), each(free(), distrusted(), retired()))
+  slot = was.found(:empty, each(Verdict.all))
+  refused = refusal(rack_of([was]), rack_of([slot]), by)
+  expect refused
+    == if by is :attendant | :admin { none } else { "only staff restore or retire a sensor" }
+
+  expect refusal_of_finding(was, slot.heard(:empty, noon))
+    == "only a rack's own controller reports for it"
 }
