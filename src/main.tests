@@ -131,14 +131,14 @@ fn add_rack(name: Str, aisle: Str, slots: Int, position: Int = 0) -> Controller 
 data Controller { rack: Text, client: TestClient }
 
 // A picture has `.` for an empty slot, `B` for a bicycle and `?` for no reading.
-fn report_body(picture: Str) -> json.Writer {
+fn report_body(picture: Str, skew: Duration = 0s) -> json.Writer {
   readings = picture.bytes.map(c => match c {
     '.' => "empty"
     'B' => "occupied"
     else => "unknown"
   })
 
-  json.object().put("measured_at", Moment.from_ms(checkpoint().at)).put("readings", readings)
+  json.object().put("measured_at", Moment.from_ms(checkpoint().at) + skew).put("readings", readings)
 }
 
 fn Controller.send(self, body: Str) -> Reply { @client.post("/racks/{@rack}/reports", body) }
@@ -510,6 +510,53 @@ test "no role can use a route that isn't for it" {
   ])
 }
 
+// The search makes up no times, and a copy of a report is only heard if it's newer than its rack's
+// last. So it's first shown reports from a clock that's fast, on a rack that's then replaced. The
+// one that it gets has heard a slow clock, and has bicycles, doubts and a pending test.
+fn set_up_busy_garage(name: Str) -> Customer {
+  _ = put_aisle(name)
+  rehearsal = add_rack(name, name, 4)
+  for i, picture in ["BB..", ".B..", "?B?.", "B.B.", "BBBB", "...."] {
+    outcome = TestOutcome { slot: 1, test: 1, passed: i % 2 == 0 }
+    _ = rehearsal.send(
+      report_body(picture, skew: 9s + 1s * i).put("self_tests", [outcome]).finish()
+    )
+  }
+
+  _ = admin().delete("/racks/{name}")
+  (controller, attendant) = (add_rack(name, name, 4), with_new_key("attendant", name))
+  for picture in ["BB..", ".B..", "BB..", ".B..", "BB..", ".B..", "BB.."] {
+    _ = controller.send(report_body(picture, skew: -10s).finish())
+  }
+
+  _ = send_finding(attendant, name, 2, "bicycle", "working")
+  _ = send_finding(attendant, name, 3, "bicycle", "working")
+  _ = send_finding(attendant, name, 4, "empty", "broken")
+  expect List.filled_by(4, i => slot_field(name, i + 1, "sensor.state"))
+    == ["doubted", "trusted", "distrusted", "retired"]
+  Customer { people: [controller.client, attendant] }
+}
+
+fn set_up_with_admin(name: Str) -> Customer {
+  garage = set_up_busy_garage(name)
+  _ = put_rack(name, name, 4, position: 1)
+  _ = put_aisle("{name}-spare")
+  _ = admin().delete("/aisles/{name}-spare")
+  Customer { people: [admin()] + garage.people }
+}
+
 test "no sequence of requests breaks a rule or gets a 500" (seed: request_search.Seed) {
-  request_search.run(with_server, seed, set_up_customer)
+  request_search.run(with_server, seed, set_up_with_admin)
+}
+
+// An admin soon removes the rack or replaces its key, so few reports get through beside one.
+test "no sequence of reports and findings breaks a rule or gets a 500" (seed: request_search.Seed) {
+  request_search.run(with_server, seed, set_up_busy_garage, except: [
+    "PUT /aisles/:name",
+    "DELETE /aisles/:name",
+    "PUT /racks/:name",
+    "DELETE /racks/:name",
+    "POST /keys/:role/:name",
+    "DELETE /keys/:role/:name",
+  ])
 }
