@@ -311,6 +311,11 @@ test "a flickering slot is off the sign until it passes a self-test, even across
     kill()
     start([])
     expect controller.report("..").json_at("self_tests") == `[{"slot":1,"test":1}]`
+    twice = [
+      TestOutcome { slot: 1, test: 1, passed: false },
+      TestOutcome { slot: 1, test: 1, passed: true },
+    ]
+    expect controller.send(report_body("..").put("self_tests", twice).finish()).status() == 422
     expect controller.answer("..", slot: 3, test: 1, passed: true).status() == 422
     expect spaces("") == 1
 

@@ -26,6 +26,12 @@ data Order { slot: Int, test: Int }
 data Receipt is Json { accepted: Bool, self_tests: List<Order> }
 
 fn report(controller: Controller, request: Request, sent: SentReport) -> Response {
+  claim before Rack.hear(_, given, _) {
+    given.readings == sent.readings and any answers_in(read_from) returned answers {
+      read_from == sent and identical(answers, given.answers)
+    }
+  }
+
   heard = Report {
     measured_at: sent.measured_at,
     readings: sent.readings,
@@ -44,6 +50,15 @@ fn report(controller: Controller, request: Request, sent: SentReport) -> Respons
 }
 
 fn answers_in(sent: SentReport) -> Map<Int, Answer> {
+  // No result is made up, or given to another slot than the one that it names.
+  claim if succeeds {
+    every index, answer in result {
+      sent.self_tests.any(
+        it => it.slot == index + 1 and it.test == answer.number and it.passed == answer.passed
+      )
+    }
+  }
+
   var answers = Map<Int, Answer>()
   for outcome in sent.self_tests {
     index = outcome.slot - 1

@@ -108,6 +108,8 @@ fn add_finding(
   number: SlotNumber,
   sent: SentFinding,
 ) -> Response {
+  claim before Slot.inspect(_, given, _) { given.saw == sent.saw and given.sensor == sent.sensor }
+
   policy = settings.Given<Policy>.get()
   database.write(request, attendant.caller, (state, tx) => {
     var rack = error.found(state.racks.get(name))
