@@ -72,7 +72,6 @@ proof fn counted_by_rack(racks: [(Text, Rack)], stored: [(Text, Rack)], test: fn
     == stored.sum(((_, rack)) => rack.slots.count(test))
 
   counts_add_up(racks, test)
-  permutation_sum(racks, stored, ((_, rack)) => rack.slots.count(test))
 }
 
 proof fn counts_add_up(racks: [(Text, Rack)], test: fn(Slot) -> Bool) {
@@ -82,8 +81,5 @@ proof fn counts_add_up(racks: [(Text, Rack)], test: fn(Slot) -> Bool) {
   if racks.last() is some(last) {
     rest = racks[..racks.size - 1]
     counts_add_up(rest, test)
-    prove identical(racks, rest + [last])
-    flat_map_join(rest, [last], ((_, rack)) => rack.slots)
-    count_join(rest.flat_map(((_, rack)) => rack.slots), last.1.slots, test)
   }
 }
