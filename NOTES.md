@@ -8,6 +8,7 @@ SPEC.md is a brief, so these were decided here. The owner may want them otherwis
 3. **From when was a faulty sensor untrustworthy?** It may have been wrong long before it was caught. So parked time only counts once a later self-test has passed, and a doubt throws away whatever wasn't confirmed yet.
 4. **How long may a bicycle stay?** 14 days, unless the operator sets another number.
 5. **How does a self-test reach a sensor?** In the reply to its controller's report, so the service never has to call a controller.
+6. **May a reading count again after the server's clock is set back?** Its age is told by that clock. So if no report replaces it, it's silent while it lies in the future, and is believed for 95 seconds once the clock catches up. Rule 1 relies on a clock that isn't set back.
 
 ## What must always hold
 1. A sign never offers me a slot whose sensor is silent or distrusted.

@@ -54,13 +54,32 @@ Bodies are JSON, and keys are bearer tokens. An admin may do all that an attenda
 A repeated or overtaken report gets `"accepted": false`, and one that's out of time gets 422. Neither changes anything.
 
 ## What's proved, and what's tested
-Proved, for every input:
-- Of the slots that it's given, an aisle's sign counts as free exactly those whose sensor is trusted, reads empty and was heard in the last 90 seconds. It never shows more than that, or less than 0. Gathering an aisle's slots and estimating its walkers are only tested.
-- A floor's count is the sum of the aisles listed with it, and the garage's is the sum of its floors. That those lists are complete is only tested.
-- A bicycle's time grows only between two reports, at most 90 seconds apart, in which a sensor that stayed trusted showed it. That time is confirmed only when the sensor passes a self-test with no doubt in between, and a bicycle is overdue only on confirmed time. That time does add up until it's overdue is only tested.
-- Unless its slot has read empty, no gap between reports changes when a bicycle arrived or takes away its confirmed time. It keeps the rest too, as long as its sensor is trusted.
-- A report never restores a sensor that's retired or waiting for an attendant. A finding restores one only if the attendant calls it working, and it reads what they see.
+The numbers are those of the rules in NOTES.md. The proofs take the store's word for how its tables and indexes behave, and take the server's clock as the time.
 
-Only tested: passing each test result and finding to the right slot, which sensors get doubted, when tests are ordered, the route, who may call what, and that data survives crashes and power cuts. test/largest.stet runs the largest garage, of 64,000 slots.
+**Proved of the signs (1, 2),** from the stored data to the sign that each route hands to the JSON writer:
+- An aisle's sign counts each slot of each of its racks once, and no others. It counts as free exactly those whose sensor is trusted, reads empty and was heard in the last 90 seconds. It shows that less its walkers, and never below 0.
+- Its walkers are the bicycles that trusted sensors saw arrive within one walk's time. Telling an arrival from a bicycle that was already there is only tested.
+- A floor's sign lists each of its aisles once, with that aisle's own count, and shows their sum. The garage's does the same for its floors.
 
-Checked on every change: that each rack is in an aisle, and the quotas.
+**Proved of every change that any route saves,** and also checked as it's saved. These hold from when a rack is added until an admin removes it, which forgets all about it.
+- A new rack has heard nothing. After that, only a report or a finding changes a slot, so moving a rack doesn't.
+- (3) A bicycle's time grows by no more than the time between two readings in a row, at most 90 seconds apart, in which a trusted sensor showed it. It's confirmed only when a trusted sensor's pending self-test ends in a pass.
+- (4) Until its slot reads empty, or a finding says that it's empty or its sensor is broken, a bicycle keeps its time of arrival and its confirmed time. It keeps the rest too, as long as its sensor is trusted.
+- (5) A sensor that's retired or waiting for an attendant comes back only with a finding that calls it working. It's retired only by one that calls it broken.
+
+**Proved of reports, findings and the limit:**
+- Each slot hears its own reading, and only gains from a passing result that names it and its pending test.
+- While a sensor stays trusted and shows a bicycle, all the time between such readings counts. A day of it orders a test, and a pass confirms it. A doubt drops what isn't confirmed, and no test runs out of time during a silence.
+- A finding restores a sensor exactly if it's called working, is heard, and reads what the attendant saw. Seeing a bicycle at a silent sensor, and calling it working, changes neither the stay nor the sensor's state.
+- The limit is `OVERSTAY_DAYS` days of 24 hours, or 14. A bicycle is overdue exactly if its confirmed time has reached that and a trusted sensor shows it now. A slot's view says so, and the route calls no other bicycle overdue.
+
+**Checked on every change, and not proved:** that a report is from the rack's own controller and a finding is from staff (6), that each rack is in an aisle, and the quotas.
+
+**Only tested:**
+- Which sensors get doubted, and the tests that are ordered for a doubt or an unchanging sensor.
+- That a route applies a report or a finding to the rack and slot in its path, with the present time, and loses no result. That a rack's view and the attendants' route use the present time, and that the view numbers its slots rightly.
+- The attendants' route's order, and that it leaves nothing out.
+- Signing in, who may call what, and the JSON that's read and written.
+- That data survives crashes and power cuts.
+
+Generated histories compare the server's replies with a plain model, and two searches send it generated requests in a garage with bicycles, doubts and pending tests. test/largest.stet runs the largest garage, of 64,000 slots.
