@@ -36,7 +36,11 @@ pub type Slot {
 
 pub Slot is store.Row
 
-pub fn Slot.new() -> Slot { Slot {} }
+pub fn Slot.new() -> Slot {
+  claim result.signal.heard_at is none and result.stay is none
+
+  Slot {}
+}
 
 pub fn Slot.is_free(self, now: Moment) -> Bool {
   @health.is_trusted() and @signal.reading(now) is :empty
