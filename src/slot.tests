@@ -202,6 +202,19 @@ test "a flicker loses only unconfirmed time, even if it comes with a passed test
   expect bench.stay().unconfirmed == 0s
 }
 
+test "a failed routine test counts, though a flicker has just ordered another" {
+  var bench = Bench {}
+  bench.keep(:empty, 24h + 30s)
+  failure = Answer { number: bench.pending(), passed: false }
+
+  // The failure comes with the sixth change, or in the report after it.
+  bench.flicker(each(5, 6))
+  bench.slot.hear(News { reading: :empty, answer: failure }, bench.now)
+  bench.answer(true, number: failure.number + 1)
+  expect not bench.slot.is_free(bench.now)
+  expect bench.slot.health.trust is :distrusted(_) and bench.slot.health.last_result == :failed
+}
+
 test "blips don't put off the test that confirms a stay" {
   var bench = parked()
   for _ in 0..3 {
