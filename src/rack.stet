@@ -52,6 +52,15 @@ pub fn Rack.hear(edit self, report: Report, now: Moment) -> Bool fails Refusal {
     }
   }
 
+  // A sensor that fails its test is out of use, whatever else the report says.
+  claim if succeeds and result {
+    every i in 0..@slots.size {
+      if fails_test((old @slots)[i], report.answers.get(i)) {
+        @slots[i].health.trust is :distrusted(_) | :retired
+      }
+    }
+  }
+
   if report.readings.size != @slots.size { fail Refusal.wrong_slot_count }
   if (report.measured_at - now).abs() > max_skew { fail Refusal.not_current }
   if @has_newer_than(report, now) { return false }
@@ -94,4 +103,8 @@ fn Rack.has_newer_than(self, report: Report, now: Moment) -> Bool {
 spec fn gains_from_test(was: Slot, slot: Slot) -> Bool {
   (was.health.trust is not :trusted and slot.health.trust is :trusted)
     or (slot.stay?.confirmed else 0s) > (was.stay?.confirmed else 0s)
+}
+
+spec fn fails_test(slot: Slot, answer: Answer?) -> Bool {
+  answer is some(given) and not given.passed and slot.health.pending?.number == given.number
 }

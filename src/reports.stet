@@ -59,6 +59,13 @@ fn answers_in(sent: SentReport) -> Map<Int, Answer> {
     }
   }
 
+  // Nor is one lost.
+  claim if succeeds {
+    every given in sent.self_tests {
+      result.get(given.slot - 1) == Answer { number: given.test, passed: given.passed }
+    }
+  }
+
   var answers = Map<Int, Answer>()
   for outcome in sent.self_tests {
     index = outcome.slot - 1

@@ -112,6 +112,9 @@ pub fn Slot.hear(edit self, news: News, now: Moment) {
     :distrusted(_) | :retired => @health.trust == (old @health).trust
   }
 
+  // A failed test puts it out of use, whatever else the report says.
+  claim if answers(old self, news, passed: false) { @health.trust is :distrusted(_) | :retired }
+
   News { reading, answer, around } = news
   is_change = @signal.is_change(reading, now)
   elapsed = @signal.elapsed(now)
@@ -231,8 +234,12 @@ spec fn shows_bicycle(slot: Slot, now: Moment) -> Bool {
   slot.stay is not none and slot.health.trust is :trusted and slot.signal.reading(now) is :occupied
 }
 
-spec fn passes(slot: Slot, news: News) -> Bool {
-  news.answer is some(answer) and answer.passed and slot.health.pending?.number == answer.number
+spec fn passes(slot: Slot, news: News) -> Bool { answers(slot, news, passed: true) }
+
+spec fn answers(slot: Slot, news: News, passed: Bool) -> Bool {
+  news.answer is some(answer)
+    and answer.passed == passed
+    and slot.health.pending?.number == answer.number
 }
 
 spec fn reads_what_was_seen(slot: Slot, finding: Finding, now: Moment) -> Bool {

@@ -334,3 +334,43 @@ test "whatever happens, a bicycle is never overdue on more time than a trusted s
     expect not audit.bench.slot.is_overdue(audit.good_time + 1ms, audit.bench.now)
   }
 }
+
+// `age` picks one of the tests that were ordered, and 0 is the latest.
+type Age = Int where 0 <= it <= 2
+type Trial = idle_for_a_day | changes(Bool) | result(Age, passed: Bool, with_change: Bool) | visit
+
+test "a failure of any test that was ordered since an attendant's visit puts a sensor out of use" (
+  trials: List<Trial>,
+) {
+  var bench = Bench {}, ordered = List<Int>(), visited_after = 0, has_failed = false
+  bench.report(:empty)
+  opening: List<Trial> = [:idle_for_a_day]
+  for trial in opening + trials {
+    is_empty = bench.slot.signal.last is :empty
+    match trial {
+      :idle_for_a_day => for _ in 0..=24h / 90s {
+        if bench.slot.health.pending is none { bench.report(bench.slot.signal.last, after: 90s) }
+      }
+      :changes(is_enough) => bench.flicker(if is_enough { 6 } else { 5 })
+      :result(age, passed, with_change) => {
+        number = ordered.get(ordered.size - 1 - age) else continue
+        reading = if is_empty == with_change { Reading.occupied } else { Reading.empty }
+        was_trusted = bench.slot.health.is_trusted()
+        bench.slot.hear(News { reading, answer: Answer { number, passed } }, bench.now)
+        if not passed and number > visited_after { has_failed = true }
+
+        // A result that's sent again doesn't undo the attendant's word.
+        if number <= visited_after and not with_change {
+          expect bench.slot.health.is_trusted() == was_trusted
+        }
+      }
+      :visit => {
+        expect bench.inspect(if is_empty { :empty } else { :bicycle }, :working) == :restored
+        (visited_after, has_failed) = (ordered.last() else 0, false)
+      }
+    }
+
+    if bench.slot.health.pending is some(pending) { ordered.push_unique(pending.number) }
+    if has_failed { expect bench.slot.health.trust is :distrusted(_) }
+  }
+}
