@@ -26,7 +26,7 @@ Sensors
 - It's *echoing* if 4 changes in a row each came with the same trusted neighbor's, or up to 5 seconds after it. So is one that followed a neighbor in when both have stayed for a day. If the two change in the same report, both are suspected.
 - Each of those takes the slot off the signs and orders a self-test. The sensor is then `doubted`, and a pass restores it. But an echo, or a second doubt within a week of being cleared, makes it `distrusted`, which takes an attendant.
 - A trusted sensor gets a routine test after a day without a change, and for each day of a bicycle's stay. It stays trusted meanwhile.
-- A sensor that fails a test, or is heard for 10 minutes without answering it, is `distrusted`.
+- A sensor that fails a test, or is heard for 10 minutes without answering it, is `distrusted`. A failure counts even if a newer test has been ordered since, unless a finding has since restored, distrusted or retired the sensor.
 
 Bicycles
 - A stay ends once its slot has read empty for 10 seconds, even if the sensor is in doubt. Losing a bicycle's time does less harm than giving it to the next one.

@@ -68,7 +68,7 @@ The numbers are those of the rules in NOTES.md. The proofs take the store's word
 - (5) A sensor that's retired or waiting for an attendant comes back only with a finding that calls it working. It's retired only by one that calls it broken.
 
 **Proved of reports, findings and the limit:**
-- Each slot hears its own reading, and only gains from a passing result that names it and its pending test.
+- Each slot hears its own reading, and only gains from a passing result that names it and its pending test. Failing that test always puts its sensor out of use.
 - While a sensor stays trusted and shows a bicycle, all the time between such readings counts. A day of it orders a test, and a pass confirms it. A doubt drops what isn't confirmed, and no test runs out of time during a silence.
 - A finding restores a sensor exactly if it's called working, is heard, and reads what the attendant saw. Seeing a bicycle at a silent sensor, and calling it working, changes neither the stay nor the sensor's state.
 - The limit is `OVERSTAY_DAYS` days of 24 hours, or 14. A bicycle is overdue exactly if its confirmed time has reached that and a trusted sensor shows it now. A slot's view says so, and the route calls no other bicycle overdue.
@@ -76,8 +76,8 @@ The numbers are those of the rules in NOTES.md. The proofs take the store's word
 **Checked on every change, and not proved:** that a report is from the rack's own controller and a finding is from staff (6), that each rack is in an aisle, and the quotas.
 
 **Only tested:**
-- Which sensors get doubted, and the tests that are ordered for a doubt or an unchanging sensor.
-- That a route applies a report or a finding to the rack and slot in its path, with the present time, and loses no result. That a rack's view and the attendants' route use the present time, and that the view numbers its slots rightly.
+- Which sensors get doubted, and the tests that are ordered for a doubt or an unchanging sensor. That failing an earlier test counts too.
+- That a route applies a report or a finding to the rack and slot in its path, with the present time. That a rack's view and the attendants' route use the present time, and that the view numbers its slots rightly.
 - The attendants' route's order, and that it leaves nothing out.
 - Signing in, who may call what, and the JSON that's read and written.
 - That data survives crashes and power cuts.

@@ -30,7 +30,10 @@ pub type Health {
   pub readonly last_result: TestResult? = none,
   tests_ordered: Int = 0,
   cleared_at: Moment? = none,
+  tests_overruled: Int = 0,  // how many had been ordered at an attendant's last word
 }
+  claim @tests_overruled <= @tests_ordered
+  claim if @pending is some(test) { @tests_overruled < test.number <= @tests_ordered }
 
 pub Health is store.Row
 
@@ -53,6 +56,7 @@ pub fn Health.overrule(edit self, trust: Trust) {
   @trust = trust
   @pending = none
   @cleared_at = none
+  @tests_overruled = @tests_ordered
 }
 
 // Orders a test without any doubt, so the sensor stays trusted while it's pending.
@@ -65,13 +69,18 @@ fn Health.order_test(edit self) {
   @pending = SelfTest { number: @tests_ordered }
 }
 
+// A failure counts even if its test is no longer pending, as when a doubt has ordered another.
+pub fn Health.note_failure(edit self, number: Int, now: Moment) {
+  if @tests_overruled < number <= @tests_ordered { @end_test(:failed, now) }
+}
+
 // Takes in one report, in which the sensor was heard for `elapsed`. Returns whether it has just
 // passed its pending test.
 pub fn Health.follow_test(edit self, answer: Answer?, elapsed: Duration, now: Moment) -> Bool {
   pending = @pending else return false
-  if answer is some(given) and given.number == pending.number {
-    @end_test(if given.passed { :passed } else { :failed }, now)
-    return given.passed
+  if answer is some(given) and given.passed and given.number == pending.number {
+    @end_test(:passed, now)
+    return true
   }
 
   waited = pending.waited + elapsed

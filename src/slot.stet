@@ -124,6 +124,8 @@ pub fn Slot.hear(edit self, news: News, now: Moment) {
   follow_stay(edit @stay, reading, is_change, now)
   @symptoms.observe(@signal, around, is_change, elapsed, now)
 
+  if answer is some(given) and not given.passed { @health.note_failure(given.number, now) }
+
   // A new doubt outranks a passed test, which mustn't confirm the time that's now in question.
   if @health.is_trusted() and @symptoms.diagnose(@signal, around, now) is some(fault) {
     @health.suspect(fault, now)
