@@ -111,6 +111,39 @@ test "the echo of an abandoned bicycle gathers no time, and the bicycle does" {
   expect bench.rack.slots[1].stay?.confirmed == 0s
 }
 
+// The rack shows `during` for a second, and then `picture` again.
+fn Bench.blip(edit self, during: Str, picture: Str) {
+  @report(during)
+  @report(picture, after: 1s)
+}
+
+test "a blip doesn't hide the echo of an abandoned bicycle" {
+  var bench = Bench("..")
+  bench.report("B.")
+  bench.report("BB", after: 1s)
+  bench.blip(each(".B", "B."), "BB")
+  bench.play(["BB"], times: 25h / 90s)
+  expect bench.trust() == [:trusted, echoing] and bench.rack.slots[1].stay?.confirmed == 0s
+}
+
+test "bicycles that came apart aren't echoes for sharing one blip" {
+  var bench = Bench("..")
+  bench.play(["B.", "BB"])
+  bench.blip("..", "BB")
+  bench.play(["BB"], times: 25h / 90s)
+  expect bench.trust() == [:trusted, :trusted]
+}
+
+test "an empty slot isn't passed over by a neighbor's blips" {
+  var bench = Bench("B.")
+  for _ in 0..20 {
+    bench.report("B.")
+    bench.blip("..", "B.")
+  }
+
+  expect bench.trust() == [:trusted, :trusted]
+}
+
 test "an empty slot that twenty people pass over in a crowded rack is doubted" {
   var bench = Bench("....")
   bench.play(["B...", "...."], times: 19)
