@@ -1,5 +1,6 @@
 import random
 import ./health { Trust }
+import ./slot { Finding }
 
 const noon = Moment.from_seconds(1_800_000_000)
 
@@ -156,6 +157,69 @@ test "an unpopular slot isn't doubted while its rack has plenty of room" {
   var bench = Bench(".....")
   bench.play(["B....", "....."], times: 50)
   expect bench.trust().all(trust => trust == :trusted)
+}
+
+// How many seconds the right slot's bicycle comes after the left's.
+type Lag = Int where -8 <= it <= 8
+type Hour = Int where 0 <= it <= 23
+data Blip { hour: Hour, is_left: Bool }
+
+// A second shared blip would make four changes in a row, which is an echo in its own right.
+test "whether a long stay is an echo depends on how it began, whatever blips come after" (
+  lag: Lag,
+  lone_blips: List<Blip>,
+  shared_blip: Hour?,
+) {
+  var bench = Bench("..")
+  if lag != 0 {
+    bench.report(if lag > 0 { "B." } else { ".B" })
+  }
+
+  bench.report("BB", after: 1s * max(lag.abs(), 1))
+  for hour in 0..25 {
+    if lone_blips.first_where(blip => blip.hour == hour) is some(blip) {
+      bench.blip(if blip.is_left { ".B" } else { "B." }, "BB")
+    }
+
+    if shared_blip == hour { bench.blip("..", "BB") }
+    bench.play(["BB"], times: 1h / 90s)
+  }
+
+  for i, is_echo in [-5 <= lag <= 0, 0 <= lag <= 5] {
+    expect bench.trust()[i] == if is_echo { echoing } else { :trusted }
+    expect (bench.rack.slots[i].stay?.confirmed == 0s) == is_echo
+  }
+}
+
+type Seconds = Int where 1 <= it <= 9
+
+test "an empty slot is stuck at the twentieth arrival, whatever blips come between" (
+  blips: [Seconds?; 20],
+) {
+  var bench = Bench("B.")
+  for blip in blips {
+    if blip is some(seconds) {
+      bench.play(["B.", ".."])
+      bench.report("B.", after: 1s * seconds)
+    }
+
+    expect bench.trust() == [:trusted, :trusted]
+    bench.play(["B.", ".."])
+    bench.report("B.", after: 10s)
+  }
+
+  expect bench.trust() == [:trusted, :doubted(:stuck)]
+}
+
+test "a bicycle that an attendant has seen is no echo, however it came" {
+  var bench = Bench("..")
+  bench.report("BB")
+  bench.play(["BB"], times: each(1h, 25h) / 90s)
+  finding = Finding { saw: :bicycle, sensor: :working, by: "ann", at: bench.now }
+  expect bench.rack.slots[0].inspect(finding, bench.now) == :restored
+  expect bench.rack.slots[1].inspect(finding, bench.now) == :restored
+  bench.play(["BB"], times: 25h / 90s)
+  expect bench.trust() == [:trusted, :trusted]
 }
 
 // Commuters arrive through the morning, take any free slot and stay for 6 to 11 hours. The first
