@@ -23,13 +23,14 @@ Sensors
 - A sensor is silent until its first reading, after 90 seconds without one, and while it's reported as `unknown`. It comes back with its next reading. Changes across a silence are no evidence of a fault.
 - It's *flickering* at 6 changes within 5 minutes.
 - It's *stuck* if it goes on reading empty through 20 arrivals that each leave at most 3 of its rack's slots empty.
-- It's *echoing* if 4 changes in a row each came with the same trusted neighbor's, or up to 5 seconds after it. So is one that followed a neighbor in when both have stayed for a day. If the two change in the same report, both are suspected.
+- It's *echoing* if 4 changes in a row each came with the same trusted neighbor's, or up to 5 seconds after it. So is one that followed a neighbor in when both have stayed for a day, unless an attendant has seen its bicycle. If the two change in the same report, both are suspected.
 - Each of those takes the slot off the signs and orders a self-test. The sensor is then `doubted`, and a pass restores it. But an echo, or a second doubt within a week of being cleared, makes it `distrusted`, which takes an attendant.
 - A trusted sensor gets a routine test after a day without a change, and for each day of a bicycle's stay. It stays trusted meanwhile.
 - A sensor that fails a test, or is heard for 10 minutes without answering it, is `distrusted`. A failure counts even if a newer test has been ordered since, unless a finding has since restored, distrusted or retired the sensor.
 
 Bicycles
 - A stay ends once its slot has read empty for 10 seconds, even if the sensor is in doubt. Losing a bicycle's time does less harm than giving it to the next one.
+- A shorter empty reading is a blip. Its two changes count toward a flicker or a run of echoes, but its end is no arrival.
 - A bicycle is only shown as overdue while its sensor is trusted and reads occupied. Removing it needs no request, since the sensor sees it go.
 - A stay also ends when an attendant finds the slot empty or retires its sensor. No bicycle is timed in a retired slot.
 

@@ -1,9 +1,9 @@
 // A row of slots with one controller, which reports on all of them at once.
 import ./health { Answer }
 import ./rack_rules { counts_only_trusted_time, keeps_stay, waits_for_attendant }
-import ./signal { Reading, Signal }
+import ./signal { Reading }
 import ./slot { News, Slot }
-import ./symptoms { Surroundings }
+import ./symptoms { Neighbor, Surroundings }
 
 // How far a report's time may be from the server's, by delay or by a wrong clock.
 const max_skew = 15s
@@ -76,21 +76,25 @@ pub fn Rack.hear(edit self, report: Report, now: Moment) -> Bool fails Refusal {
 // What each slot has around it once these readings are in. It's worked out before any slot hears
 // them, so that left and right are treated alike.
 fn Rack.surroundings(self, readings: [Reading], now: Moment) -> List<Surroundings> {
-  var signals = List<Signal?>(), has_arrival = false
+  var row = List<Neighbor?>(), has_arrival = false
   for i, slot in @slots {
-    is_trusted = slot.health.is_trusted()
-    signals.push(if is_trusted { slot.signal.after(readings[i], now) } else { none })
-    if is_trusted and readings[i] is :occupied and slot.signal.is_change(readings[i], now) {
-      has_arrival = true
+    if not slot.health.is_trusted() {
+      row.push(none)
+      continue
     }
+
+    reading = readings[i]
+    row.push(Neighbor {
+      signal: slot.signal.after(reading, now),
+      stay: slot.stay_shown(reading, now),
+    })
+
+    if slot.is_arrival(reading, now) { has_arrival = true }
   }
 
   is_filling_up = has_arrival and readings.count(reading => reading is :empty) <= last_few_slots
-  List.filled_by(signals.size, i => {
-    Surroundings {
-      neighbors: [signals.get(i - 1) else none, signals.get(i + 1) else none],
-      is_filling_up,
-    }
+  List.filled_by(row.size, i => {
+    Surroundings { neighbors: [row.get(i - 1) else none, row.get(i + 1) else none], is_filling_up }
   })
 }
 

@@ -61,6 +61,24 @@ pub fn Slot.is_overdue(self, limit: Duration, now: Moment) -> Bool {
   @health.is_trusted() and @signal.reading(now) is :occupied and stay.confirmed >= limit
 }
 
+// The stay that this reading carries on, if it shows a bicycle that was already there.
+pub fn Slot.stay_shown(self, reading: Reading, now: Moment) -> Stay? {
+  stay = try @stay
+  if reading is :occupied and not stay.has_ended(now) { stay } else { none }
+}
+
+// Whether this reading shows a bicycle being parked. The end of a blip doesn't.
+pub fn Slot.is_arrival(self, reading: Reading, now: Moment) -> Bool {
+  reading is :occupied and @signal.is_change(reading, now) and @stay_shown(reading, now) is none
+}
+
+// A bicycle that an attendant has seen is no echo.
+fn Slot.unchecked_stay(self, reading: Reading, now: Moment) -> Stay? {
+  stay = try @stay_shown(reading, now)
+  was_seen = @last_finding is some(found) and found.saw is :bicycle and found.at >= stay.parked_at
+  if was_seen { none } else { stay }
+}
+
 // One slot's part of a report.
 pub data News { reading: Reading, answer: Answer? = none, around: Surroundings = Surroundings {} }
 
@@ -127,7 +145,8 @@ pub fn Slot.hear(edit self, news: News, now: Moment) {
   if answer is some(given) and not given.passed { @health.note_failure(given.number, now) }
 
   // A new doubt outranks a passed test, which mustn't confirm the time that's now in question.
-  if @health.is_trusted() and @symptoms.diagnose(@signal, around, now) is some(fault) {
+  unchecked = @unchecked_stay(reading, now)
+  if @health.is_trusted() and @symptoms.diagnose(unchecked, around, now) is some(fault) {
     @health.suspect(fault, now)
   } else if @health.follow_test(answer, elapsed, now) {
     @symptoms.note_passed_test()

@@ -2,6 +2,7 @@
 import server/store
 import ./health { Fault }
 import ./signal { Signal }
+import ./stay { Stay }
 
 const flicker_changes = 6
 const flicker_window = 5m
@@ -12,10 +13,13 @@ const longest_shared_stay = 24h
 
 const passes_when_stuck = 20
 
+// `stay` is set if the report shows a bicycle that was already there.
+pub data Neighbor { signal: Signal, stay: Stay? }
+
 // What a report shows of the rest of the rack.
 pub data Surroundings {
-  neighbors: [Signal?; 2] = [none, none],  // left and right, if their sensors are trusted
-  is_filling_up: Bool = false,             // Someone has just taken one of its last few slots.
+  neighbors: [Neighbor?; 2] = [none, none],  // left and right, if their sensors are trusted
+  is_filling_up: Bool = false,               // Someone has just taken one of its last few slots.
 }
 
 pub type Symptoms {
@@ -60,28 +64,30 @@ pub fn Symptoms.observe(
   }
 }
 
-pub fn Symptoms.diagnose(self, signal: Signal, around: Surroundings, now: Moment) -> Fault? {
+// `unchecked` is the stay that the sensor shows, unless an attendant has seen its bicycle.
+pub fn Symptoms.diagnose(self, unchecked: Stay?, around: Surroundings, now: Moment) -> Fault? {
   if @recent_changes.size >= flicker_changes { return :flickering }
   for side in 0..2 {
     if @echoes[side] >= echo_changes { return :echoing }
-    if @echoes[side] > 0 and shares_long_stay(signal, around.neighbors[side], now) {
-      return :echoing
-    }
+    if shares_long_stay(unchecked, around.neighbors[side], now) { return :echoing }
   }
 
   if @passed_over >= passes_when_stuck { :stuck } else { none }
 }
 
 // Whether the sensor's last change was its neighbor's too, at the same time or just before.
-fn follows(signal: Signal, neighbor: Signal?, now: Moment) -> Bool {
-  other = neighbor else return false
+fn follows(signal: Signal, neighbor: Neighbor?, now: Moment) -> Bool {
+  other = neighbor?.signal else return false
   (some(own_change), some(other_change)) = (signal.changed_at, other.changed_at) else return false
   other.reading(now) == signal.last and 0s <= own_change - other_change <= echo_lag
 }
 
-// The echo of an abandoned bicycle changes only once, and passes every self-test. It has to be
+// The echo of an abandoned bicycle arrives only once, and passes every self-test. It has to be
 // doubted before the first of those confirms its time.
-fn shares_long_stay(signal: Signal, neighbor: Signal?, now: Moment) -> Bool {
-  since = signal.changed_at else return false
-  signal.last is :occupied and follows(signal, neighbor, now) and now - since >= longest_shared_stay
+fn shares_long_stay(stay: Stay?, neighbor: Neighbor?, now: Moment) -> Bool {
+  (some(own), some(other)) = (stay, neighbor?.stay) else return false
+  own.was_seen_arriving
+    and other.was_seen_arriving
+    and 0s <= own.parked_at - other.parked_at <= echo_lag
+    and now - own.parked_at >= longest_shared_stay
 }
