@@ -353,6 +353,26 @@ test "of two slots that show a bicycle past the limit, only the one that passes 
   })
 }
 
+test "a late report neither gives an overdue bicycle's time to the next one, nor ends its stay" {
+  set_time_limit(120s)
+  is_swap = each(true, false)
+  with_server(() => {
+    _ = put_aisle("a")
+    controller = add_rack("r", "a", 1)
+    controller.report_for_a_day("B")
+    _ = controller.answer("B", slot: 1, test: 1, passed: true)
+
+    // The slot is empty for 13 seconds or for one, and one report takes 12 seconds to get here.
+    if not is_swap { _ = controller.report(".") }
+    wait(1s)
+    late = report_body(if is_swap { "." } else { "B" }).finish()
+    wait(12s)
+    expect controller.send(late).text_at("accepted") == "true"
+    _ = controller.report("B")
+    expect admin().get("/route").contains("overdue") != is_swap
+  })
+}
+
 test "a bicycle is overdue after the operator's number of days, or 14, and not a day sooner" {
   set_time_limit(5m)
   token_setting = "ADMIN_TOKENS=boss:{admin_token}"
