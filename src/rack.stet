@@ -2,7 +2,7 @@
 import ./health { Answer }
 import ./rack_rules { counts_only_trusted_time, keeps_stay, waits_for_attendant }
 import ./signal { Reading }
-import ./slot { News, Slot }
+import ./slot { News, Slot, ends_stay_rightly }
 import ./symptoms { Neighbor, Surroundings }
 
 // How far a report's time may be from the server's, by delay or by a wrong clock.
@@ -58,6 +58,13 @@ pub fn Rack.hear(edit self, report: Report, now: Moment) -> Bool fails Refusal {
       if fails_test((old @slots)[i], report.answers.get(i)) {
         @slots[i].health.trust is :distrusted(_) | :retired
       }
+    }
+  }
+
+  // The controller's times tell a blip from a new bicycle, however late its reports come.
+  claim if succeeds and result {
+    every i in 0..@slots.size {
+      ends_stay_rightly((old @slots)[i], @slots[i], report.readings[i], report.measured_at)
     }
   }
 

@@ -29,8 +29,9 @@ test "reports are still heard after the clocks are set back" {
   expect rack.hear(report_of(:occupied, noon - 1h), noon - 1h)
 }
 
-// A rack on a test bench, with its own clock. Its sensors pass every self-test.
-data Bench { rack: Rack, now: Moment = noon }
+// A rack on a test bench, with its own clock. Its sensors pass every self-test, and the server
+// hears each report `delay` after it's measured.
+data Bench { rack: Rack, now: Moment = noon, delay: Duration = 0s }
 
 // A picture has `.` for an empty slot and `B` for a bicycle.
 fn Bench.new(picture: Str) -> Bench {
@@ -49,7 +50,7 @@ fn Bench.report(edit self, picture: Str, after: Duration = 90s) {
     }
   }
 
-  expect @rack.hear(Report { measured_at: @now, readings, answers }, @now)
+  expect @rack.hear(Report { measured_at: @now, readings, answers }, @now + @delay)
 }
 
 fn Bench.play(edit self, pictures: [Str], times: Int = 1) {
@@ -220,6 +221,35 @@ test "a bicycle that an attendant has seen is no echo, however it came" {
   expect bench.rack.slots[1].inspect(finding, bench.now) == :restored
   bench.play(["BB"], times: 25h / 90s)
   expect bench.trust() == [:trusted, :trusted]
+}
+
+type Gap = Int where 1 <= it <= 60
+type Delay = Int where -14 <= it <= 14  // It's negative if the controller's clock is fast.
+data Sent { left: Bool, right: Bool, gap: Gap, delay: Delay }
+
+// Reports, and says for each slot whether it still has the stay that it had.
+fn Bench.stays_kept(edit self, picture: Str, after: Duration) -> List<Bool> {
+  before = @rack.slots.map(slot => slot.stay?.parked_at)
+  @report(picture, after)
+  List.filled_by(before.size, i => before[i] is some(at) and @rack.slots[i].stay?.parked_at == at)
+}
+
+test "reports that come late end the same stays, and doubt the same sensors, as prompt ones" (
+  reports: List<Sent>,
+) {
+  var prompt = Bench(".."), late = Bench(".."), picture = ".."
+  for sent in reports {
+    picture = [sent.left, sent.right].map(is_taken => if is_taken { "B" } else { "." }).join("")
+    gap = 1s * sent.gap
+    late.delay = max(1s * sent.delay, late.delay - gap + 1ms)  // None overtakes another.
+    expect late.stays_kept(picture, gap) == prompt.stays_kept(picture, gap)
+    expect late.trust() == prompt.trust()
+  }
+
+  // Some echoes only show after a day.
+  late.report(picture, after: 25h)
+  prompt.report(picture, after: 25h)
+  expect late.trust() == prompt.trust()
 }
 
 // Commuters arrive through the morning, take any free slot and stay for 6 to 11 hours. The first

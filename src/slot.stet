@@ -247,6 +247,22 @@ spec fn time_in_view(slot: Slot, news: News, now: Moment) -> Duration {
   if is_in_view { now - seen_at } else { 0s }
 }
 
+// A stay outlasts less than 10 seconds from its first empty reading. After more, none of its time
+// is left for the next bicycle.
+pub spec fn ends_stay_rightly(was: Slot, slot: Slot, reading: Reading, measured_at: Moment) -> Bool {
+  before = was.stay else return true
+  if before.empty_since is some(since) and not (0s <= measured_at - since < 10s) {
+    return counted(slot) == 0s
+  }
+
+  stay = slot.stay else return false
+  stay.parked_at == before.parked_at and stay.confirmed >= before.confirmed and match reading {
+    :occupied => stay.empty_since is none
+    :empty => stay.empty_since == (before.empty_since else measured_at)
+    :unknown => stay.empty_since == before.empty_since
+  }
+}
+
 spec fn is_silent(slot: Slot, now: Moment) -> Bool {
   not (slot.signal.heard_at is some(at) and now - at <= 90s)
 }
