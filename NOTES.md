@@ -19,6 +19,8 @@ SPEC.md is a brief, so these were decided here. The owner may want them otherwis
 6. Only a rack's own controller reports for it, and only staff restore or retire a sensor.
 
 ## Other rules
+The time between two changes, as in a blip, a flicker or an echo, is taken from the reports' `measured_at`. Every other time is the server's.
+
 Sensors
 - A sensor is silent until its first reading, after 90 seconds without one, and while it's reported as `unknown`. It comes back with its next reading. Changes across a silence are no evidence of a fault.
 - It's *flickering* at 6 changes within 5 minutes.

@@ -25,12 +25,14 @@ pub fn Rack.new(aisle: Str, position: Int, slot_count: Size) -> Rack {
   Rack { aisle, position, slots: List.filled(slot_count, Slot.new()) }
 }
 
-// Returns false for a report that's a repeat or was overtaken, which changes nothing. The
-// controller's clock only puts reports in order, and every duration is taken from `now`.
+// Returns false for a report that's a repeat or was overtaken, which changes nothing.
+//
+// Reports take different times to get here, so the controller's clock says how far apart two
+// changes were. Silence and a bicycle's counted time are taken from `now`.
 pub fn Rack.hear(edit self, report: Report, now: Moment) -> Bool fails Refusal {
   claim if succeeds and result {
     @slots.size == report.readings.size and every i in 0..@slots.size {
-      @slots[i].signal == (old @slots)[i].signal.after(report.readings[i], now)
+      @slots[i].signal == (old @slots)[i].signal.after(report.readings[i], report.measured_at, now)
     }
   } else {
     self == old self
@@ -73,8 +75,9 @@ pub fn Rack.hear(edit self, report: Report, now: Moment) -> Bool fails Refusal {
   if @has_newer_than(report, now) { return false }
 
   @measured_at = report.measured_at
-  for i, around in @surroundings(report.readings, now) {
-    @slots[i].hear(News { reading: report.readings[i], answer: report.answers.get(i), around }, now)
+  for i, around in @surroundings(report, now) {
+    (reading, answer) = (report.readings[i], report.answers.get(i))
+    @slots[i].hear(News { reading, measured_at: report.measured_at, answer, around }, now)
   }
 
   true
@@ -82,7 +85,8 @@ pub fn Rack.hear(edit self, report: Report, now: Moment) -> Bool fails Refusal {
 
 // What each slot has around it once these readings are in. It's worked out before any slot hears
 // them, so that left and right are treated alike.
-fn Rack.surroundings(self, readings: [Reading], now: Moment) -> List<Surroundings> {
+fn Rack.surroundings(self, report: Report, now: Moment) -> List<Surroundings> {
+  Report { measured_at, readings, .. } = report
   var row = List<Neighbor?>(), has_arrival = false
   for i, slot in @slots {
     if not slot.health.is_trusted() {
@@ -92,11 +96,11 @@ fn Rack.surroundings(self, readings: [Reading], now: Moment) -> List<Surrounding
 
     reading = readings[i]
     row.push(Neighbor {
-      signal: slot.signal.after(reading, now),
-      stay: slot.stay_shown(reading, now),
+      signal: slot.signal.after(reading, measured_at, now),
+      stay: slot.stay_shown(reading, measured_at),
     })
 
-    if slot.is_arrival(reading, now) { has_arrival = true }
+    if slot.is_arrival(reading, measured_at, now) { has_arrival = true }
   }
 
   is_filling_up = has_arrival and readings.count(reading => reading is :empty) <= last_few_slots

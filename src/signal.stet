@@ -14,7 +14,7 @@ pub Reading is Json
 pub data Signal {
   last: Reading = :unknown,    // It's only unknown until the sensor first says something.
   heard_at: Moment? = none,    // none if the latest report had no reading for it
-  changed_at: Moment? = none,  // none if `last` began while the sensor was silent
+  changed_at: Moment? = none,  // by the controller's clock, or none if it changed in a silence
 }
 
 pub fn is_recent(heard_at: Moment, now: Moment) -> Bool {
@@ -40,7 +40,7 @@ pub fn Signal.elapsed(self, now: Moment) -> Duration {
   if @heard_at is some(at) and at <= now and is_recent(at, now) { now - at } else { 0s }
 }
 
-pub fn Signal.after(self, reading: Reading, now: Moment) -> Signal {
+pub fn Signal.after(self, reading: Reading, measured_at: Moment, now: Moment) -> Signal {
   claim if reading is :unknown {
     result.heard_at is none
   } else {
@@ -49,6 +49,6 @@ pub fn Signal.after(self, reading: Reading, now: Moment) -> Signal {
 
   if reading is :unknown { return Signal { ..self, heard_at: none } }
   if reading == @last { return Signal { ..self, heard_at: now } }
-  changed_at: Moment? = if @is_change(reading, now) { now } else { none }
+  changed_at: Moment? = if @is_change(reading, now) { measured_at } else { none }
   Signal { last: reading, heard_at: now, changed_at }
 }

@@ -62,28 +62,35 @@ pub fn Slot.is_overdue(self, limit: Duration, now: Moment) -> Bool {
 }
 
 // The stay that this reading carries on, if it shows a bicycle that was already there.
-pub fn Slot.stay_shown(self, reading: Reading, now: Moment) -> Stay? {
+pub fn Slot.stay_shown(self, reading: Reading, measured_at: Moment) -> Stay? {
   stay = try @stay
-  if reading is :occupied and not stay.has_ended(now) { stay } else { none }
+  if reading is :occupied and not stay.has_ended(measured_at) { stay } else { none }
 }
 
 // Whether this reading shows a bicycle being parked. The end of a blip doesn't.
-pub fn Slot.is_arrival(self, reading: Reading, now: Moment) -> Bool {
-  reading is :occupied and @signal.is_change(reading, now) and @stay_shown(reading, now) is none
+pub fn Slot.is_arrival(self, reading: Reading, measured_at: Moment, now: Moment) -> Bool {
+  reading is :occupied
+    and @signal.is_change(reading, now)
+    and @stay_shown(reading, measured_at) is none
 }
 
 // A bicycle that an attendant has seen is no echo.
-fn Slot.unchecked_stay(self, reading: Reading, now: Moment) -> Stay? {
-  stay = try @stay_shown(reading, now)
+fn Slot.unchecked_stay(self, reading: Reading, measured_at: Moment) -> Stay? {
+  stay = try @stay_shown(reading, measured_at)
   was_seen = @last_finding is some(found) and found.saw is :bicycle and found.at >= stay.parked_at
   if was_seen { none } else { stay }
 }
 
 // One slot's part of a report.
-pub data News { reading: Reading, answer: Answer? = none, around: Surroundings = Surroundings {} }
+pub data News {
+  reading: Reading,
+  measured_at: Moment,
+  answer: Answer? = none,
+  around: Surroundings = Surroundings {},
+}
 
 pub fn Slot.hear(edit self, news: News, now: Moment) {
-  claim @signal == (old @signal).after(news.reading, now)
+  claim @signal == (old @signal).after(news.reading, news.measured_at, now)
 
   // A stay gains no more than the time since a trusted sensor last showed the bicycle.
   claim counted(self) <= counted(old self) + time_in_view(old self, news, now)
@@ -120,8 +127,8 @@ pub fn Slot.hear(edit self, news: News, now: Moment) {
     @health.pending is not none or test.waited >= 10m
   }
 
-  // A bicycle doesn't inherit the time of one that had left.
-  claim if (old @stay)?.empty_since is some(since) and now - since >= 10s { counted(self) == 0s }
+  // A bicycle doesn't inherit the time of one that had left, or lose its own to a blip.
+  claim ends_stay_rightly(old self, self, news.reading, news.measured_at)
 
   // A report only restores a sensor by passing its test, and never one that needs an attendant.
   claim match (old @health).trust {
@@ -133,19 +140,19 @@ pub fn Slot.hear(edit self, news: News, now: Moment) {
   // A failed test puts it out of use, whatever else the report says.
   claim if answers(old self, news, passed: false) { @health.trust is :distrusted(_) | :retired }
 
-  News { reading, answer, around } = news
+  News { reading, measured_at, answer, around } = news
   is_change = @signal.is_change(reading, now)
   elapsed = @signal.elapsed(now)
-  @signal = @signal.after(reading, now)
+  unchecked = @unchecked_stay(reading, measured_at)
+  @signal = @signal.after(reading, measured_at, now)
   if @health.trust is :retired { return }
 
-  follow_stay(edit @stay, reading, is_change, now)
-  @symptoms.observe(@signal, around, is_change, elapsed, now)
+  follow_stay(edit @stay, reading, is_change, measured_at, now)
+  @symptoms.observe(@signal, around, is_change, elapsed, measured_at, now)
 
   if answer is some(given) and not given.passed { @health.note_failure(given.number, now) }
 
   // A new doubt outranks a passed test, which mustn't confirm the time that's now in question.
-  unchecked = @unchecked_stay(reading, now)
   if @health.is_trusted() and @symptoms.diagnose(unchecked, around, now) is some(fault) {
     @health.suspect(fault, now)
   } else if @health.follow_test(answer, elapsed, now) {
@@ -162,14 +169,22 @@ pub fn Slot.hear(edit self, news: News, now: Moment) {
   }
 }
 
-fn follow_stay(edit current: Stay?, reading: Reading, is_change: Bool, now: Moment) {
-  if current is some(stay) and stay.has_ended(now) { current = none }
-  if current is none and reading is :occupied { current = Stay(now, was_seen_arriving: is_change) }
+fn follow_stay(
+  edit current: Stay?,
+  reading: Reading,
+  is_change: Bool,
+  measured_at: Moment,
+  now: Moment,
+) {
+  if current is some(stay) and stay.has_ended(measured_at) { current = none }
+  if current is none and reading is :occupied {
+    current = Stay(now, measured_at, was_seen_arriving: is_change)
+  }
 
   edit stay = current else return
   match reading {
     :occupied => stay.see(now)
-    :empty => stay.see_empty(now)
+    :empty => stay.see_empty(measured_at)
     :unknown => stay.lose_sight()
   }
 }
@@ -249,7 +264,12 @@ spec fn time_in_view(slot: Slot, news: News, now: Moment) -> Duration {
 
 // A stay outlasts less than 10 seconds from its first empty reading. After more, none of its time
 // is left for the next bicycle.
-pub spec fn ends_stay_rightly(was: Slot, slot: Slot, reading: Reading, measured_at: Moment) -> Bool {
+pub spec fn ends_stay_rightly(
+  was: Slot,
+  slot: Slot,
+  reading: Reading,
+  measured_at: Moment,
+) -> Bool {
   before = was.stay else return true
   if before.empty_since is some(since) and not (0s <= measured_at - since < 10s) {
     return counted(slot) == 0s

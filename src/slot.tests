@@ -3,9 +3,13 @@ import ./health { TestResult }
 // A slot on a test bench, with its own clock.
 data Bench { slot: Slot = Slot.new(), now: Moment = Moment.from_seconds(1_800_000_000) }
 
+fn Bench.hear(edit self, reading: Reading, answer: Answer? = none) {
+  @slot.hear(News { reading, measured_at: @now, answer }, @now)
+}
+
 fn Bench.report(edit self, reading: Reading, after: Duration = 30s) {
   @now += after
-  @slot.hear(News { reading }, @now)
+  @hear(reading)
 }
 
 // Reports the same reading every 30 seconds.
@@ -75,7 +79,7 @@ fn Bench.pending(self) -> Int {
 fn Bench.answer(edit self, passed: Bool, number: Int? = none) {
   answer = Answer { number: number else @pending(), passed }
   @now += 1s
-  @slot.hear(News { reading: @slot.signal.last, answer }, @now)
+  @hear(@slot.signal.last, answer)
 }
 
 // The slot reads empty, and its first self-test is pending.
@@ -194,10 +198,7 @@ test "a flicker loses only unconfirmed time, even if it comes with a passed test
   before = bench.stay()
   bench.keep(:occupied, 24h)
   bench.flicker(5)
-  bench.slot.hear(
-    News { reading: :occupied, answer: Answer { number: each(2, 3), passed: true } },
-    bench.now,
-  )
+  bench.hear(:occupied, Answer { number: each(2, 3), passed: true })
   expect bench.stay().parked_at == before.parked_at and bench.stay().confirmed == before.confirmed
   expect bench.stay().unconfirmed == 0s
 }
@@ -209,7 +210,7 @@ test "a failed routine test counts, though a flicker has just ordered another" {
 
   // The failure comes with the sixth change, or in the report after it.
   bench.flicker(each(5, 6))
-  bench.slot.hear(News { reading: :empty, answer: failure }, bench.now)
+  bench.hear(:empty, failure)
   bench.answer(true, number: failure.number + 1)
   expect not bench.slot.is_free(bench.now)
   expect bench.slot.health.trust is :distrusted(_) and bench.slot.health.last_result == :failed
@@ -307,7 +308,7 @@ data Audit { bench: Bench = Bench {}, good_time: Duration = 0s, was_good: Bool =
 
 fn Audit.report(edit self, reading: Reading, gap: Duration, answer: Answer? = none) {
   @bench.now += gap
-  @bench.slot.hear(News { reading, answer }, @bench.now)
+  @bench.hear(reading, answer)
   is_good = reading is :occupied and @bench.slot.health.trust is :trusted
   if @was_good and is_good and gap <= 90s { @good_time += gap }
   @was_good = is_good
@@ -356,7 +357,7 @@ test "a failure of any test that was ordered since an attendant's visit puts a s
         number = ordered.get(ordered.size - 1 - age) else continue
         reading = if is_empty == with_change { Reading.occupied } else { Reading.empty }
         was_trusted = bench.slot.health.is_trusted()
-        bench.slot.hear(News { reading, answer: Answer { number, passed } }, bench.now)
+        bench.hear(reading, Answer { number, passed })
         if not passed and number > visited_after { has_failed = true }
 
         // A result that's sent again doesn't undo the attendant's word.

@@ -6,7 +6,7 @@ import ./slot { Finding, News, Sight, Verdict }
 const noon = Moment.from_seconds(1_800_000_000)
 
 fn Slot.heard(take self, reading: Reading, at: Moment, answer: Answer? = none) -> Slot {
-  @hear(News { reading, answer }, at)
+  @hear(News { reading, measured_at: at, answer }, at)
   self
 }
 

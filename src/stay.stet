@@ -14,15 +14,22 @@ pub type Stay {
   pub readonly was_seen_arriving: Bool,
   pub readonly confirmed: Duration = 0s,
   pub readonly unconfirmed: Duration = 0s,
-  pub readonly seen_at: Moment? = none,      // the latest report, if a trusted sensor showed it
+  pub readonly seen_at: Moment? = none,  // the latest report, if a trusted sensor showed it
+  // These two are by the controller's clock.
   pub readonly empty_since: Moment? = none,  // set while it may have left
+  measured_at: Moment? = none,  // when it was first seen. Earlier releases didn't save this.
 }
   claim @confirmed >= 0s and @unconfirmed >= 0s
 
 pub Stay is store.Row
 
-pub fn Stay.new(parked_at: Moment, was_seen_arriving: Bool) -> Stay {
-  Stay { parked_at, was_seen_arriving }
+pub fn Stay.new(parked_at: Moment, measured_at: Moment, was_seen_arriving: Bool) -> Stay {
+  Stay { parked_at, was_seen_arriving, measured_at }
+}
+
+// When its controller saw it arrive, if it did.
+pub fn Stay.arrival(self) -> Moment? {
+  if @was_seen_arriving { @measured_at else @parked_at } else { none }
 }
 
 // Time only adds up between two reports in a row that both show the bicycle, with no silence
@@ -45,13 +52,13 @@ pub fn Stay.doubt(edit self) {
   @seen_at = none
 }
 
-pub fn Stay.see_empty(edit self, now: Moment) {
+pub fn Stay.see_empty(edit self, measured_at: Moment) {
   @seen_at = none
-  if @empty_since is none { @empty_since = now }
+  if @empty_since is none { @empty_since = measured_at }
 }
 
 // Whether the slot may have been empty long enough for another bicycle to take it. That bicycle
 // mustn't inherit this one's time, so a clock that was set back counts too.
-pub fn Stay.has_ended(self, now: Moment) -> Bool {
-  @empty_since is some(since) and not (0s <= now - since < shortest_vacancy)
+pub fn Stay.has_ended(self, measured_at: Moment) -> Bool {
+  @empty_since is some(since) and not (0s <= measured_at - since < shortest_vacancy)
 }

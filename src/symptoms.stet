@@ -23,7 +23,7 @@ pub data Surroundings {
 }
 
 pub type Symptoms {
-  recent_changes: List<Moment> = [],
+  recent_changes: List<Moment> = [],  // by the controller's clock
   echoes: [Int; 2] = [0, 0],  // how many changes in a row have followed each neighbor's
   passed_over: Int = 0,  // how often the rack has been filling up while this stayed empty
   pub readonly quiet: Duration = 0s,  // how long it has been heard since a change or a passed test
@@ -42,11 +42,12 @@ pub fn Symptoms.observe(
   around: Surroundings,
   is_change: Bool,
   elapsed: Duration,
+  measured_at: Moment,
   now: Moment,
 ) {
-  @recent_changes.retain(at => 0s <= now - at <= flicker_window)
+  @recent_changes.retain(at => 0s <= measured_at - at <= flicker_window)
   if is_change {
-    @recent_changes.push(now)
+    @recent_changes.push(measured_at)
     for side in 0..2 {
       @echoes[side] = if follows(signal, around.neighbors[side], now) {
         @echoes[side] + 1
@@ -86,8 +87,6 @@ fn follows(signal: Signal, neighbor: Neighbor?, now: Moment) -> Bool {
 // doubted before the first of those confirms its time.
 fn shares_long_stay(stay: Stay?, neighbor: Neighbor?, now: Moment) -> Bool {
   (some(own), some(other)) = (stay, neighbor?.stay) else return false
-  own.was_seen_arriving
-    and other.was_seen_arriving
-    and 0s <= own.parked_at - other.parked_at <= echo_lag
-    and now - own.parked_at >= longest_shared_stay
+  (some(own_arrival), some(other_arrival)) = (own.arrival(), other.arrival()) else return false
+  0s <= own_arrival - other_arrival <= echo_lag and now - own.parked_at >= longest_shared_stay
 }
