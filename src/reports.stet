@@ -27,9 +27,11 @@ data Receipt is Json { accepted: Bool, self_tests: List<Order> }
 
 fn report(controller: Controller, request: Request, sent: SentReport) -> Response {
   claim before Rack.hear(_, given, _) {
-    given.readings == sent.readings and any answers_in(read_from) returned answers {
-      read_from == sent and identical(answers, given.answers)
-    }
+    given.measured_at == sent.measured_at
+      and given.readings == sent.readings
+      and any answers_in(read_from) returned answers {
+        read_from == sent and identical(answers, given.answers)
+      }
   }
 
   heard = Report {
