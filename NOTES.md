@@ -4,11 +4,14 @@
 SPEC.md is a brief, so these were decided here. The owner may want them otherwise.
 
 1. **How does the service know who is walking toward an aisle?** SPEC.md names no gate counter. So it assumes that as many people are on their way as have parked in that aisle during the last walk's length of time. That lags by one walk when a rush begins.
-2. **Is the bicycle after an outage the same one as before it?** A sensor can't tell. SPEC.md wants durations kept, so a slot that's occupied on both sides of an outage keeps its stay. A bicycle that was swapped in unseen inherits the earlier one's time, so attendants are shown how much of a stay didn't count.
+2. **Is the bicycle after an outage the same one as before it?** A sensor can't tell. SPEC.md wants durations kept, so a slot that's occupied on both sides of an outage keeps its stay. The same goes for a spell of distrust, and for an empty reading whose report was lost or overtaken. A bicycle that was swapped in unseen inherits the earlier one's time, and can be overdue at once. A rack's view shows how much of a stay didn't count, but the route doesn't. Should the route warn of it?
 3. **From when was a faulty sensor untrustworthy?** It may have been wrong long before it was caught. So parked time only counts once a later self-test has passed, and a doubt throws away whatever wasn't confirmed yet.
 4. **How long may a bicycle stay?** 14 days, unless the operator sets another number.
 5. **How does a self-test reach a sensor?** In the reply to its controller's report, so the service never has to call a controller.
 6. **May a reading count again after the server's clock is set back?** Its age is told by that clock. So if no report replaces it, it's silent while it lies in the future, and is believed for 95 seconds once the clock catches up. Rule 1 relies on a clock that isn't set back.
+7. **What does one empty reading mean, next to an outage?** If it's the last before the outage, the stay ends, though it may have been a blip. That's an exception to rule 4. If it's the first after, and a bicycle shows within 10 seconds, the stay goes on, though the slot may have been empty for hours. Ending that one too would let a controller that wakes up with a wrong reading erase a whole rack's stays.
+8. **Should a retired sensor stay retired if its rack is removed and added again?** A rack that's added is taken for new hardware, so all its sensors are trusted. That's an exception to rule 5, and it's also the only way to change a rack's size.
+9. **How hard should the service look for faults?** It misses an echo that began in an outage, or whose neighbor isn't trusted, so such a slot can be called overdue with no bicycle in it. Four sensors of one rack that all stick on empty keep it from looking crowded, so they're offered until one fails its daily test. Looking harder would send attendants to more healthy sensors.
 
 ## What must always hold
 1. A sign never offers me a slot whose sensor is silent or distrusted.
@@ -31,7 +34,7 @@ Sensors
 - A sensor that fails a test, or is heard for 10 minutes without answering it, is `distrusted`. A failure counts even if a newer test has been ordered since, unless a finding has since restored, distrusted or retired the sensor.
 
 Bicycles
-- A stay ends once its slot has read empty for 10 seconds, even if the sensor is in doubt. Losing a bicycle's time does less harm than giving it to the next one.
+- A stay ends 10 seconds after its slot reads empty, unless it has read occupied again by then. That holds even if the sensor is in doubt or has fallen silent. Losing a bicycle's time does less harm than giving it to the next one.
 - A shorter empty reading is a blip. Its two changes count toward a flicker or a run of echoes, but its end is no arrival.
 - A bicycle is only shown as overdue while its sensor is trusted and reads occupied. Removing it needs no request, since the sensor sees it go.
 - A stay also ends when an attendant finds the slot empty or retires its sensor. No bicycle is timed in a retired slot.

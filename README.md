@@ -46,7 +46,7 @@ Bodies are JSON, and keys are bearer tokens. An admin may do all that an attenda
 | Admin | `PUT`, `DELETE /racks/:name` | `aisle`, `position` along it, and the number of `slots` |
 | Admin | `GET /keys`; `POST`, `DELETE /keys/:role/:name` | The role is `attendant`, or `controller` with a rack's name. A key is shown once, and replaces the holder's last one |
 
-**A controller** reports at every change, and at least every 30 seconds. It sends one reading for each slot, in order, and a `measured_at` that's later than its last report's and within 15 seconds of the server's clock. Slots are numbered from 1. A reply lists the self-tests to run, and repeats them until a report answers them:
+**A controller** reports at every change, and at least every 30 seconds. It sends one reading for each slot, in order, and a `measured_at` that's later than its last report's and within 15 seconds of the server's clock. That's when it took the readings, and it stays the same if the report is sent again. Slots are numbered from 1. A reply lists the self-tests to run, and repeats them until a report answers them:
 
     reply:        {"accepted": true, "self_tests": [{"slot": 2, "test": 1}]}
     next report:  {"measured_at": …, "readings": […], "self_tests": [{"slot": 2, "test": 1, "passed": true}]}
@@ -54,11 +54,11 @@ Bodies are JSON, and keys are bearer tokens. An admin may do all that an attenda
 A repeated or overtaken report gets `"accepted": false`, and one that's out of time gets 422. Neither changes anything.
 
 ## What's proved, and what's tested
-The numbers are those of the rules in NOTES.md. The proofs take the store's word for how its tables and indexes behave, and take the server's clock as the time.
+The numbers are those of the rules in NOTES.md. The proofs take the store's word for how its tables and indexes behave, and take the server's clock as the time, except where they name the controller's.
 
 **Proved of the signs (1, 2),** from the stored data to the sign that each route hands to the JSON writer:
 - An aisle's sign counts each slot of each of its racks once, and no others. It counts as free exactly those whose sensor is trusted, reads empty and was heard in the last 90 seconds. It shows that less its walkers, and never below 0.
-- Its walkers are the bicycles that trusted sensors saw arrive within one walk's time. Telling an arrival from a bicycle that was already there is only tested.
+- Its walkers are its stays that were seen to begin within one walk's time, and whose sensors are trusted. Telling an arrival from a bicycle that was already there is only tested.
 - A floor's sign lists each of its aisles once, with that aisle's own count, and shows their sum. The garage's does the same for its floors.
 
 **Proved of every change that any route saves,** and also checked as it's saved. These hold from when a rack is added until an admin removes it, which forgets all about it.
@@ -68,15 +68,16 @@ The numbers are those of the rules in NOTES.md. The proofs take the store's word
 - (5) A sensor that's retired or waiting for an attendant comes back only with a finding that calls it working. It's retired only by one that calls it broken.
 
 **Proved of reports, findings and the limit:**
-- Each slot hears its own reading, and only gains from a passing result that names it and its pending test. Failing that test always puts its sensor out of use.
+- In a report that's accepted, each slot hears its own reading, and only gains from a passing result that names it and its pending test. Failing that test always puts its sensor out of use.
 - While a sensor stays trusted and shows a bicycle, all the time between such readings counts. A day of it orders a test, and a pass confirms it. A doubt drops what isn't confirmed, and no test runs out of time during a silence.
+- A bicycle keeps its stay if its slot reads occupied again within 10 seconds of reading empty, by the controller's clock. After that, the next bicycle gets none of its time. A swap that the service never hears of isn't covered (question 2 in NOTES.md).
 - A finding restores a sensor exactly if it's called working, is heard, and reads what the attendant saw. Seeing a bicycle at a silent sensor, and calling it working, changes neither the stay nor the sensor's state.
 - The limit is `OVERSTAY_DAYS` days of 24 hours, or 14. A bicycle is overdue exactly if its confirmed time has reached that and a trusted sensor shows it now. A slot's view says so, and the route calls no other bicycle overdue.
 
 **Checked on every change, and not proved:** that a report is from the rack's own controller and a finding is from staff (6), that each rack is in an aisle, and the quotas.
 
 **Only tested:**
-- Which sensors get doubted, and the tests that are ordered for a doubt or an unchanging sensor. That failing an earlier test counts too.
+- Which sensors get doubted, and the tests that are ordered for a doubt or an unchanging sensor. That failing an earlier test counts too, and that neither a blip nor a late report makes or hides an arrival.
 - That a route applies a report or a finding to the rack and slot in its path, with the present time. That a rack's view and the attendants' route use the present time, and that the view numbers its slots rightly.
 - The attendants' route's order, and that it leaves nothing out.
 - Signing in, who may call what, and the JSON that's read and written.
