@@ -418,6 +418,44 @@ test "an attendant's findings restore and retire sensors, and a controller's don
   })
 }
 
+fn errand_field(field: Str) -> Text { admin().get("/route").text_at("stops.0.slots.0.{field}") }
+
+test "the route warns of an overdue bicycle that was out of view, even after a restart or a move" {
+  set_time_limit(120s)
+  is_outage = each(true, false)
+  with_server(() => {
+    _ = put_aisle("a")
+    _ = put_aisle("b", floor: 1)
+    controller = add_rack("r", "a", 1)
+    controller.report_for_a_day("B")
+    _ = controller.answer("B", slot: 1, test: 1, passed: true)
+    expect errand_field("reason") == "overdue"
+
+    if is_outage { move_clock(6h) } else { _ = controller.answer("B", 1, test: 1, passed: false) }
+    wait(20s)
+    unwatched_at = checkpoint().at
+    _ = if is_outage {
+      controller.report("B")
+    } else {
+      send_finding(admin(), "r", 1, "bicycle", "working")
+    }
+
+    watched_at = checkpoint().at
+    expect errand_field("may_be_swapped") == "true"
+    since = errand_field("watched_since")
+    expect unwatched_at <= json.decode<Moment>(json.quote(since)).ms() <= watched_at
+    expect admin().get("/route").int_at("stops.0.slots.0.uncounted_seconds") / 60
+      == if is_outage { 360 } else { 0 }
+
+    power_loss()
+    start([])
+    expect put_rack("r", "b", 1).status() == 200
+    expect errand_field("may_be_swapped") == "true" and errand_field("watched_since") == since
+    _ = controller.report("B")
+    expect errand_field("may_be_swapped") == "true" and errand_field("watched_since") == since
+  })
+}
+
 test "a rack that's moved, or put back where it is, keeps its doubts, retirements and bicycles" {
   with_server(() => {
     _ = put_aisle("a")
