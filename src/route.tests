@@ -1,0 +1,161 @@
+import json
+import system { FakeEnv }
+import ./health { Answer }
+import ./rack { Report }
+import ./signal { Reading }
+import ./slot { Finding, Sight, Verdict }
+import ./state { Aisle }
+
+with Env = FakeEnv.new()
+
+fn time_on(day: Int, hour: Int, minute: Int = 0, second: Int = 0) -> Moment {
+  Moment.from_seconds(1_800_057_600) + 24h * (day - 1) + 1h * hour + 1m * minute + 1s * second
+}
+
+// A rack of two slots on a test bench, with its own clock and a limit of one day.
+data Bench { rack: Rack = Rack("a", 0, 2), now: Moment = time_on(1, 0) }
+
+// Reports, with a result for each test that's pending. A picture has `.` for an empty slot, `B` for
+// a bicycle and `?` for no reading.
+fn Bench.report(edit self, picture: Str, at: Moment, passed: Bool = true) {
+  @now = at
+  readings = picture.bytes.map(c => match c {
+    '.' => Reading.empty
+    'B' => Reading.occupied
+    else => Reading.unknown
+  })
+
+  var answers = Map<Int, Answer>()
+  for i, slot in @rack.slots {
+    if slot.health.pending is some(pending) {
+      answers[i] = Answer { number: pending.number, passed: passed or i > 0 }
+    }
+  }
+
+  expect @rack.hear(Report { measured_at: at, readings, answers }, at)
+}
+
+fn Bench.inspect(edit self, index: Size, saw: Sight, sensor: Verdict, at: Moment) {
+  @now = at
+  _ = @rack.slots[index].inspect(Finding { saw, sensor, by: "ann", at }, at)
+}
+
+// The route's entries for the rack, as they're sent.
+fn Bench.entries(self) -> List<Text> {
+  Env.vars["OVERSTAY_DAYS"] = "1"
+  var state = State {}
+  state.aisles.put("a", Aisle { floor: 0, position: 0, walk_seconds: 0 })
+  state.racks.put("r", @rack)
+  stop = floor_route(state, 0, Policy.from_settings(), @now).first() else return []
+  sent = json.parse(json.encode(stop))
+  List.filled_by(stop.slots.size, i => sent.at("slots").item(i).json())
+}
+
+// The entry for an overdue bicycle in slot 1.
+fn overdue(watched_since: Moment, uncounted_seconds: Int, may_be_swapped: Bool) -> Text {
+  json.object()
+    .put("slot", 1)
+    .put("reason", "overdue")
+    .put("watched_since", watched_since)
+    .put("uncounted_seconds", uncounted_seconds)
+    .put("may_be_swapped", may_be_swapped)
+    .finish()
+}
+
+// A plain model, which writes down how slot 1's sensor was just before and after all that happens.
+// It's sound if it's neither silent nor untrusted.
+data Note { at: Moment, is_sound: Bool, shows_bicycle: Bool }
+data Diary { bench: Bench = Bench {}, shown: Text = "?", shown_at: Moment, notes: List<Note> = [] }
+
+fn Diary.note(edit self) {
+  is_heard = @shown != "?" and @bench.now - @shown_at <= 90s
+  is_sound = is_heard and @bench.rack.slots[0].health.trust is :trusted
+  @notes.push(Note { at: @bench.now, is_sound, shows_bicycle: @shown == "B" })
+}
+
+fn Diary.wait(edit self, gap: Duration) {
+  @bench.now += gap
+  @note()
+}
+
+fn Diary.report(edit self, shown: Str, gap: Duration, passed: Bool = true) {
+  @wait(gap)
+  @bench.report("{shown}?", @bench.now, passed)
+  (@shown, @shown_at) = (shown, @bench.now)
+  @note()
+}
+
+// A report passes any test that's pending, unless its step is `fail_test`.
+type Step =
+  | report(Gap)
+  | no_reading(Gap)
+  | blip(Gap)
+  | leave
+  | flicker
+  | fail_test
+  | hold(Hold)
+  | see_bicycle(Gap)
+  | inspect(Sight, Verdict)
+
+table Gap     | length: Duration {
+  instant     | 1_300ms
+  longest     | 90s
+  just_silent | 90_001ms
+  outage      | 25h
+}
+
+table Hold     | reports: Int {
+  almost_a_day | 24h / 90s - 1
+  a_day        | 24h / 90s
+}
+
+fn Diary.act(edit self, step: Step) {
+  match step {
+    :report(gap) => @report("B", gap.length)
+    :no_reading(gap) => @report("?", gap.length)
+    :blip(gap) => @report(".", gap.length)
+    :leave => for _ in 0..2 { @report(".", 10s) }
+    :flicker => for shown in ".B.B.B".bytes { @report("{Char(shown)}", 1s) }
+    :fail_test => @report("B", 1s, passed: false)
+    :hold(hold) => for _ in 0..hold.reports { @report("B", 90s) }
+    :see_bicycle(gap) => {
+      @wait(gap.length)
+      @bench.inspect(0, :bicycle, :working, @bench.now)
+    }
+    :inspect(saw, sensor) => @bench.inspect(0, saw, sensor, @bench.now)
+  }
+
+  @note()
+}
+
+fn Diary.compare(self) {
+  (slot, now) = (@bench.rack.slots[0], @bench.now)
+  entry = @bench.entries().first_where(entry => entry.contains("overdue"))
+  expect (entry is not none) == slot.is_overdue(24h, now)
+  (some(sent), some(stay)) = (entry, slot.stay) else return
+
+  // Nobody is sent to remove a bicycle that was out of view in the last day, without a warning.
+  if @notes.any(note => not note.is_sound and now - note.at < 24h) {
+    expect sent.contains(`"may_be_swapped":true`)
+  }
+
+  unsound = @notes.find_last_where(note => not note.is_sound) else panic("it begins silent")
+  back = @notes[unsound + 1..].first_where(note => note.shows_bicycle) else panic("it's overdue")
+  since = max(back.at, stay.parked_at)
+  counted = stay.confirmed.seconds() + stay.unconfirmed.seconds()
+  expect sent == overdue(since, (now - stay.parked_at).seconds() - counted, now - since < 24h)
+}
+
+test "an overdue bicycle has a warning exactly if it was out of view in the last day" (
+  steps: List<Step>,
+) {
+  var diary = Diary { shown_at: time_on(1, 0) }
+  opening: List<Step> = [:hold(:a_day), :report(:longest), :report(:longest)]
+  for step in opening { diary.act(step) }
+  expect diary.bench.rack.slots[0].is_overdue(24h, diary.bench.now)
+
+  for step in steps {
+    diary.act(step)
+    diary.compare()
+  }
+}
