@@ -4,7 +4,7 @@
 SPEC.md is a brief, so these were decided here. The owner may want them otherwise.
 
 1. **How does the service know who is walking toward an aisle?** SPEC.md names no gate counter. So it assumes that as many people are on their way as have parked in that aisle during the last walk's length of time. That lags by one walk when a rush begins.
-2. **Is the bicycle after an outage the same one as before it?** A sensor can't tell. SPEC.md wants durations kept, so a slot that's occupied on both sides of an outage keeps its stay. The same goes for a spell of distrust, and for an empty reading whose report was lost or overtaken. A bicycle that was swapped in unseen inherits the earlier one's time, and can be overdue at once. A rack's view shows how much of a stay didn't count, but the route doesn't. Should the route warn of it?
+2. **Is the bicycle after an outage the same one as before it?** A sensor can't tell. SPEC.md wants durations kept, so a slot that's occupied on both sides of an outage keeps its stay. The same goes for a spell of distrust, and for an empty reading whose report was lost or overtaken. A bicycle that was swapped in unseen inherits the earlier one's time, and can be overdue at once. So the route warns of a stay that has had a break (rule 7).
 3. **From when was a faulty sensor untrustworthy?** It may have been wrong long before it was caught. So parked time only counts once a later self-test has passed, and a doubt throws away whatever wasn't confirmed yet.
 4. **How long may a bicycle stay?** 14 days, unless the operator sets another number.
 5. **How does a self-test reach a sensor?** In the reply to its controller's report, so the service never has to call a controller.
@@ -20,6 +20,8 @@ SPEC.md is a brief, so these were decided here. The owner may want them otherwis
 4. An outage neither erases nor shortens the time that a bicycle has been parked.
 5. A sensor that's retired, or waiting for an attendant, comes back only on an attendant's word.
 6. Only a rack's own controller reports for it, and only staff restore or retire a sensor.
+7. An attendant is always warned about an overdue bicycle whose sensor was silent or not trusted at any time within the last overstay limit.
+8. The warning never changes how long a bicycle has been parked, or whether it's overdue.
 
 ## Other rules
 The time between two changes, as in a blip, a flicker or an echo, is taken from the reports' `measured_at`. Every other time is the server's.
@@ -37,6 +39,7 @@ Bicycles
 - A stay ends 10 seconds after its slot reads empty, unless it has read occupied again by then. That holds even if the sensor is in doubt or has fallen silent. Losing a bicycle's time does less harm than giving it to the next one.
 - A shorter empty reading is a blip. Its two changes count toward a flicker or a run of echoes, but its end is no arrival.
 - A bicycle is only shown as overdue while its sensor is trusted and reads occupied. Removing it needs no request, since the sensor sees it go.
+- A stay that was saved before breaks were recorded counts as having had one up to its sensor's last reading. If a trusted sensor didn't show the bicycle then, that break ends as any other does.
 - A stay also ends when an attendant finds the slot empty or retires its sensor. No bicycle is timed in a retired slot.
 
 Attendants

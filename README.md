@@ -38,7 +38,7 @@ Bodies are JSON, and keys are bearer tokens. An admin may do all that an attenda
 | Anyone | `GET /signs`, `/signs/floors/:floor`, `/signs/aisles/:name` | Display `spaces`. For an aisle that's `free` less `walking`, and never below 0 |
 | Anyone | `GET /healthz` | |
 | Its controller | `POST /racks/:name/reports` | See below |
-| Attendant | `GET /route`, or `/route?floor=0` | Racks in walking order, each with its `doubtful`, `silent` and `overdue` slots |
+| Attendant | `GET /route`, or `/route?floor=0` | Racks in walking order, each with its `doubtful`, `silent` and `overdue` slots. See below |
 | Attendant | `GET /racks/:name` | Each slot's reading, sensor, bicycle and last finding |
 | Attendant | `POST /racks/:name/slots/:number/findings` | `saw` is `empty` or `bicycle`, and `sensor` is `working` or `broken`. The reply's `outcome` is `restored`, `retired`, `contradicted` or `silent` |
 | Admin | `GET /layout` | |
@@ -52,6 +52,17 @@ Bodies are JSON, and keys are bearer tokens. An admin may do all that an attenda
     next report:  {"measured_at": …, "readings": […], "self_tests": [{"slot": 2, "test": 1, "passed": true}]}
 
 A repeated or overtaken report gets `"accepted": false`, and one that's out of time gets 422. Neither changes anything.
+
+**An attendant** should read an `overdue` entry's warning before taking a bicycle away:
+
+    {"slot": 1, "reason": "overdue", "watched_since": "2027-03-02T07:00:00.000Z", "uncounted_seconds": 21600, "may_be_swapped": true}
+
+A sensor can't tell two bicycles apart. A stay has a *break* whenever its sensor is silent or not trusted, until the sensor is next both trusted and showing the bicycle. The stay goes on afterwards, though its owner may have left and someone else parked there. A blip or a routine test is no break.
+- `may_be_swapped` is true if less than the overstay limit has passed since `watched_since`. This may then be another bicycle that has every right to be there, so don't remove it on the route's word alone. Once it's false, the slot has been watched for the whole limit.
+- `watched_since` is when the latest break ended, or when the bicycle was parked if there was none.
+- `uncounted_seconds` is the rack's view's `parked_seconds`, less its confirmed and unconfirmed seconds. It tells a hiccup from a month's outage. It covers the whole stay, including blips, time that a doubt threw away and the time since the last report.
+
+The warning can't show a swap that left no break: one that took less than 10 seconds, one whose empty reading was never sent, or was lost or overtaken, between reports at most 90 seconds apart, or one at a sensor that stuck on occupied and stayed trusted.
 
 ## What's proved, and what's tested
 The numbers are those of the rules in NOTES.md. The proofs take the store's word for how its tables and indexes behave, and take the server's clock as the time, except where they name the controller's.
@@ -70,7 +81,7 @@ The numbers are those of the rules in NOTES.md. The proofs take the store's word
 **Proved of reports, findings and the limit:**
 - In a report that's accepted, each slot hears its own reading, and only gains from a passing result that names it and its pending test. Failing that test always puts its sensor out of use.
 - While a sensor stays trusted and shows a bicycle, all the time between such readings counts. A day of it orders a test, and a pass confirms it. A doubt drops what isn't confirmed, and no test runs out of time during a silence.
-- A bicycle keeps its stay if its slot reads occupied again within 10 seconds of reading empty, by the controller's clock. After that, the next bicycle gets none of its time. A swap that the service never hears of isn't covered (question 2 in NOTES.md).
+- A bicycle keeps its stay if its slot reads occupied again within 10 seconds of reading empty, by the controller's clock. After that, the next bicycle gets none of its time. A swap that the service never hears of isn't covered.
 - A finding restores a sensor exactly if it's called working, is heard, and reads what the attendant saw. Seeing a bicycle at a silent sensor, and calling it working, changes neither the stay nor the sensor's state.
 - The limit is `OVERSTAY_DAYS` days of 24 hours, or 14. A bicycle is overdue exactly if its confirmed time has reached that and a trusted sensor shows it now. A slot's view says so, and the route calls no other bicycle overdue.
 

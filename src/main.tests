@@ -344,8 +344,12 @@ test "of two slots that show a bicycle past the limit, only the one that passes 
     _ = controller.answer("B.B", slot: 3, test: 1, passed: false)
     expect [1, 3].map(n => slot_field("r", n, "bicycle.is_overdue")) == ["true", "false"]
     expect slot_field("r", 3, "sensor.fault") == "stuck"
+    since = json.quote(slot_field("r", 1, "bicycle.parked_at"))
     expect admin().get("/route").json_at("stops.0.slots")
-      == `[{"slot":1,"reason":"overdue"},{"slot":3,"reason":"doubtful","fault":"stuck"}]`
+      == `[{"slot":1,"reason":"overdue","watched_since":`
+        + since
+        + `,"uncounted_seconds":0,"may_be_swapped":false},`
+        + `{"slot":3,"reason":"doubtful","fault":"stuck"}]`
 
     // Once the bicycle is taken away, only the sensor is left to look at.
     _ = controller.report("..B")

@@ -84,7 +84,7 @@ fn bicycle_in(slot: Slot, policy: Policy, now: Moment) -> BicycleView? {
   if stay.empty_since is not none { return none }
   BicycleView {
     parked_at: stay.parked_at,
-    parked_seconds: (now - stay.parked_at).seconds(),
+    parked_seconds: stay.parked_seconds(now),
     confirmed_seconds: stay.confirmed.seconds(),
     unconfirmed_seconds: stay.unconfirmed.seconds(),
     is_overdue: slot.is_overdue(policy.overstay, now),

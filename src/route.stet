@@ -7,7 +7,16 @@ import ./slot { Slot }
 import ./state { State }
 
 pub type Reason = doubtful | silent | overdue
-pub data Errand { slot: Int, reason: Reason, fault: Fault? = none }
+
+pub data Errand {
+  slot: Int,
+  reason: Reason,
+  fault: Fault? = none,
+  // These three are for an overdue bicycle.
+  watched_since: Moment? = none,
+  uncounted_seconds: Int? = none,
+  may_be_swapped: Bool? = none,
+}
 
 // One rack. If all of it is silent, then its controller needs the look, and not each slot.
 pub data Stop { floor: Int, aisle: Text, rack: Text, is_silent: Bool, slots: List<Errand> }
@@ -66,8 +75,21 @@ fn errand_at(number: Int, slot: Slot, policy: Policy, now: Moment) -> Errand? {
     :retired => none
     :doubted(fault) | :distrusted(fault) => Errand { slot: number, reason: :doubtful, fault }
     :trusted if slot.signal.reading(now) is :unknown => Errand { slot: number, reason: :silent }
-    :trusted if slot.is_overdue(policy.overstay, now) => Errand { slot: number, reason: :overdue }
+    :trusted if slot.is_overdue(policy.overstay, now) => overdue_errand(number, slot, policy, now)
     :trusted => none
+  }
+}
+
+fn overdue_errand(number: Int, slot: Slot, policy: Policy, now: Moment) -> Errand {
+  stay = slot.stay else panic("an overdue slot has a bicycle")
+  watched_since = stay.watched_since else panic("an overdue bicycle is being watched")
+  counted_seconds = stay.confirmed.seconds() + stay.unconfirmed.seconds()
+  Errand {
+    slot: number,
+    reason: :overdue,
+    watched_since,
+    uncounted_seconds: stay.parked_seconds(now) - counted_seconds,
+    may_be_swapped: now - watched_since < policy.overstay,
   }
 }
 

@@ -62,6 +62,74 @@ fn overdue(watched_since: Moment, uncounted_seconds: Int, may_be_swapped: Bool) 
     .finish()
 }
 
+// Reports every 30 seconds.
+fn Bench.keep(edit self, picture: Str, until: Moment) {
+  while @now + 30s <= until { @report(picture, @now + 30s) }
+}
+
+// Slot 1's bicycle has been watched for 25 hours.
+fn watched() -> Bench {
+  var bench = Bench {}
+  bench.report("B.", time_on(1, 0))
+  bench.keep("B.", until: time_on(2, 1))
+  bench
+}
+
+test "a bicycle that was watched throughout has no warning" {
+  expect watched().entries() == [overdue(time_on(1, 0), 0, false)]
+}
+
+test "the warning after an outage lasts for as long as a bicycle may stay" {
+  var bench = watched()
+  back_at = time_on(2, 7)
+  bench.report("B.", back_at)
+  expect bench.entries() == [overdue(back_at, 21_600, true)]
+
+  bench.keep("B.", until: time_on(3, 6, 59, 30))
+  bench.now = time_on(3, 6, 59, 59)
+  expect bench.entries() == [overdue(back_at, 21_629, true)]
+  bench.report("B.", time_on(3, 7))
+  expect bench.entries() == [overdue(back_at, 21_600, false)]
+}
+
+test "90 seconds between reports are no break, and 91 are" {
+  var prompt = watched(), late = watched()
+  prompt.report("B.", time_on(2, 1, 1, 30))
+  expect prompt.entries() == [overdue(time_on(1, 0), 0, false)]
+  late.report("B.", time_on(2, 1, 1, 31))
+  expect late.entries() == [overdue(time_on(2, 1, 1, 31), 91, true)]
+}
+
+test "a blip is no break, and a missing reading is" {
+  back_at = time_on(2, 1, 0, 35)
+  (picture, since, is_warned) = each(("..", time_on(1, 0), false), ("?.", back_at, true))
+  var bench = watched()
+  bench.report(picture, time_on(2, 1, 0, 30))
+  bench.report("B.", back_at)
+  expect bench.entries() == [overdue(since, 35, is_warned)]
+}
+
+test "a break doesn't end until the bicycle shows" {
+  var bench = watched()
+  bench.report("..", time_on(2, 7))
+  bench.report("B.", time_on(2, 7, 0, 5))
+  expect bench.entries() == [overdue(time_on(2, 7, 0, 5), 21_605, true)]
+}
+
+test "a finding that restores a sensor ends its break" {
+  var bench = watched()
+  bench.keep("B.", until: time_on(3, 0, 0, 30))
+  bench.report("B.", time_on(3, 0, 1), passed: false)
+  expect bench.rack.slots[0].health.trust == :distrusted(:stuck)
+
+  restored_at = time_on(3, 2, 0, 10)
+  bench.keep("B.", until: restored_at)
+  bench.inspect(0, :bicycle, :working, restored_at)
+  expect bench.entries() == [overdue(restored_at, 93_580, true)]
+  bench.report("B.", time_on(3, 2, 0, 30))
+  expect bench.entries() == [overdue(restored_at, 93_600, true)]
+}
+
 // A plain model, which writes down how slot 1's sensor was just before and after all that happens.
 // It's sound if it's neither silent nor untrusted.
 data Note { at: Moment, is_sound: Bool, shows_bicycle: Bool }

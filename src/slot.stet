@@ -3,7 +3,7 @@ import json { Json }
 import server/store
 import ./health { Answer, Health }
 import ./signal { Reading, Signal }
-import ./stay { Stay }
+import ./stay { Stay, differ_only_in_watch }
 import ./symptoms { Surroundings, Symptoms }
 
 const routine_test_interval = 24h
@@ -34,7 +34,53 @@ pub type Slot {
   claim if @stay?.empty_since is not none { @signal.last is :empty }
   claim if @health.trust is :retired { @stay is none }
 
-pub Slot is store.Row
+  // A bicycle is watched while a trusted sensor's latest reading shows it, and perhaps in a blip.
+  claim if @stay is some(stay) {
+    if @health.trust is :trusted and @signal.heard_at is not none {
+      stay.watched_since is not none or @signal.last is not :occupied
+    } else {
+      stay.watched_since is none
+    }
+  }
+
+pub Slot is store.Row {
+  version = 2
+
+  // Version 1 kept no record of breaks, so a stay counts as having had one up to its sensor's last
+  // reading. Unless a trusted sensor showed the bicycle then, the break outlasted that reading.
+  fn upgrade(take old: SlotV1) -> Slot {
+    SlotV1 { signal, health, stay, last_finding, symptoms } = take old
+    var kept = stay
+    if edit kept is some(parked) {
+      if health.is_trusted() and signal.last is :occupied and signal.heard_at is some(heard_at) {
+        // A sensor that's trusted now, and wasn't at that reading, was restored by a finding.
+        parked.watch(parked.seen_at else last_finding?.at else heard_at)
+      } else {
+        parked.lose_sight()
+      }
+    }
+
+    Slot { signal, health, stay: kept, last_finding, symptoms }
+  }
+}
+
+// A slot as it was saved before stays had `watched_since`.
+type SlotV1 {
+  signal: Signal = Signal {},
+  health: Health = Health(),
+  stay: Stay? = none,
+  last_finding: Finding? = none,
+  symptoms: Symptoms = Symptoms(),
+}
+  claim if @stay is some(stay) and @health.trust is not :trusted {
+    stay.unconfirmed == 0s and stay.seen_at is none
+  }
+
+  claim if @stay?.seen_at is some(at) { @signal.heard_at == at and @signal.last is :occupied }
+  claim if @stay?.empty_since is not none { @signal.last is :empty }
+  claim if @health.trust is :retired { @stay is none }
+
+pub SlotV1 is store.Row
 
 pub fn Slot.new() -> Slot {
   claim result.signal.heard_at is none and result.stay is none
@@ -144,6 +190,7 @@ pub fn Slot.hear(edit self, news: News, now: Moment) {
   is_change = @signal.is_change(reading, now)
   elapsed = @signal.elapsed(now)
   unchecked = @unchecked_stay(reading, measured_at)
+  if @signal.reading(now) is :unknown and edit @stay is some(stay) { stay.lose_sight() }
   @signal = @signal.after(reading, measured_at, now)
   if @health.trust is :retired { return }
 
@@ -202,7 +249,7 @@ pub fn Slot.inspect(edit self, finding: Finding, now: Moment) -> Outcome {
   } else {
     @stay?.parked_at == (old @stay)?.parked_at
       and confirmed(self) == confirmed(old self)
-      and (@health.trust is not :trusted or @stay == old @stay)
+      and (@health.trust is not :trusted or differ_only_in_watch(@stay, old @stay))
   }
 
   // Silence is no evidence against a sensor, so looking in during an outage costs a bicycle
@@ -228,6 +275,7 @@ pub fn Slot.inspect(edit self, finding: Finding, now: Moment) -> Outcome {
     :restored => {
       @health.overrule(:trusted)
       @symptoms = Symptoms()
+      if edit @stay is some(stay) { stay.watch(now) }
     }
     :retired => @health.overrule(:retired)
     :contradicted => if @health.trust is not :retired {

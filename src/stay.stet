@@ -3,6 +3,9 @@
 // A sensor that sticks goes on reporting its bicycle, and is only caught later. So the time that a
 // trusted sensor shows is unconfirmed until it next passes a self-test, and is lost if it's doubted
 // first. Only confirmed time makes a bicycle overdue.
+//
+// A stay has a break while its sensor is silent or not trusted. It goes on afterwards, though the
+// bicycle may then be another one.
 import server/store
 import ./signal { is_recent }
 
@@ -15,6 +18,7 @@ pub type Stay {
   pub readonly confirmed: Duration = 0s,
   pub readonly unconfirmed: Duration = 0s,
   pub readonly seen_at: Moment? = none,  // the latest report, if a trusted sensor showed it
+  pub readonly watched_since: Moment? = none,  // none once a break is known of, until it ends
   // These two are by the controller's clock.
   pub readonly empty_since: Moment? = none,  // set while it may have left
   measured_at: Moment? = none,  // when it was first seen. Earlier releases didn't save this.
@@ -32,15 +36,26 @@ pub fn Stay.arrival(self) -> Moment? {
   if @was_seen_arriving { @measured_at else @parked_at } else { none }
 }
 
+pub fn Stay.parked_seconds(self, now: Moment) -> Int { (now - @parked_at).seconds() }
+
 // Time only adds up between two reports in a row that both show the bicycle, with no silence
 // between them. So an outage needs no bookkeeping, even if it's the server's own.
 pub fn Stay.see(edit self, now: Moment) {
   if @seen_at is some(at) and at <= now and is_recent(at, now) { @unconfirmed += now - at }
   @seen_at = now
   @empty_since = none
+  @watch(now)
 }
 
-pub fn Stay.lose_sight(edit self) { @seen_at = none }
+// Ends the break, if there is one.
+pub fn Stay.watch(edit self, now: Moment) {
+  if @watched_since is none { @watched_since = now }
+}
+
+pub fn Stay.lose_sight(edit self) {
+  @seen_at = none
+  @watched_since = none
+}
 
 pub fn Stay.confirm(edit self) {
   @confirmed += @unconfirmed
@@ -49,7 +64,7 @@ pub fn Stay.confirm(edit self) {
 
 pub fn Stay.doubt(edit self) {
   @unconfirmed = 0s
-  @seen_at = none
+  @lose_sight()
 }
 
 pub fn Stay.see_empty(edit self, measured_at: Moment) {
@@ -61,4 +76,9 @@ pub fn Stay.see_empty(edit self, measured_at: Moment) {
 // mustn't inherit this one's time, so a clock that was set back counts too.
 pub fn Stay.has_ended(self, measured_at: Moment) -> Bool {
   @empty_since is some(since) and not (0s <= measured_at - since < shortest_vacancy)
+}
+
+pub spec fn differ_only_in_watch(a: Stay?, b: Stay?) -> Bool {
+  (some(one), some(other)) = (a, b) else return a == b
+  one == Stay { ..other, watched_since: one.watched_since }
 }
