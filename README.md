@@ -77,6 +77,7 @@ The numbers are those of the rules in NOTES.md. The proofs take the store's word
 - (3) A bicycle's time grows by no more than the time between two readings in a row, at most 90 seconds apart, in which a trusted sensor showed it. It's confirmed only when a trusted sensor's pending self-test ends in a pass.
 - (4) Until its slot reads empty, or a finding says that it's empty or its sensor is broken, a bicycle keeps its time of arrival and its confirmed time. It keeps the rest too, as long as its sensor is trusted.
 - (5) A sensor that's retired or waiting for an attendant comes back only with a finding that calls it working. It's retired only by one that calls it broken.
+- (7) A stay's `watched_since` is either set to the present or left as it was. A stay only keeps it if its sensor is trusted before and after, and its readings are at most 90 seconds apart, with no `unknown` between them.
 
 **Proved of reports, findings and the limit:**
 - In a report that's accepted, each slot hears its own reading, and only gains from a passing result that names it and its pending test. Failing that test always puts its sensor out of use.
@@ -84,14 +85,17 @@ The numbers are those of the rules in NOTES.md. The proofs take the store's word
 - A bicycle keeps its stay if its slot reads occupied again within 10 seconds of reading empty, by the controller's clock. After that, the next bicycle gets none of its time. A swap that the service never hears of isn't covered.
 - A finding restores a sensor exactly if it's called working, is heard, and reads what the attendant saw. Seeing a bicycle at a silent sensor, and calling it working, changes neither the stay nor the sensor's state.
 - The limit is `OVERSTAY_DAYS` days of 24 hours, or 14. A bicycle is overdue exactly if its confirmed time has reached that and a trusted sensor shows it now. A slot's view says so, and the route calls no other bicycle overdue.
+- (7) A break ends with the first report in which a trusted sensor shows the bicycle, or with the finding that restores its sensor. Nothing else moves `watched_since`. Each overdue entry on the route has its stay's `watched_since`, and `may_be_swapped` is true exactly if that's less than the limit ago. No other entry has any of the three fields.
+- (8) The rules above about a bicycle's time, and when it's overdue, hold whatever its `watched_since` is.
 
 **Checked on every change, and not proved:** that a report is from the rack's own controller and a finding is from staff (6), that each rack is in an aisle, and the quotas.
 
 **Only tested:**
 - Which sensors get doubted, and the tests that are ordered for a doubt or an unchanging sensor. That failing an earlier test counts too, and that neither a blip nor a late report makes or hides an arrival.
 - That a route applies a report or a finding to the rack and slot in its path, with the present time. That a rack's view and the attendants' route use the present time, and that the view numbers its slots rightly.
-- The attendants' route's order, and that it leaves nothing out.
+- The attendants' route's order, that it leaves nothing out, and the value of `uncounted_seconds`.
+- The break that's assumed for a stay that an earlier release saved.
 - Signing in, who may call what, and the JSON that's read and written.
 - That data survives crashes and power cuts.
 
-Generated histories compare the server's replies with a plain model, and two searches send it generated requests in a garage with bicycles, doubts and pending tests. test/largest.stet runs the largest garage, of 64,000 slots.
+Generated histories compare the server's replies and the route's warnings with plain models, and two searches send it generated requests in a garage with bicycles, doubts and pending tests. test/largest.stet runs the largest garage, of 64,000 slots.

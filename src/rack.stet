@@ -1,6 +1,6 @@
 // A row of slots with one controller, which reports on all of them at once.
 import ./health { Answer }
-import ./rack_rules { counts_only_trusted_time, keeps_stay, waits_for_attendant }
+import ./rack_rules { counts_only_trusted_time, hides_no_break, keeps_stay, waits_for_attendant }
 import ./signal { Reading }
 import ./slot { News, Slot, ends_stay_rightly }
 import ./symptoms { Neighbor, Surroundings }
@@ -43,6 +43,7 @@ pub fn Rack.hear(edit self, report: Report, now: Moment) -> Bool fails Refusal {
     waits_for_attendant((old @slots)[i], @slots[i], now)
       and keeps_stay((old @slots)[i], @slots[i], now)
       and counts_only_trusted_time((old @slots)[i], @slots[i], now)
+      and hides_no_break((old @slots)[i], @slots[i], now)
   }
 
   // A self-test's result only helps the slot that it was sent for.

@@ -61,6 +61,19 @@ pub fn counts_only_trusted_time(was: Slot, slot: Slot, now: Moment) -> Bool {
   counted(slot) <= counted(was) + in_view and (has_passed or confirmed(slot) <= confirmed(was))
 }
 
+// A stay only counts as watched from before now if its sensor is trusted on both sides of the
+// change, and a new reading comes at most 90 seconds after the last.
+pub fn hides_no_break(was: Slot, slot: Slot, now: Moment) -> Bool {
+  since = slot.stay?.watched_since else return true
+  if since == now { return true }
+
+  (some(from), some(to)) = (was.signal.heard_at, slot.signal.heard_at) else return false
+  was.stay?.watched_since == since
+    and was.health.trust is :trusted
+    and slot.health.trust is :trusted
+    and to - from <= 90s
+}
+
 // Whether the change holds anything that only a report can say.
 pub fn has_news(was: Rack, rack: Rack) -> Bool {
   rack.measured_at != was.measured_at

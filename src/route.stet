@@ -24,7 +24,7 @@ pub Stop is Json
 
 // Walks up one aisle and back down the next that has a stop, so that none is walked twice.
 pub fn floor_route(state: State, floor: Int, policy: Policy, now: Moment) -> List<Stop> {
-  // No attendant is sent to remove a bicycle that isn't overdue.
+  // No attendant is sent to remove a bicycle that isn't overdue, or without its warning.
   claim every stop in result { names_only_overdue(state, stop, policy, now) }
 
   var route = List<Stop>(), is_coming_back = false
@@ -70,6 +70,9 @@ fn errands(rack: Rack, policy: Policy, now: Moment) -> List<Errand> {
 
 fn errand_at(number: Int, slot: Slot, policy: Policy, now: Moment) -> Errand? {
   claim (result?.reason == :overdue) == slot.is_overdue(policy.overstay, now)
+  claim if result is some(errand) {
+    errand.slot == number and warns_rightly(slot, errand, policy, now)
+  }
 
   match slot.health.trust {
     :retired => none
@@ -81,6 +84,9 @@ fn errand_at(number: Int, slot: Slot, policy: Policy, now: Moment) -> Errand? {
 }
 
 fn overdue_errand(number: Int, slot: Slot, policy: Policy, now: Moment) -> Errand {
+  proved require slot.is_overdue(policy.overstay, now)
+  claim never panics
+
   stay = slot.stay else panic("an overdue slot has a bicycle")
   watched_since = stay.watched_since else panic("an overdue bicycle is being watched")
   counted_seconds = stay.confirmed.seconds() + stay.unconfirmed.seconds()
@@ -99,6 +105,18 @@ spec fn names_only_overdue(state: State, stop: Stop, policy: Policy, now: Moment
 }
 
 spec fn is_due(rack: Rack, errand: Errand, policy: Policy, now: Moment) -> Bool {
-  errand.reason is not :overdue
-    or (rack.slots.get(errand.slot - 1) is some(slot) and slot.is_overdue(policy.overstay, now))
+  rack.slots.get(errand.slot - 1) is some(slot)
+    and (errand.reason is not :overdue or slot.is_overdue(policy.overstay, now))
+    and warns_rightly(slot, errand, policy, now)
+}
+
+spec fn warns_rightly(slot: Slot, errand: Errand, policy: Policy, now: Moment) -> Bool {
+  Errand { reason, watched_since, uncounted_seconds, may_be_swapped, .. } = errand
+  if reason is not :overdue {
+    return watched_since is none and uncounted_seconds is none and may_be_swapped is none
+  }
+
+  slot.stay?.watched_since is some(since)
+    and watched_since == since
+    and may_be_swapped == (now - since < policy.overstay)
 }

@@ -176,6 +176,9 @@ pub fn Slot.hear(edit self, news: News, now: Moment) {
   // A bicycle doesn't inherit the time of one that had left, or lose its own to a blip.
   claim ends_stay_rightly(old self, self, news.reading, news.measured_at)
 
+  // A break lasts until a trusted sensor shows the bicycle. Nothing else restarts the watch.
+  claim if @stay is some(stay) { stay.watched_since == watch_after(old self, self, news, now) }
+
   // A report only restores a sensor by passing its test, and never one that needs an attendant.
   claim match (old @health).trust {
     :trusted => true
@@ -258,6 +261,12 @@ pub fn Slot.inspect(edit self, finding: Finding, now: Moment) -> Outcome {
     @health == old @health and (finding.saw is :empty or @stay == old @stay)
   }
 
+  // Restoring a sensor ends its stay's break, and any other finding leaves the watch as it was.
+  claim if @stay is some(stay) and @health.trust is :trusted {
+    stay.watched_since
+      == if (old @health).trust is :trusted { (old @stay)?.watched_since } else { some(now) }
+  }
+
   claim (@health.trust is :retired) or finding.sensor is :working
   claim if @health.trust is :trusted and (old @health).trust is not :trusted {
     reads_what_was_seen(self, finding, now)
@@ -329,6 +338,20 @@ pub spec fn ends_stay_rightly(
     :empty => stay.empty_since == (before.empty_since else measured_at)
     :unknown => stay.empty_since == before.empty_since
   }
+}
+
+// Since when a stay has been watched after a report, or none if it's in a break.
+spec fn watch_after(was: Slot, slot: Slot, news: News, now: Moment) -> Moment? {
+  if slot.health.trust is not :trusted or news.reading is :unknown { return none }
+  if was.stay is some(before)
+      and before.watched_since is some(since)
+      and not before.has_ended(news.measured_at)
+      and was.health.trust is :trusted
+      and was.signal.reading(now) is not :unknown {
+    return since
+  }
+
+  if news.reading is :occupied { now } else { none }
 }
 
 spec fn is_silent(slot: Slot, now: Moment) -> Bool {

@@ -6,8 +6,8 @@ import server/store
 import ./access
 import ./rack { Rack }
 import ./rack_rules {
-  all_slots, counts_only_trusted_time, has_news, is_ruled_on, keeps_slots, keeps_stay,
-  waits_for_attendant,
+  all_slots, counts_only_trusted_time, has_news, hides_no_break, is_ruled_on, keeps_slots,
+  keeps_stay, waits_for_attendant,
 }
 import ./slot { Slot }
 
@@ -145,6 +145,10 @@ pub State is saved_state.Stored {
       all_slot_changes(before, after, (was, slot) => counts_only_trusted_time(was, slot, now))
     kept_time = tx.keeps_rule("only a trusted sensor's time counts", time_is_earned)
     proved require kept_time
+
+    breaks_show = all_slot_changes(before, after, (was, slot) => hides_no_break(was, slot, now))
+    kept_breaks = tx.keeps_rule("a stay's watch starts again after a break", breaks_show)
+    proved require kept_breaks
 
     // The rules above only see edits, so a rack mustn't begin with anything that they'd refuse.
     starts_blank = racks.all_changes(before.racks, (_, was, rack) => {

@@ -127,6 +127,23 @@ test "time is only confirmed by a test that was pending" {
   expect refusal_of_report(untested, confirmed) == "only a trusted sensor's time counts"
 }
 
+test "a stay isn't saved as watched through a silence or a spell of distrust" {
+  rule = "a stay's watch starts again after a break"
+  seen = parked(0m, until: noon - 91s)
+  expect refusal_of_report(seen, seen.heard(:occupied, noon)) is none
+
+  // This one has gained no time either, but its blip bridges the silence.
+  bridged = seen.heard(:empty, noon - 1s).heard(:occupied, noon)
+  expect refusal_of_report(seen, bridged) == rule
+  expect refusal_of_report(seen.heard(:unknown, earlier), bridged) == rule
+
+  // It was restored a second too early.
+  doubtful = distrusted().heard(:occupied, earlier)
+  expect refusal_of_finding(doubtful, doubtful.found(:bicycle, :working)) is none
+  backdated = doubtful.found(:bicycle, :working, earlier).found(:bicycle, :working)
+  expect refusal_of_finding(doubtful, backdated) == rule
+}
+
 test "a new rack has no readings, bicycles or findings" {
   expect refusal(none, Rack("a", 0, 2)) is none
   slot = each(free(), parked(1h), retired())
