@@ -83,6 +83,7 @@ The numbers are those of the rules in NOTES.md. The proofs take the store's word
 - In a report that's accepted, each slot hears its own reading, and only gains from a passing result that names it and its pending test. Failing that test always puts its sensor out of use.
 - While a sensor stays trusted and shows a bicycle, all the time between such readings counts. A day of it orders a test, and a pass confirms it. A doubt drops what isn't confirmed, and no test runs out of time during a silence.
 - A bicycle keeps its stay if its slot reads occupied again within 10 seconds of reading empty, by the controller's clock. After that, the next bicycle gets none of its time. A swap that the service never hears of isn't covered.
+- A sensor is no longer trusted once it has shown a bicycle for a day that arrived within 5 seconds after a neighbor's, if there has been no finding since it was parked. Seeing an earlier bicycle there excuses nothing. Finding the neighbors' stays and the times of arrival is only tested.
 - A finding restores a sensor exactly if it's called working, is heard, and reads what the attendant saw. Seeing a bicycle at a silent sensor, and calling it working, changes neither the stay nor the sensor's state.
 - The limit is `OVERSTAY_DAYS` days of 24 hours, or 14. A bicycle is overdue exactly if its confirmed time has reached that and a trusted sensor shows it now. A slot's view says so, and the route calls no other bicycle overdue.
 - (7) A break ends with the first report in which a trusted sensor shows the bicycle, or with the finding that restores its sensor. Nothing else moves `watched_since`. Each overdue entry on the route has its stay's `watched_since`, and `may_be_swapped` is true exactly if that's less than the limit ago. No other entry has any of the three fields.
@@ -91,7 +92,7 @@ The numbers are those of the rules in NOTES.md. The proofs take the store's word
 **Checked on every change, and not proved:** that a report is from the rack's own controller and a finding is from staff (6), that each rack is in an aisle, and the quotas.
 
 **Only tested:**
-- Which sensors get doubted, and the tests that are ordered for a doubt or an unchanging sensor. That failing an earlier test counts too, and that neither a blip nor a late report makes or hides an arrival.
+- Which other sensors get doubted and with what fault, and the tests that are ordered for a doubt or an unchanging sensor. That failing an earlier test counts too, and that neither a blip nor a late report makes or hides an arrival.
 - That a route applies a report or a finding to the rack and slot in its path, with the present time. That a rack's view and the attendants' route use the present time, and that the view numbers its slots rightly.
 - The attendants' route's order, that it leaves nothing out, and the value of `uncounted_seconds`.
 - The break that's assumed for a stay that an earlier release saved.

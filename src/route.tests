@@ -130,6 +130,18 @@ test "a finding that restores a sensor ends its break" {
   expect bench.entries() == [overdue(restored_at, 93_600, true)]
 }
 
+test "an echo isn't called overdue because an attendant saw an earlier bicycle in its slot" {
+  var bench = Bench {}
+  bench.report(".B", time_on(1, 0))
+  bench.inspect(1, :bicycle, :working, time_on(1, 0, 0, 10))
+  bench.report("..", time_on(1, 0, 0, 30))
+  bench.report("B.", time_on(1, 0, 1))
+  bench.report("BB", time_on(1, 0, 1, 2))
+  bench.keep("BB", until: time_on(2, 1, 1, 2))
+  expect bench.entries()
+    == [overdue(time_on(1, 0, 1), 0, false), `{"slot":2,"reason":"doubtful","fault":"echoing"}`]
+}
+
 // A plain model, which writes down how slot 1's sensor was just before and after all that happens.
 // It's sound if it's neither silent nor untrusted.
 data Note { at: Moment, is_sound: Bool, shows_bicycle: Bool }

@@ -189,6 +189,9 @@ pub fn Slot.hear(edit self, news: News, now: Moment) {
   // A failed test puts it out of use, whatever else the report says.
   claim if answers(old self, news, passed: false) { @health.trust is :distrusted(_) | :retired }
 
+  // So does a day-long echo, whatever was seen in the slot before this bicycle came.
+  claim if is_long_echo(old self, news, now) { @health.trust is not :trusted }
+
   News { reading, measured_at, answer, around } = news
   is_change = @signal.is_change(reading, now)
   elapsed = @signal.elapsed(now)
@@ -352,6 +355,23 @@ spec fn watch_after(was: Slot, slot: Slot, news: News, now: Moment) -> Moment? {
   }
 
   if news.reading is :occupied { now } else { none }
+}
+
+// Whether a trusted sensor still shows a bicycle that came a day ago, within 5 seconds after a
+// neighbor's, and the latest finding is from before it came.
+spec fn is_long_echo(slot: Slot, news: News, now: Moment) -> Bool {
+  stay = slot.stay else return false
+  arrival = stay.arrival() else return false
+  slot.health.trust is :trusted
+    and news.reading is :occupied
+    and not stay.has_ended(news.measured_at)
+    and now - stay.parked_at >= 24h
+    and not (slot.last_finding is some(found) and found.at >= stay.parked_at)
+    and any side in 0..2 {
+      news.around.neighbors[side]?.stay is some(other)
+        and other.arrival() is some(first)
+        and 0s <= arrival - first <= 5s
+    }
 }
 
 spec fn is_silent(slot: Slot, now: Moment) -> Bool {
