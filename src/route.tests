@@ -130,6 +130,16 @@ test "a finding that restores a sensor ends its break" {
   expect bench.entries() == [overdue(restored_at, 93_600, true)]
 }
 
+test "the uncounted time is what's left of the whole seconds that a rack's view shows" {
+  var bench = Bench {}
+  bench.report("B.", time_on(1, 0))
+  bench.keep("B.", until: time_on(2, 0))
+
+  // Of 86,461.2 seconds, 86,430.6 are confirmed and 30.6 aren't.
+  for _ in 0..2 { bench.report("B.", bench.now + 30_600ms) }
+  expect bench.entries() == [overdue(time_on(1, 0), 86_461 - 86_430 - 30, false)]
+}
+
 test "an echo isn't called overdue because an attendant saw an earlier bicycle in its slot" {
   var bench = Bench {}
   bench.report(".B", time_on(1, 0))
