@@ -1,24 +1,27 @@
 # Notes
 
 ## Open questions
-SPEC.md is a brief, so these were decided here. The owner may want them otherwise.
+There are none.
+
+## Decided questions
+SPEC.md is a brief, and leaves these out. The owner has decided them as follows.
 
 1. **How does the service know who is walking toward an aisle?** SPEC.md names no gate counter. So it assumes that as many people are on their way as have parked in that aisle during the last walk's length of time. That lags by one walk when a rush begins.
 2. **Is the bicycle after an outage the same one as before it?** A sensor can't tell. SPEC.md wants durations kept, so a slot that's occupied on both sides of an outage keeps its stay. The same goes for a spell of distrust, and for an empty reading whose report was lost or overtaken. A bicycle that was swapped in unseen inherits the earlier one's time, and can be overdue at once. So the route warns of a stay that has had a break (rule 7).
 3. **From when was a faulty sensor untrustworthy?** It may have been wrong long before it was caught. So parked time only counts once a later self-test has passed, and a doubt throws away whatever wasn't confirmed yet.
 4. **How long may a bicycle stay?** 14 days, unless the operator sets another number.
 5. **How does a self-test reach a sensor?** In the reply to its controller's report, so the service never has to call a controller.
-6. **May a reading count again after the server's clock is set back?** Its age is told by that clock. So if no report replaces it, it's silent while it lies in the future, and is believed for 95 seconds once the clock catches up. Rule 1 relies on a clock that isn't set back.
-7. **What does one empty reading mean, next to an outage?** If it's the last before the outage, the stay ends, though it may have been a blip. That's an exception to rule 4. If it's the first after, and a bicycle shows within 10 seconds, the stay goes on, though the slot may have been empty for hours. Ending that one too would let a controller that wakes up with a wrong reading erase a whole rack's stays.
-8. **Should a retired sensor stay retired if its rack is removed and added again?** A rack that's added is taken for new hardware, so all its sensors are trusted. That's an exception to rule 5, and it's also the only way to change a rack's size.
+6. **May a reading count again after the server's clock is set back?** Its age is told by that clock. So if no report replaces it, it's silent while it lies in the future, and is believed for 95 seconds once the clock catches up.
+7. **What does one empty reading mean, next to an outage?** If it's the last before the outage, the stay ends, though it may have been a blip. If it's the first after, and a bicycle shows within 10 seconds, the stay goes on, though the slot may have been empty for hours. Ending that one too would let a controller that wakes up with a wrong reading erase a whole rack's stays.
+8. **Should a retired sensor stay retired if its rack is removed and added again?** A rack that's added is taken for new hardware, so all its sensors are trusted. That's also the only way to change a rack's size.
 9. **How hard should the service look for faults?** It misses an echo that began in an outage, or whose neighbor isn't trusted, so such a slot can be called overdue with no bicycle in it. Four sensors of one rack that all stick on empty keep it from looking crowded, so they're offered until one fails its daily test. Looking harder would send attendants to more healthy sensors.
 
 ## What must always hold
-1. A sign never offers me a slot whose sensor is silent or distrusted.
+1. A sign never offers me a slot whose sensor is silent or distrusted. This relies on the server's clock not being set back (question 6).
 2. A floor's sign shows exactly the sum of its aisles' signs.
 3. My bicycle is never called overdue because of time when its sensor couldn't be trusted.
-4. An outage neither erases nor shortens the time that a bicycle has been parked.
-5. A sensor that's retired, or waiting for an attendant, comes back only on an attendant's word.
+4. An outage neither erases nor shortens the time that a bicycle has been parked. The exception is an empty reading just before the outage, which ends the stay even if it was a blip (question 7).
+5. A sensor that's retired, or waiting for an attendant, comes back only on an attendant's word. The exception is a rack that's removed and added again, which counts as new hardware (question 8).
 6. Only a rack's own controller reports for it, and only staff restore or retire a sensor.
 7. An attendant is always warned about an overdue bicycle whose sensor was silent or not trusted at any time within the last overstay limit.
 8. The warning never changes how long a bicycle has been parked, or whether it's overdue.

@@ -1,5 +1,5 @@
 # Bicycle garage space counts
-An HTTP service for one station's bicycle garage. Rack controllers report which slots are occupied. It spots sensors that flicker, stick or echo a neighbor, orders self-tests for them, and leaves them off the signs. It times each parked bicycle through outages, and gives attendants a route past doubtful slots and overdue bicycles. NOTES.md has the exact rules and the open questions.
+An HTTP service for one station's bicycle garage. Rack controllers report which slots are occupied. It spots sensors that flicker, stick or echo a neighbor, orders self-tests for them, and leaves them off the signs. It times each parked bicycle through outages, and gives attendants a route past doubtful slots and overdue bicycles. NOTES.md has the exact rules and the decisions behind them.
 
 ## Running it
     stet build
@@ -29,6 +29,12 @@ curl $url/signs/aisles/a    # {"aisle":"a","spaces":1,"free":1,"walking":0}
 curl $url/route -H "$admin" # Slot 3 is silent.
 curl $url/racks/a1/slots/3/findings -H "$admin" --json '{"saw": "empty", "sensor": "broken"}'
 ```
+
+## What the operator has to know
+- **Don't set the server's clock back.** A reading's age is told by that clock. When it catches up, an old reading is believed again, so a sign can offer a slot whose sensor is silent, and a break in a stay can go unnoticed.
+- **A rack that's removed and added again counts as new hardware.** All its sensors are trusted, including those that were retired or waiting for an attendant, and its bicycles' times start again. To move a rack, `PUT` it without removing it.
+- **Some faults go unseen.** An echo is missed if it began in an outage, or if its neighbor's sensor isn't trusted, so a slot can be called overdue with no bicycle in it. If four sensors of one rack all stick on empty, their slots are offered until one fails its daily test.
+- **Back up `DATA` before you upgrade.** This release reads earlier releases' data, but they can't read its own. A stay that was saved before breaks were recorded counts as having had one up to its sensor's last reading, so it has the warning below for one overstay limit.
 
 ## Routes
 Bodies are JSON, and keys are bearer tokens. An admin may do all that an attendant may.
