@@ -23,7 +23,7 @@ SPEC.md is a brief, and leaves these out. The owner has decided them as follows.
 4. An outage neither erases nor shortens the time that a bicycle has been parked. The exception is an empty reading just before the outage, which ends the stay even if it was a blip (question 7).
 5. A sensor that's retired, or waiting for an attendant, comes back only on an attendant's word. The exception is a rack that's removed and added again, which counts as new hardware (question 8).
 6. Only a rack's own controller reports for it, and only staff restore or retire a sensor.
-7. An attendant is always warned about an overdue bicycle whose sensor was silent or not trusted at any time within the last overstay limit.
+7. An attendant is always warned about an overdue bicycle whose sensor was silent or not trusted at any time within the last overstay limit. Like rule 1, this relies on the server's clock not being set back.
 8. The warning never changes how long a bicycle has been parked, or whether it's overdue.
 
 ## Other rules

@@ -83,7 +83,7 @@ The numbers are those of the rules in NOTES.md. The proofs take the store's word
 - (3) A bicycle's time grows by no more than the time between two readings in a row, at most 90 seconds apart, in which a trusted sensor showed it. It's confirmed only when a trusted sensor's pending self-test ends in a pass.
 - (4) Until its slot reads empty, or a finding says that it's empty or its sensor is broken, a bicycle keeps its time of arrival and its confirmed time. It keeps the rest too, as long as its sensor is trusted.
 - (5) A sensor that's retired or waiting for an attendant comes back only with a finding that calls it working. It's retired only by one that calls it broken.
-- (7) A stay's `watched_since` is either set to the present or left as it was. A stay only keeps it if its sensor is trusted before and after, and its readings are at most 90 seconds apart, with no `unknown` between them.
+- (7) A stay's `watched_since` is only ever set to the present time. A stay only keeps an earlier one if its sensor is trusted before and after, and its readings are at most 90 seconds apart, with no `unknown` between them.
 
 **Proved of reports, findings and the limit:**
 - In a report that's accepted, each slot hears its own reading, and only gains from a passing result that names it and its pending test. Failing that test always puts its sensor out of use.
