@@ -23,8 +23,11 @@ SPEC.md is a brief, and leaves these out. The owner has decided them as follows.
 4. An outage neither erases nor shortens the time that a bicycle has been parked. The exception is an empty reading just before the outage, which ends the stay even if it was a blip (question 7).
 5. A sensor that's retired, or waiting for an attendant, comes back only on an attendant's word. The exception is a rack that's removed and added again, which counts as new hardware (question 8).
 6. Only a rack's own controller reports for it, and only staff restore or retire a sensor.
-7. An attendant is always warned about an overdue bicycle whose sensor was silent or not trusted at any time within the last overstay limit. Like rule 1, this relies on the server's clock not being set back.
+7. An attendant is always warned about an overdue bicycle whose sensor was silent or not trusted at any time within the last overstay limit. The warning is in the route's `overdue` and `remove` entries, which are all that send anyone to such a bicycle. Like rule 1, this relies on the server's clock not being set back.
 8. The warning never changes how long a bicycle has been parked, or whether it's overdue.
+9. My bicycle is never removed until its own stay has been labelled and the whole grace served. Time when its sensor was silent or not trusted serves none of it.
+10. A removal's record is never lost, whatever happens to its rack or the server.
+11. The public never sees a description or an attendant's name.
 
 ## Other rules
 The time between two changes, as in a blip, a flicker or an echo, is taken from the reports' `measured_at`. Every other time is the server's.
@@ -41,9 +44,20 @@ Sensors
 Bicycles
 - A stay ends 10 seconds after its slot reads empty, unless it has read occupied again by then. That holds even if the sensor is in doubt or has fallen silent. Losing a bicycle's time does less harm than giving it to the next one.
 - A shorter empty reading is a blip. Its two changes count toward a flicker or a run of echoes, but its end is no arrival.
-- A bicycle is only shown as overdue while its sensor is trusted and reads occupied. Removing it needs no request, since the sensor sees it go.
+- A bicycle is only shown as overdue while its sensor is trusted and reads occupied.
 - A stay that was saved before breaks were recorded counts as having had one up to its sensor's last reading. If a trusted sensor didn't show the bicycle then, that break ends as any other does.
-- A stay also ends when an attendant finds the slot empty or retires its sensor. No bicycle is timed in a retired slot.
+- A stay also ends when an attendant finds the slot empty, retires its sensor or records the bicycle's removal. No bicycle is timed in a retired slot.
+
+Labels
+- Only an overdue bicycle can be labelled, and a stay has one open label at most. Its grace is fixed then: `GRACE_DAYS`, or the overstay limit if that's longer and the bicycle may have been swapped.
+- A label serves its bicycle's confirmed time between reports that both reached the server after the labelling. It orders no self-test, so it can wait up to a day past its grace for the next one.
+- It's `due` while its grace is served and its bicycle is overdue, and only then can the bicycle be removed. If the sensor still reads occupied after that, its next report starts a new stay, which is no arrival.
+- It survives blips, breaks and moving the rack, and lapses when its stay ends in another way than by its removal, or its rack is removed.
+- After an empty reading it's `waiting` until the stay is known to have ended. That's at a report measured 10 seconds later, or else 25 seconds after the reading, when a report of a blip's end would be too late to accept.
+- Labelling, withdrawing, removing and returning are no findings, and change no sensor's state.
+- A label names an attendant as `ann`, where a finding has `attendant:ann`. A description's length is in Unicode code points.
+- In a list's query, an empty value filters nothing, `before` may be any whole number, and a `rack` that can't be a name gets 400. `rack` goes by name, so it finds the labels of earlier racks of that name too.
+- Labels are kept for good, with no quota.
 
 Attendants
 - `working` restores a sensor only if it reads what the attendant saw. If it reads otherwise it's distrusted, unless it's retired, and if it's silent its state stays as it was.
