@@ -107,6 +107,16 @@ pub fn Slot.is_overdue(self, limit: Duration, now: Moment) -> Bool {
   @health.is_trusted() and @signal.reading(now) is :occupied and stay.confirmed >= limit
 }
 
+// Whether its bicycle may be removed now.
+pub fn Slot.is_due(self, limit: Duration, now: Moment) -> Bool {
+  @stay?.label is some(label) and label.served >= label.grace and @is_overdue(limit, now)
+}
+
+pub fn Slot.put_label(edit self, number: Int, grace: Duration) {
+  edit stay = @stay else panic("only a bicycle is labelled")
+  stay.put_label(number, grace)
+}
+
 // The stay that this reading carries on, if it shows a bicycle that was already there.
 pub fn Slot.stay_shown(self, reading: Reading, measured_at: Moment) -> Stay? {
   stay = try @stay

@@ -12,6 +12,16 @@ import ./signal { is_recent }
 // Nobody can swap two bicycles faster than this, so a shorter empty reading is the sensor's slip.
 const shortest_vacancy = 10s
 
+// The label that's on a bicycle, and how much of its grace is served. It's part of the stay, so it
+// ends with it, and a report never has to look at the labels' records.
+pub data OpenLabel {
+  number: Int,
+  grace: Duration,
+  served: Duration = 0s,       // the part of the stay's confirmed time that came after it
+  unconfirmed: Duration = 0s,  // the same for the stay's unconfirmed time
+  is_counting: Bool = false,   // whether a report has shown the bicycle since it was labelled
+}
+
 pub type Stay {
   pub readonly parked_at: Moment,  // when it was first seen
   pub readonly was_seen_arriving: Bool,
@@ -19,6 +29,7 @@ pub type Stay {
   pub readonly unconfirmed: Duration = 0s,
   pub readonly seen_at: Moment? = none,  // the latest report, if a trusted sensor showed it
   pub readonly watched_since: Moment? = none,  // none once a break is known of, until it ends
+  pub readonly label: OpenLabel? = none,
   // These two are by the controller's clock.
   pub readonly empty_since: Moment? = none,  // set while it may have left
   measured_at: Moment? = none,  // when it was first seen. Earlier releases didn't save this.
@@ -41,7 +52,13 @@ pub fn Stay.parked_seconds(self, now: Moment) -> Int { (now - @parked_at).second
 // Time only adds up between two reports in a row that both show the bicycle, with no silence
 // between them. So an outage needs no bookkeeping, even if it's the server's own.
 pub fn Stay.see(edit self, now: Moment) {
-  if @seen_at is some(at) and at <= now and is_recent(at, now) { @unconfirmed += now - at }
+  in_view = if @seen_at is some(at) and at <= now and is_recent(at, now) { now - at } else { 0s }
+  @unconfirmed += in_view
+  if edit @label is some(label) {
+    if label.is_counting { label.unconfirmed += in_view }
+    label.is_counting = true
+  }
+
   @seen_at = now
   @empty_since = none
   @watch(now)
@@ -60,11 +77,20 @@ pub fn Stay.lose_sight(edit self) {
 pub fn Stay.confirm(edit self) {
   @confirmed += @unconfirmed
   @unconfirmed = 0s
+  if edit @label is some(label) {
+    label.served += label.unconfirmed
+    label.unconfirmed = 0s
+  }
 }
 
 pub fn Stay.doubt(edit self) {
   @unconfirmed = 0s
+  if edit @label is some(label) { label.unconfirmed = 0s }
   @lose_sight()
+}
+
+pub fn Stay.put_label(edit self, number: Int, grace: Duration) {
+  @label = OpenLabel { number, grace }
 }
 
 pub fn Stay.see_empty(edit self, measured_at: Moment) {
