@@ -48,6 +48,9 @@ pub fn is_by_staff(tx: Tx) -> Bool { tx.role >= attendant_rank }
 // The role is part of the id, so that an attendant and a rack can have the same name.
 fn caller_id(role: Role, name: Str) -> Text { "{role.name}:{name}" }
 
+// An admin's id is already just their name.
+pub fn name_of(staff_id: Str) -> Text { staff_id.trim_prefix(caller_id(:attendant, "")) }
+
 pub fn sign_in(admins: config.Tokens, request: http.SignInRequest) -> auth.SignIn<Text> {
   if auth.verify_token(request.bearer(), admins) is some(proof) {
     return auth.by_proof(proof, admin_rank)

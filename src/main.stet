@@ -9,6 +9,7 @@ import server/http
 import server/saved_state
 import ./access
 import ./key_routes
+import ./label_routes
 import ./layout
 import ./policy { Policy }
 import ./reports
@@ -21,6 +22,7 @@ fn add_routes(edit router: http.Router<Text>) {
   key_routes.add_routes(edit router)
   reports.add_routes(edit router)
   rounds.add_routes(edit router)
+  label_routes.add_routes(edit router)
   sign_routes.add_routes(edit router)
   router.health("/healthz", () => true)
 }

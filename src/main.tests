@@ -13,7 +13,8 @@ with scenarios
 const admin_token = "a-long-token-for-the-admin"
 
 fn with_server(scene: fn()) {
-  scenarios.run(main, settings: ["ADMIN_TOKENS=boss:{admin_token}", "OVERSTAY_DAYS=1"], scene)
+  variables: List<Text> = ["ADMIN_TOKENS=boss:{admin_token}", "OVERSTAY_DAYS=1", "GRACE_DAYS=1"]
+  scenarios.run(main, settings: variables, scene)
 }
 
 fn admin() -> TestClient {
@@ -500,6 +501,68 @@ test "whatever fails, a report at the same time doesn't undo an acknowledged ret
   })
 }
 
+// Shows the picture for a little over a day, and then passes every test that's pending.
+fn Controller.confirm_a_day(self, picture: Str) {
+  @report_for_a_day(picture)
+  orders = @report(picture)
+  outcomes = List.filled_by(orders.int_at("self_tests.size"), i => TestOutcome {
+    slot: orders.int_at("self_tests.{i}.slot"),
+    test: orders.int_at("self_tests.{i}.test"),
+    passed: true,
+  })
+
+  wait(1s)
+  expect @send(report_body(picture).put("self_tests", outcomes).finish()).status() == 200
+}
+
+// Adds the rack "r" to the aisle "a", with an overdue bicycle wherever the picture has one.
+fn add_overdue_rack(picture: Str) -> Controller {
+  _ = put_aisle("a", floor: 2, walk_seconds: 60)
+  controller = add_rack("r", "a", picture.size)
+  controller.confirm_a_day(picture)
+  controller
+}
+
+fn send_label(client: TestClient, slot: Int, description: Str = "Black, wicker basket") -> Reply {
+  body = json.object().put("description", description).finish()
+  client.post("/racks/r/slots/{slot}/labels", body)
+}
+
+fn is_conflict(reply: Reply, code: Str) -> Bool {
+  reply.status() == 409 and reply.contains(json.quote(code))
+}
+
+test "staff label an overdue bicycle, and a refusal uses up no number" {
+  set_time_limit(120s)
+  with_server(() => {
+    (controller, ann) = (add_overdue_rack("B.B"), with_new_key("attendant", "ann"))
+    expect send_label(anonymous(), 1).status() == 401
+    expect send_label(controller.client, 1).status() == 403
+    expect ann.post("/racks/s/slots/1/labels", `{"description":"Red"}`).status() == 404
+    for slot in [0, 4] { expect send_label(ann, slot).status() == 404 }
+    for size in [0, 201] { expect send_label(ann, 1, "x".repeat(size)).status() == 400 }
+    expect is_conflict(send_label(ann, 2), "not_overdue")
+    expect ann.get("/labels/1").status() == 404 and not ann.get("/racks/r").contains("label")
+
+    label = send_label(ann, 1)
+    expect label.status() == 201 and label.is_time_near("labelled_at", 0s)
+    expect label.body
+      == `{"number":1,"description":"Black, wicker basket","state":"waiting","floor":2,"aisle":"a",`
+        + `"rack":"r","slot":1,"grace_seconds":86400,"served_seconds":0,"labelled_at":`
+        + label.json_at("labelled_at")
+        + `,"labelled_by":"ann"}`
+    expect ann.get("/labels/1").body == label.body
+    expect anonymous().get("/labels/1").status() == 401
+    expect controller.client.get("/labels/1").status() == 403
+    expect slot_field("r", 1, "bicycle.label") == "1"
+    expect slot_field("r", 1, "bicycle.is_overdue") == "true"
+    expect is_conflict(send_label(ann, 1), "already_labelled")
+
+    second = send_label(admin(), 3, "é".repeat(200))
+    expect second.int_at("number") == 2 and second.text_at("labelled_by") == "boss"
+  })
+}
+
 // Each stop's rack and slots, as in "a1 [1, 2]".
 fn route_of(client: TestClient, query: Str = "") -> List<Text> {
   reply = client.get("/route{query}")
@@ -561,7 +624,7 @@ fn set_up_customer(name: Str) -> Customer {
   Customer {
     people: [admin(), attendant],
     refused: [
-      (attendant, "/* except /route /signs/* /healthz /racks/:name /racks/:name/slots/*"),
+      (attendant, "/* except /route /signs/* /healthz /racks/:name /racks/:name/slots/* /labels/*"),
       (attendant, "PUT DELETE /racks/:name"),
       (controller.client, "/* except /signs/* /healthz /racks/:name/reports"),
     ],
@@ -574,6 +637,8 @@ test "no role can use a route that isn't for it" {
     :shared("/*"),
     :shared_reply("GET /signs"),
     :shared_reply("GET /signs/floors/:floor"),
+    // A label takes a day of reports, which is too long a set-up. Scenes try each role on these.
+    :untested("/labels/:number/*"),
   ])
 }
 

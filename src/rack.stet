@@ -3,6 +3,7 @@ import ./health { Answer }
 import ./rack_rules { counts_only_trusted_time, hides_no_break, keeps_stay, waits_for_attendant }
 import ./signal { Reading }
 import ./slot { News, Slot, ends_stay_rightly }
+import ./stay { OpenLabel }
 import ./symptoms { Neighbor, Surroundings }
 
 // How far a report's time may be from the server's, by delay or by a wrong clock.
@@ -114,6 +115,13 @@ fn Rack.surroundings(self, report: Report, now: Moment) -> List<Surroundings> {
 // out every report until they catch up.
 fn Rack.has_newer_than(self, report: Report, now: Moment) -> Bool {
   @measured_at is some(latest) and report.measured_at <= latest <= now + max_skew
+}
+
+// An ended stay is only dropped by the next report, which may never come. So its label lapses as
+// soon as a report that carried the stay on would be too late to accept.
+pub fn open_label(slot: Slot, now: Moment) -> OpenLabel? {
+  stay = try slot.stay
+  if stay.is_over_by(now - max_skew) { none } else { stay.label }
 }
 
 spec fn gains_from_test(was: Slot, slot: Slot) -> Bool {

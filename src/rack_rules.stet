@@ -9,12 +9,20 @@ pub inline fn all_slots(was: Rack, rack: Rack, rule: fn(Slot, Slot) -> Bool) -> 
     and every i in 0..rack.slots.size { rule(was.slots[i], rack.slots[i]) }
 }
 
-// Only a report or a finding changes a slot, so a move doesn't.
+// Only a report, a finding or a label changes a slot, so a move doesn't.
 pub fn keeps_slots(was: Rack, rack: Rack, now: Moment) -> Bool {
   is_reported = rack.measured_at is not none and rack.measured_at != was.measured_at
   (is_reported or rack.measured_at == was.measured_at) and all_slots(was, rack, (before, slot) => {
-    is_reported or slot == before or finding_at(slot, now) is not none
+    is_reported
+      or slot == before
+      or finding_at(slot, now) is not none
+      or changes_only_label(before, slot)
   })
+}
+
+fn changes_only_label(was: Slot, slot: Slot) -> Bool {
+  (some(before), some(stay)) = (was.stay, slot.stay) else return false
+  slot.without_stay() == was.without_stay() and stay.without_label() == before.without_label()
 }
 
 // Only a finding retires a sensor, or changes one that's retired or waiting for an attendant.

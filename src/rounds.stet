@@ -41,6 +41,7 @@ data BicycleView {
   confirmed_seconds: Int,
   unconfirmed_seconds: Int,
   is_overdue: Bool,
+  label: Int?,
 }
 
 data SensorView { state: Literal, fault: Fault?, is_testing: Bool, last_test: TestResult? }
@@ -88,6 +89,7 @@ fn bicycle_in(slot: Slot, policy: Policy, now: Moment) -> BicycleView? {
     confirmed_seconds: stay.confirmed.seconds(),
     unconfirmed_seconds: stay.unconfirmed.seconds(),
     is_overdue: slot.is_overdue(policy.overstay, now),
+    label: stay.label?.number,
   }
 }
 

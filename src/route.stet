@@ -95,7 +95,7 @@ fn overdue_errand(number: Int, slot: Slot, policy: Policy, now: Moment) -> Erran
     reason: :overdue,
     watched_since,
     uncounted_seconds: stay.parked_seconds(now) - counted_seconds,
-    may_be_swapped: now - watched_since < policy.overstay,
+    may_be_swapped: slot.may_be_swapped(policy.overstay, now),
   }
 }
 

@@ -107,6 +107,11 @@ pub fn Slot.is_overdue(self, limit: Duration, now: Moment) -> Bool {
   @health.is_trusted() and @signal.reading(now) is :occupied and stay.confirmed >= limit
 }
 
+// Whether its bicycle has been watched for less than the limit, and so may be a newer one.
+pub fn Slot.may_be_swapped(self, limit: Duration, now: Moment) -> Bool {
+  not (@stay?.watched_since is some(since) and now - since >= limit)
+}
+
 // Whether its bicycle may be removed now.
 pub fn Slot.is_due(self, limit: Duration, now: Moment) -> Bool {
   @stay?.label is some(label) and label.served >= label.grace and @is_overdue(limit, now)
@@ -116,6 +121,9 @@ pub fn Slot.put_label(edit self, number: Int, grace: Duration) {
   edit stay = @stay else panic("only a bicycle is labelled")
   stay.put_label(number, grace)
 }
+
+// All that's known of its sensor, for the rules to compare.
+pub fn Slot.without_stay(self) -> Slot { Slot { ..self, stay: none } }
 
 // The stay that this reading carries on, if it shows a bicycle that was already there.
 pub fn Slot.stay_shown(self, reading: Reading, measured_at: Moment) -> Stay? {

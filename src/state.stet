@@ -4,6 +4,7 @@ import json { Json }
 import server/saved_state { Tx }
 import server/store
 import ./access
+import ./label { Label }
 import ./rack { Rack }
 import ./rack_rules {
   all_slots, counts_only_trusted_time, has_news, hides_no_break, is_ruled_on, keeps_slots,
@@ -51,6 +52,7 @@ pub type State {
   pub racks: store.Table<Text, Rack, store.InMemory, RackIndexes> = store.Table(),
   // By the role's name and the holder's. A controller has the name of its rack.
   pub keys: store.Table<(Text, Text), Key, store.InMemory, KeyIndexes> = store.Table(),
+  pub labels: store.Table<Int, Label> = store.Table(),  // by number
 }
 
 pub State is store.Tables
@@ -111,7 +113,7 @@ pub State is saved_state.Stored {
   }
 
   fn rules(before: State, after: State, edit tx: Tx) {
-    State { aisles, racks, keys } = after
+    State { aisles, racks, keys, .. } = after
 
     // A rack outside every aisle would be on no sign and no attendant's route.
     in_an_aisle = racks.all_new_values(before.racks, rack => rack.aisle, name => aisles.has(name))
@@ -129,7 +131,7 @@ pub State is saved_state.Stored {
 
     now: Moment = tx.now
     slots_stay = all_edited_racks(before, after, (_, was, rack) => keeps_slots(was, rack, now))
-    kept_slots = tx.keeps_rule("only a report or a finding changes a slot", slots_stay)
+    kept_slots = tx.keeps_rule("only a report, a finding or a label changes a slot", slots_stay)
     proved require kept_slots
 
     sensors_wait =

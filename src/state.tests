@@ -72,7 +72,7 @@ test "a rack may move, but not be replaced, resized or shuffled" {
     rack_of([free()], noon),
   )
 
-  expect refusal(was, rack) == "only a report or a finding changes a slot"
+  expect refusal(was, rack) == "only a report, a finding or a label changes a slot"
 }
 
 test "only a finding that's made now brings a sensor back, or retires one" {

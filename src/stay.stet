@@ -27,7 +27,7 @@ pub type Stay {
   pub readonly was_seen_arriving: Bool,
   pub readonly confirmed: Duration = 0s,
   pub readonly unconfirmed: Duration = 0s,
-  pub readonly seen_at: Moment? = none,  // the latest report, if a trusted sensor showed it
+  pub readonly seen_at: Moment? = none,        // the latest report, if a trusted sensor showed it
   pub readonly watched_since: Moment? = none,  // none once a break is known of, until it ends
   pub readonly label: OpenLabel? = none,
   // These two are by the controller's clock.
@@ -103,6 +103,13 @@ pub fn Stay.see_empty(edit self, measured_at: Moment) {
 pub fn Stay.has_ended(self, measured_at: Moment) -> Bool {
   @empty_since is some(since) and not (0s <= measured_at - since < shortest_vacancy)
 }
+
+// Whether it has ended for every reading that's taken at this time or later.
+pub fn Stay.is_over_by(self, measured_at: Moment) -> Bool {
+  @empty_since is some(since) and measured_at - since >= shortest_vacancy
+}
+
+pub fn Stay.without_label(self) -> Stay { Stay { ..self, label: none } }
 
 pub spec fn differ_only_in_watch(a: Stay?, b: Stay?) -> Bool {
   (some(one), some(other)) = (a, b) else return a == b

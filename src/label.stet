@@ -1,0 +1,22 @@
+// The record of one label, which outlasts its stay and its rack.
+import json { Json }
+
+pub type Description = Text where 1 <= it.char_count() <= 200, "must be 1 to 200 characters"
+
+pub type LabelState = waiting | due | lapsed
+pub LabelState is Json
+
+// When something was done, and the id of whoever did it.
+pub data Step { at: Moment, by: Text }
+
+// A label is open while its stay has it (`OpenLabel`). So it lapses with no change to this record.
+pub data Label {
+  description: Text,
+  // These four are as they were at labelling.
+  floor: Int,
+  aisle: Text,
+  rack: Text,
+  slot: Int,
+  grace: Duration,
+  labelled: Step,
+}

@@ -1,0 +1,91 @@
+// The routes by which staff label bicycles, and look labels up.
+import error
+import json { Json }
+import settings
+import server/http { Request, Response }
+import server/verbs { Verbs }
+import ./access { Attendant, name_of }
+import ./label { Description, LabelState, Step }
+import ./labelling { Refusal, standing_of }
+import ./policy { Policy }
+import ./state { Name, SlotNumber, State, database }
+
+pub fn add_routes(edit router: http.Router<Text>) {
+  router.write("POST /racks/:name/slots/:number/labels", add_label)
+  router.read("GET /labels/:number", show_label)
+}
+
+data LabelView is Json {
+  number: Int,
+  description: Text,
+  state: LabelState,
+  floor: Int,
+  aisle: Text,
+  rack: Text,
+  slot: Int,
+  grace_seconds: Int,
+  served_seconds: Int?,
+  labelled_at: Moment,
+  labelled_by: Text,
+}
+
+fn view_of(state: State, number: Int, policy: Policy, now: Moment) -> LabelView {
+  label = error.found(state.labels.get(number))
+  standing = standing_of(state, number, label, policy, now)
+  LabelView {
+    number,
+    description: label.description,
+    state: standing.state,
+    floor: label.floor,
+    aisle: label.aisle,
+    rack: label.rack,
+    slot: label.slot,
+    grace_seconds: label.grace.seconds(),
+    served_seconds: standing.served.map(served => served.seconds()),
+    labelled_at: label.labelled.at,
+    labelled_by: name_of(label.labelled.by),
+  }
+}
+
+fn show_label(_: Attendant, request: Request, number: Int) -> LabelView {
+  (policy, now) = (settings.Given<Policy>.get(), Clock.now())
+  database.read(request, state => view_of(state, number, policy, now))
+}
+
+data NewLabel is Json { description: Description }
+
+fn add_label(
+  attendant: Attendant,
+  request: Request,
+  name: Name,
+  number: SlotNumber,
+  sent: NewLabel,
+) -> Response {
+  policy = settings.Given<Policy>.get()
+  change_label(attendant, request, 201, (state, step) => {
+    labelling.put_on(edit state, name, number, sent.description, policy, step)
+  })
+}
+
+// Saves what `act` does, and replies with the label whose number it returns.
+inline fn change_label(
+  attendant: Attendant,
+  request: Request,
+  status: u16,
+  act: fn(edit State, Step) -> Int fails Refusal,
+) -> Response {
+  policy = settings.Given<Policy>.get()
+  database.write(request, attendant.caller, (state, tx) => {
+    step = Step { at: tx.now, by: tx.user_id }
+    number = act(edit state, step) catch refusal { fail error_for(refusal) }
+    http.json_of(status, view_of(state, number, policy, tx.now))
+  })
+}
+
+fn error_for(refusal: Refusal) -> error.Error {
+  match refusal {
+    :not_found => error.not_found()
+    :already_labelled => error.conflict("The bicycle has a label.", code: "already_labelled")
+    :not_overdue => error.conflict("The slot has no overdue bicycle.", code: "not_overdue")
+  }
+}
