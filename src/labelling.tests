@@ -1,9 +1,11 @@
 // The ticket's cases are here with their exact times. main.tests has what takes a server.
+import json
 import system { FakeEnv }
 import ./health { Answer }
 import ./rack { Rack, Report }
+import ./route { floor_route }
 import ./signal { Reading }
-import ./slot { Slot }
+import ./slot { Finding, Sight, Slot, Verdict }
 import ./state { Aisle }
 
 with Env = FakeEnv.new()
@@ -79,6 +81,29 @@ fn Bench.shows(self, number: Int = 1) -> Text {
   if served is some(time) { "{state.name} {time.seconds()}" } else { state.name }
 }
 
+// The route's entries, as they're sent.
+fn Bench.entries(self) -> List<Text> {
+  stop = floor_route(@state, 0, @policy, @now).first() else return []
+  sent = json.parse(json.encode(stop))
+  List.filled_by(stop.slots.size, i => sent.at("slots").item(i).json())
+}
+
+// The entry for slot 1's bicycle, which is one to remove if it has a label.
+fn entry(label: Int?, watched_since: Moment, uncounted_seconds: Int, may_be_swapped: Bool) -> Text {
+  start = json.object().put("slot", 1)
+  reason = if label is some(number) {
+    start.put("reason", "remove").put("label", number)
+  } else {
+    start.put("reason", "overdue")
+  }
+
+  reason
+    .put("watched_since", watched_since)
+    .put("uncounted_seconds", uncounted_seconds)
+    .put("may_be_swapped", may_be_swapped)
+    .finish()
+}
+
 fn after_case_1() -> Bench {
   var bench = Bench()
   bench.keep(until: time_on(3, 0, 0, 40))
@@ -91,6 +116,7 @@ fn after_case_1() -> Bench {
 test "case 1: only an overdue bicycle is labelled, and only once" {
   var bench = after_case_1()
   expect bench.shows() == "waiting 0" and bench.record(1).grace == 24h
+  expect bench.entries().is_empty()
   expect bench.slot().is_overdue(48h, bench.now) and bench.slot().stay?.label?.number == 1
   expect bench.label() fails :already_labelled
   expect bench.label(slot: 2) fails :not_overdue
@@ -110,20 +136,69 @@ fn after_case_2() -> Bench {
     (time_on(5, 0, 2), "due 129690"),
   ] {
     bench.keep(until)
-    expect bench.shows() == shown
+    expect bench.shows() == shown and bench.entries().is_empty() == shown.starts_with("waiting")
   }
 
   bench
 }
 
-test "case 2: a label is due once the daily tests have confirmed its grace" { _ = after_case_2() }
+test "case 2: a label is due once the daily tests have confirmed its grace" {
+  expect after_case_2().entries() == [entry(1, time_on(1, 0), 0, false)]
+}
 
 test "later settings don't change a grace, but a bicycle has to be overdue by today's limit" {
   var bench = after_case_2()
   bench.policy = policy_of(2, grace_days: 60)
   expect bench.shows() == "due 129690"
   bench.policy = policy_of(5, grace_days: 1)
-  expect bench.shows() == "waiting 129690"
+  expect bench.shows() == "waiting 129690" and bench.entries().is_empty()
+}
+
+fn Bench.inspect(edit self, saw: Sight, sensor: Verdict) {
+  finding = Finding { saw, sensor, by: "attendant:ann", at: @now }
+  expect @state.racks.update("r", rack => { _ = rack.slots[0].inspect(finding, finding.at) })
+}
+
+test "case 5: a label serves nothing of the time that a failed test puts in doubt" {
+  var bench = after_case_1()
+  bench.keep(until: time_on(4, 0, 1))
+  bench.report(:occupied, time_on(4, 0, 1, 30), passed: false)
+  expect bench.entries() == [`{"slot":1,"reason":"doubtful","fault":"stuck"}`]
+  expect bench.shows() == "waiting 0"
+
+  restored_at = time_on(4, 2, 0, 10)
+  bench.keep(until: restored_at)
+  bench.inspect(:bicycle, :working)
+  bench.keep(until: time_on(5, 2))
+  expect bench.shows() == "waiting 0"
+  bench.keep(until: time_on(5, 2, 0, 30))
+  expect bench.shows() == "due 86400" and bench.entries() == [entry(1, restored_at, 93_570, true)]
+}
+
+test "a labelled bicycle's silent sensor is on the route as any other is" {
+  var bench = after_case_2()
+  bench.report(:unknown, time_on(5, 0, 2, 30))
+  expect bench.shows() == "waiting 129690" and bench.entries() == [`{"slot":1,"reason":"silent"}`]
+}
+
+test "case 8: a label moves with its rack, and lapses with its sensor or its rack" {
+  var bench = after_case_2()
+  bench.state.aisles.put("b", Aisle { floor: 0, position: 1, walk_seconds: 60 })
+  expect bench.state.racks.update("r", rack => { rack.aisle = "b" })
+  expect bench.shows() == "due 129690" and bench.record(1).aisle == "a"
+  expect floor_route(bench.state, 0, bench.policy, bench.now).map(stop => stop.aisle) == ["b"]
+
+  var retired = copy bench, emptied = copy bench
+  retired.inspect(:bicycle, :broken)
+  emptied.inspect(:empty, :working)
+  expect retired.shows() == "lapsed" and emptied.shows() == "lapsed"
+
+  bench.state.racks.remove("r")
+  expect bench.shows() == "lapsed"
+  bench.state.racks.put("r", Rack("b", 0, 2))
+  bench.keep(until: time_on(7, 1))
+  expect bench.shows() == "lapsed" and bench.label() == 2
+  expect bench.shows(1) == "lapsed" and bench.shows(2) == "waiting 0"
 }
 
 test "case 7: a label survives a blip, and lapses when its bicycle leaves" {
@@ -137,6 +212,7 @@ test "case 7: a label survives a blip, and lapses when its bicycle leaves" {
 
   bench.report(:occupied, time_on(5, 0, 2, 40))
   expect bench.shows() == "lapsed" and bench.slot().stay is some(stay) and stay.label is none
+  expect bench.entries().is_empty()
 }
 
 test "a label lapses with no further report, once none could say that it was only a blip" {

@@ -6,13 +6,14 @@ import ./rack { Rack }
 import ./slot { Slot }
 import ./state { State }
 
-pub type Reason = doubtful | silent | overdue
+pub type Reason = doubtful | silent | overdue | remove
 
 pub data Errand {
   slot: Int,
   reason: Reason,
   fault: Fault? = none,
-  // These three are for an overdue bicycle.
+  label: Int? = none,  // for one to remove
+  // These three are for a bicycle that's overdue, or is to be removed.
   watched_since: Moment? = none,
   uncounted_seconds: Int? = none,
   may_be_swapped: Bool? = none,
@@ -24,7 +25,8 @@ pub Stop is Json
 
 // Walks up one aisle and back down the next that has a stop, so that none is walked twice.
 pub fn floor_route(state: State, floor: Int, policy: Policy, now: Moment) -> List<Stop> {
-  // No attendant is sent to remove a bicycle that isn't overdue, or without its warning.
+  // No attendant is sent to a bicycle that isn't overdue, or without its warning, or to remove one
+  // whose label isn't due.
   claim every stop in result { names_only_overdue(state, stop, policy, now) }
 
   var route = List<Stop>(), is_coming_back = false
@@ -58,7 +60,7 @@ fn is_all_silent(rack: Rack, now: Moment) -> Bool {
 }
 
 fn errands(rack: Rack, policy: Policy, now: Moment) -> List<Errand> {
-  claim every errand in result { is_due(rack, errand, policy, now) }
+  claim every errand in result { is_called_for(rack, errand, policy, now) }
 
   var found = List<Errand>()
   for index, slot in rack.slots {
@@ -69,15 +71,19 @@ fn errands(rack: Rack, policy: Policy, now: Moment) -> List<Errand> {
 }
 
 fn errand_at(number: Int, slot: Slot, policy: Policy, now: Moment) -> Errand? {
-  claim (result?.reason == :overdue) == slot.is_overdue(policy.overstay, now)
+  claim (result?.reason == :overdue) == needs_label(slot, policy, now)
+  claim (result?.reason == :remove) == slot.is_due(policy.overstay, now)
   claim if result is some(errand) {
-    errand.slot == number and warns_rightly(slot, errand, policy, now)
+    errand.slot == number
+      and names_its_label(slot, errand)
+      and warns_rightly(slot, errand, policy, now)
   }
 
   match slot.health.trust {
     :retired => none
     :doubted(fault) | :distrusted(fault) => Errand { slot: number, reason: :doubtful, fault }
     :trusted if slot.signal.reading(now) is :unknown => Errand { slot: number, reason: :silent }
+    :trusted if slot.stay?.label is not none and not slot.is_due(policy.overstay, now) => none
     :trusted if slot.is_overdue(policy.overstay, now) => overdue_errand(number, slot, policy, now)
     :trusted => none
   }
@@ -92,7 +98,8 @@ fn overdue_errand(number: Int, slot: Slot, policy: Policy, now: Moment) -> Erran
   counted_seconds = stay.confirmed.seconds() + stay.unconfirmed.seconds()
   Errand {
     slot: number,
-    reason: :overdue,
+    reason: if stay.label is none { :overdue } else { :remove },
+    label: stay.label?.number,
     watched_since,
     uncounted_seconds: stay.parked_seconds(now) - counted_seconds,
     may_be_swapped: slot.may_be_swapped(policy.overstay, now),
@@ -101,18 +108,28 @@ fn overdue_errand(number: Int, slot: Slot, policy: Policy, now: Moment) -> Erran
 
 spec fn names_only_overdue(state: State, stop: Stop, policy: Policy, now: Moment) -> Bool {
   state.racks.row(stop.rack) is some(rack)
-    and every errand in stop.slots { is_due(rack, errand, policy, now) }
+    and every errand in stop.slots { is_called_for(rack, errand, policy, now) }
 }
 
-spec fn is_due(rack: Rack, errand: Errand, policy: Policy, now: Moment) -> Bool {
+spec fn is_called_for(rack: Rack, errand: Errand, policy: Policy, now: Moment) -> Bool {
   rack.slots.get(errand.slot - 1) is some(slot)
-    and (errand.reason is not :overdue or slot.is_overdue(policy.overstay, now))
+    and (errand.reason is not :overdue or needs_label(slot, policy, now))
+    and (errand.reason is not :remove or slot.is_due(policy.overstay, now))
+    and names_its_label(slot, errand)
     and warns_rightly(slot, errand, policy, now)
+}
+
+spec fn needs_label(slot: Slot, policy: Policy, now: Moment) -> Bool {
+  slot.is_overdue(policy.overstay, now) and slot.stay?.label is none
+}
+
+spec fn names_its_label(slot: Slot, errand: Errand) -> Bool {
+  errand.label == if errand.reason is :remove { slot.stay?.label?.number } else { none }
 }
 
 spec fn warns_rightly(slot: Slot, errand: Errand, policy: Policy, now: Moment) -> Bool {
   Errand { reason, watched_since, uncounted_seconds, may_be_swapped, .. } = errand
-  if reason is not :overdue {
+  if reason is :doubtful | :silent {
     return watched_since is none and uncounted_seconds is none and may_be_swapped is none
   }
 
