@@ -3,7 +3,7 @@ import json { Json }
 
 pub type Description = Text where 1 <= it.char_count() <= 200, "must be 1 to 200 characters"
 
-pub type LabelState = waiting | due | lapsed
+pub type LabelState = waiting | due | lapsed | withdrawn
 pub LabelState is Json
 
 // When something was done, and the id of whoever did it.
@@ -19,4 +19,10 @@ pub data Label {
   slot: Int,
   grace: Duration,
   labelled: Step,
+  withdrawn: Step? = none,
+}
+
+// Its state, if an attendant has closed it.
+pub fn Label.closed_as(self) -> LabelState? {
+  if @withdrawn is not none { :withdrawn } else { none }
 }

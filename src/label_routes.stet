@@ -13,6 +13,7 @@ import ./state { Name, SlotNumber, State, database }
 pub fn add_routes(edit router: http.Router<Text>) {
   router.write("POST /racks/:name/slots/:number/labels", add_label)
   router.read("GET /labels/:number", show_label)
+  router.write("POST /labels/:number/withdraw", withdraw_label)
 }
 
 data LabelView is Json {
@@ -27,6 +28,8 @@ data LabelView is Json {
   served_seconds: Int?,
   labelled_at: Moment,
   labelled_by: Text,
+  withdrawn_at: Moment?,
+  withdrawn_by: Text?,
 }
 
 fn view_of(state: State, number: Int, policy: Policy, now: Moment) -> LabelView {
@@ -44,6 +47,8 @@ fn view_of(state: State, number: Int, policy: Policy, now: Moment) -> LabelView 
     served_seconds: standing.served.map(served => served.seconds()),
     labelled_at: label.labelled.at,
     labelled_by: name_of(label.labelled.by),
+    withdrawn_at: label.withdrawn?.at,
+    withdrawn_by: label.withdrawn.map(step => name_of(step.by)),
   }
 }
 
@@ -61,9 +66,15 @@ fn add_label(
   number: SlotNumber,
   sent: NewLabel,
 ) -> Response {
-  policy = settings.Given<Policy>.get()
-  change_label(attendant, request, 201, (state, step) => {
+  change_label(attendant, request, 201, (state, policy, step) => {
     labelling.put_on(edit state, name, number, sent.description, policy, step)
+  })
+}
+
+fn withdraw_label(attendant: Attendant, request: Request, number: Int) -> Response {
+  change_label(attendant, request, 200, (state, policy, step) => {
+    labelling.withdraw(edit state, number, policy, step)
+    number
   })
 }
 
@@ -72,12 +83,12 @@ inline fn change_label(
   attendant: Attendant,
   request: Request,
   status: u16,
-  act: fn(edit State, Step) -> Int fails Refusal,
+  act: fn(edit State, Policy, Step) -> Int fails Refusal,
 ) -> Response {
   policy = settings.Given<Policy>.get()
   database.write(request, attendant.caller, (state, tx) => {
     step = Step { at: tx.now, by: tx.user_id }
-    number = act(edit state, step) catch refusal { fail error_for(refusal) }
+    number = act(edit state, policy, step) catch refusal { fail error_for(refusal) }
     http.json_of(status, view_of(state, number, policy, tx.now))
   })
 }
@@ -87,5 +98,6 @@ fn error_for(refusal: Refusal) -> error.Error {
     :not_found => error.not_found()
     :already_labelled => error.conflict("The bicycle has a label.", code: "already_labelled")
     :not_overdue => error.conflict("The slot has no overdue bicycle.", code: "not_overdue")
+    :wrong_state => error.conflict("The label's state doesn't allow that.", code: "wrong_state")
   }
 }

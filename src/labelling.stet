@@ -4,7 +4,7 @@ import ./policy { Policy }
 import ./rack { open_label }
 import ./state { SlotNumber, State }
 
-pub type Refusal = not_found | already_labelled | not_overdue
+pub type Refusal = not_found | already_labelled | not_overdue | wrong_state
 
 // `served` is set while the label is open.
 pub data Standing { state: LabelState, served: Duration? = none }
@@ -16,6 +16,8 @@ pub fn standing_of(
   policy: Policy,
   now: Moment,
 ) -> Standing {
+  if label.closed_as() is some(closed) { return Standing { state: closed } }
+
   lapsed = Standing { state: :lapsed }
   index = label.slot - 1
   state.racks.read(label.rack, rack => {
@@ -59,4 +61,14 @@ pub fn put_on(
   rack.slots[index].put_label(number, grace)
   state.racks.put(name, rack)
   number
+}
+
+pub fn withdraw(edit state: State, number: Int, policy: Policy, step: Step) fails Refusal {
+  label = state.labels.get(number) else fail Refusal.not_found
+  if standing_of(state, number, label, policy, step.at).state is not (:waiting | :due) {
+    fail Refusal.wrong_state
+  }
+
+  _ = state.racks.update(label.rack, rack => rack.slots[label.slot - 1].take_off_label())
+  state.labels.put(number, Label { ..label, withdrawn: step })
 }

@@ -75,6 +75,8 @@ fn Bench.label(edit self, slot: SlotNumber = 1) -> Int {
   put_on(edit @state, "r", slot, "Black, wicker basket", @policy, @step())
 }
 
+fn Bench.withdraw(edit self, number: Int = 1) { withdraw(edit @state, number, @policy, @step()) }
+
 // A label's state, and the seconds that it has served if it's open.
 fn Bench.shows(self, number: Int = 1) -> Text {
   Standing { state, served } = standing_of(@state, number, @record(number), @policy, @now)
@@ -175,6 +177,26 @@ test "case 5: a label serves nothing of the time that a failed test puts in doub
   expect bench.shows() == "due 86400" and bench.entries() == [entry(1, restored_at, 93_570, true)]
 }
 
+test "case 6: a label waits out a silence, and the one after a withdrawal starts afresh" {
+  var bench = after_case_2()
+  bench.now = time_on(5, 0, 3, 31)
+  expect bench.shows() == "waiting 129690"
+  back_at = time_on(5, 6)
+  bench.report(:occupied, back_at)
+  expect bench.shows() == "due 129690"
+
+  bench.now = time_on(5, 6, 0, 10)
+  bench.withdraw()
+  expect bench.shows() == "withdrawn" and bench.record(1).withdrawn == bench.step()
+  expect bench.entries() == [entry(none, back_at, 21_490, true)]
+  expect bench.label() == 2 and bench.record(2).grace == 48h and bench.shows(2) == "waiting 0"
+
+  // The old label has no hold on the new one.
+  expect bench.withdraw(1) fails :wrong_state
+  expect bench.withdraw(3) fails :not_found
+  expect bench.shows(1) == "withdrawn" and bench.shows(2) == "waiting 0"
+}
+
 test "a labelled bicycle's silent sensor is on the route as any other is" {
   var bench = after_case_2()
   bench.report(:unknown, time_on(5, 0, 2, 30))
@@ -213,6 +235,7 @@ test "case 7: a label survives a blip, and lapses when its bicycle leaves" {
   bench.report(:occupied, time_on(5, 0, 2, 40))
   expect bench.shows() == "lapsed" and bench.slot().stay is some(stay) and stay.label is none
   expect bench.entries().is_empty()
+  expect bench.withdraw() fails :wrong_state
 }
 
 test "a label lapses with no further report, once none could say that it was only a blip" {
@@ -229,4 +252,5 @@ test "a label lapses with no further report, once none could say that it was onl
   bench.now = left_at + 25s
   expect bench.shows() == "lapsed"
   expect bench.label() fails :not_overdue
+  expect bench.withdraw() fails :wrong_state
 }

@@ -563,6 +563,29 @@ test "staff label an overdue bicycle, and a refusal uses up no number" {
   })
 }
 
+test "staff withdraw a label, which puts its bicycle back on the route and is no finding" {
+  set_time_limit(120s)
+  with_server(() => {
+    (controller, ann) = (add_overdue_rack("B"), with_new_key("attendant", "ann"))
+    unlabelled = ann.get("/racks/r").json_at("slots.0.sensor")
+    _ = send_label(admin(), 1)
+    expect route_of(ann).is_empty()
+    expect anonymous().post("/labels/1/withdraw", "").status() == 401
+    expect controller.client.post("/labels/1/withdraw", "").status() == 403
+    expect ann.post("/labels/2/withdraw", "").status() == 404
+
+    label = ann.post("/labels/1/withdraw", "")
+    expect label.status() == 200 and label.text_at("state") == "withdrawn"
+    expect label.text_at("withdrawn_by") == "ann" and label.is_time_near("withdrawn_at", 0s)
+    expect label.text_at("labelled_by") == "boss" and not label.contains("served_seconds")
+    expect is_conflict(ann.post("/labels/1/withdraw", ""), "wrong_state")
+
+    rack = ann.get("/racks/r")
+    expect rack.json_at("slots.0.sensor") == unlabelled and errand_field("reason") == "overdue"
+    expect not rack.contains("last_finding") and not rack.contains("label")
+  })
+}
+
 // Each stop's rack and slots, as in "a1 [1, 2]".
 fn route_of(client: TestClient, query: Str = "") -> List<Text> {
   reply = client.get("/route{query}")

@@ -122,6 +122,10 @@ pub fn Slot.put_label(edit self, number: Int, grace: Duration) {
   stay.put_label(number, grace)
 }
 
+pub fn Slot.take_off_label(edit self) {
+  if edit @stay is some(stay) { stay.take_off_label() }
+}
+
 // All that's known of its sensor, for the rules to compare.
 pub fn Slot.without_stay(self) -> Slot { Slot { ..self, stay: none } }
 

@@ -93,6 +93,8 @@ pub fn Stay.put_label(edit self, number: Int, grace: Duration) {
   @label = OpenLabel { number, grace }
 }
 
+pub fn Stay.take_off_label(edit self) { @label = none }
+
 pub fn Stay.see_empty(edit self, measured_at: Moment) {
   @seen_at = none
   if @empty_since is none { @empty_since = measured_at }
