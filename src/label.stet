@@ -3,7 +3,7 @@ import json { Json }
 
 pub type Description = Text where 1 <= it.char_count() <= 200, "must be 1 to 200 characters"
 
-pub type LabelState = waiting | due | lapsed | withdrawn
+pub type LabelState = waiting | due | lapsed | withdrawn | removed | returned
 pub LabelState is Json
 
 // When something was done, and the id of whoever did it.
@@ -20,9 +20,13 @@ pub data Label {
   grace: Duration,
   labelled: Step,
   withdrawn: Step? = none,
+  removed: Step? = none,
+  returned: Step? = none,
 }
 
 // Its state, if an attendant has closed it.
 pub fn Label.closed_as(self) -> LabelState? {
+  if @returned is not none { return :returned }
+  if @removed is not none { return :removed }
   if @withdrawn is not none { :withdrawn } else { none }
 }

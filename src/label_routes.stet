@@ -1,4 +1,4 @@
-// The routes by which staff label bicycles, and look labels up.
+// The routes by which staff label, remove and return bicycles, and look labels up.
 import error
 import json { Json }
 import settings
@@ -14,6 +14,8 @@ pub fn add_routes(edit router: http.Router<Text>) {
   router.write("POST /racks/:name/slots/:number/labels", add_label)
   router.read("GET /labels/:number", show_label)
   router.write("POST /labels/:number/withdraw", withdraw_label)
+  router.write("POST /labels/:number/remove", remove_bicycle)
+  router.write("POST /labels/:number/return", return_bicycle)
 }
 
 data LabelView is Json {
@@ -30,6 +32,10 @@ data LabelView is Json {
   labelled_by: Text,
   withdrawn_at: Moment?,
   withdrawn_by: Text?,
+  removed_at: Moment?,
+  removed_by: Text?,
+  returned_at: Moment?,
+  returned_by: Text?,
 }
 
 fn view_of(state: State, number: Int, policy: Policy, now: Moment) -> LabelView {
@@ -49,6 +55,10 @@ fn view_of(state: State, number: Int, policy: Policy, now: Moment) -> LabelView 
     labelled_by: name_of(label.labelled.by),
     withdrawn_at: label.withdrawn?.at,
     withdrawn_by: label.withdrawn.map(step => name_of(step.by)),
+    removed_at: label.removed?.at,
+    removed_by: label.removed.map(step => name_of(step.by)),
+    returned_at: label.returned?.at,
+    returned_by: label.returned.map(step => name_of(step.by)),
   }
 }
 
@@ -74,6 +84,20 @@ fn add_label(
 fn withdraw_label(attendant: Attendant, request: Request, number: Int) -> Response {
   change_label(attendant, request, 200, (state, policy, step) => {
     labelling.withdraw(edit state, number, policy, step)
+    number
+  })
+}
+
+fn remove_bicycle(attendant: Attendant, request: Request, number: Int) -> Response {
+  change_label(attendant, request, 200, (state, policy, step) => {
+    labelling.remove(edit state, number, policy, step)
+    number
+  })
+}
+
+fn return_bicycle(attendant: Attendant, request: Request, number: Int) -> Response {
+  change_label(attendant, request, 200, (state, _, step) => {
+    labelling.give_back(edit state, number, step)
     number
   })
 }

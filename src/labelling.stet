@@ -72,3 +72,19 @@ pub fn withdraw(edit state: State, number: Int, policy: Policy, step: Step) fail
   _ = state.racks.update(label.rack, rack => rack.slots[label.slot - 1].take_off_label())
   state.labels.put(number, Label { ..label, withdrawn: step })
 }
+
+pub fn remove(edit state: State, number: Int, policy: Policy, step: Step) fails Refusal {
+  label = state.labels.get(number) else fail Refusal.not_found
+  if standing_of(state, number, label, policy, step.at).state is not :due {
+    fail Refusal.wrong_state
+  }
+
+  _ = state.racks.update(label.rack, rack => rack.slots[label.slot - 1].remove_bicycle())
+  state.labels.put(number, Label { ..label, removed: step })
+}
+
+pub fn give_back(edit state: State, number: Int, step: Step) fails Refusal {
+  label = state.labels.get(number) else fail Refusal.not_found
+  if label.closed_as() != :removed { fail Refusal.wrong_state }
+  state.labels.put(number, Label { ..label, returned: step })
+}

@@ -7,6 +7,7 @@ import ./route { floor_route }
 import ./signal { Reading }
 import ./slot { Finding, Sight, Slot, Verdict }
 import ./state { Aisle }
+import ./tally { garage_sign }
 
 with Env = FakeEnv.new()
 
@@ -76,6 +77,8 @@ fn Bench.label(edit self, slot: SlotNumber = 1) -> Int {
 }
 
 fn Bench.withdraw(edit self, number: Int = 1) { withdraw(edit @state, number, @policy, @step()) }
+fn Bench.remove(edit self, number: Int = 1) { remove(edit @state, number, @policy, @step()) }
+fn Bench.give_back(edit self, number: Int = 1) { give_back(edit @state, number, @step()) }
 
 // A label's state, and the seconds that it has served if it's open.
 fn Bench.shows(self, number: Int = 1) -> Text {
@@ -123,6 +126,7 @@ test "case 1: only an overdue bicycle is labelled, and only once" {
   expect bench.label() fails :already_labelled
   expect bench.label(slot: 2) fails :not_overdue
   expect bench.label(slot: 3) fails :not_found
+  expect bench.remove() fails :wrong_state
 
   // It has its label even while it isn't overdue.
   bench.now += 1h
@@ -156,6 +160,34 @@ test "later settings don't change a grace, but a bicycle has to be overdue by to
   expect bench.shows() == "waiting 129690" and bench.entries().is_empty()
 }
 
+// The spaces on the aisle's sign, and how many are walking to it.
+fn Bench.sign(self) -> (Int, Int) {
+  aisle = garage_sign(@state, @now).floors[0].aisles[0]
+  (aisle.spaces, aisle.walking)
+}
+
+test "case 3: a removal ends the stay, and the slot isn't offered until it reads empty" {
+  var bench = after_case_2()
+  bench.now = time_on(5, 0, 2, 10)
+  sensor = bench.slot().without_stay()
+  expect bench.give_back() fails :wrong_state
+  bench.remove()
+  expect bench.shows() == "removed" and bench.record(1).removed == bench.step()
+  expect bench.remove() fails :wrong_state
+  expect bench.withdraw() fails :wrong_state
+  expect bench.slot() == sensor and bench.entries().is_empty() and bench.sign() == (1, 0)
+
+  bench.report(:occupied, time_on(5, 0, 2, 30))
+  expect bench.slot().stay is some(stay) and stay.parked_at == bench.now and stay.label is none
+  expect bench.sign() == (1, 0)
+  bench.report(:empty, time_on(5, 0, 3))
+  expect bench.sign() == (2, 0)
+
+  bench.give_back()
+  expect bench.shows() == "returned" and bench.record(1).returned == bench.step()
+  expect bench.give_back() fails :wrong_state
+}
+
 fn Bench.inspect(edit self, saw: Sight, sensor: Verdict) {
   finding = Finding { saw, sensor, by: "attendant:ann", at: @now }
   expect @state.racks.update("r", rack => { _ = rack.slots[0].inspect(finding, finding.at) })
@@ -181,6 +213,7 @@ test "case 6: a label waits out a silence, and the one after a withdrawal starts
   var bench = after_case_2()
   bench.now = time_on(5, 0, 3, 31)
   expect bench.shows() == "waiting 129690"
+  expect bench.remove() fails :wrong_state
   back_at = time_on(5, 6)
   bench.report(:occupied, back_at)
   expect bench.shows() == "due 129690"
@@ -236,6 +269,7 @@ test "case 7: a label survives a blip, and lapses when its bicycle leaves" {
   expect bench.shows() == "lapsed" and bench.slot().stay is some(stay) and stay.label is none
   expect bench.entries().is_empty()
   expect bench.withdraw() fails :wrong_state
+  expect bench.remove() fails :wrong_state
 }
 
 test "a label lapses with no further report, once none could say that it was only a blip" {

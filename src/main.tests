@@ -586,6 +586,79 @@ test "staff withdraw a label, which puts its bicycle back on the route and is no
   })
 }
 
+// Each bicycle in the picture has a label that's due, and they're numbered from the left.
+fn add_due_rack(picture: Str) -> Controller {
+  controller = add_overdue_rack(picture)
+  for i, shown in picture.bytes {
+    if shown == 'B' { expect send_label(admin(), i + 1).status() == 201 }
+  }
+
+  controller.confirm_a_day(picture)
+  controller
+}
+
+test "a removal's record outlasts its rack, its aisle and a power cut" {
+  set_time_limit(120s)
+  with_server(() => {
+    (controller, ann) = (add_due_rack("B."), with_new_key("attendant", "ann"))
+    due = ann.get("/labels/1")
+    kill()
+    start([])
+    expect due.text_at("state") == "due" and ann.get("/labels/1").body == due.body
+    expect errand_field("reason") == "remove" and errand_field("label") == "1"
+    expect is_conflict(ann.post("/labels/1/return", ""), "wrong_state")
+    for step in ["remove", "return"] {
+      expect anonymous().post("/labels/1/{step}", "").status() == 401
+      expect controller.client.post("/labels/1/{step}", "").status() == 403
+      expect ann.post("/labels/2/{step}", "").status() == 404
+    }
+
+    removed = ann.post("/labels/1/remove", "")
+    expect removed.status() == 200 and removed.text_at("state") == "removed"
+    expect removed.text_at("removed_by") == "ann" and removed.is_time_near("removed_at", 0s)
+    expect not removed.contains("served_seconds") and route_of(ann).is_empty()
+    expect is_conflict(ann.post("/labels/1/remove", ""), "wrong_state")
+
+    expect admin().delete("/racks/r").status() == 204
+      and admin().delete("/aisles/a").status() == 204
+    power_loss()
+    start([])
+    expect ann.get("/labels/1").body == removed.body
+
+    wait(1h)
+    returned = with_new_key("attendant", "bo").post("/labels/1/return", "")
+    expect returned.status() == 200 and returned.text_at("state") == "returned"
+    expect ["labelled", "removed", "returned"].map(step => returned.text_at("{step}_by"))
+      == ["boss", "ann", "bo"]
+    expect returned.text_at("removed_at") == removed.text_at("removed_at")
+    expect returned.is_time_near("returned_at", 0s)
+  })
+}
+
+test "of attendants who act on one bicycle at the same time, only one succeeds" {
+  set_time_limit(5m)
+  with_server(() => {
+    controller = add_due_rack("B.B")
+    staff = [with_new_key("attendant", "ann"), with_new_key("attendant", "bo")]
+    _ = admin().post("/labels/2/withdraw", "")
+    wait(1s)
+    report = report_body("B.B").finish()
+    statuses = simulate(only: [], () => tasks.map_index(5, i => match i {
+      0 => staff[0].post("/labels/1/remove", "").status()
+      1 => staff[1].post("/labels/1/withdraw", "").status()
+      2 | 3 => send_label(staff[i - 2], 3).status()
+      else => controller.send(report).status()
+    }))
+
+    expect statuses[..2].sorted() == [200, 409] and statuses[2..].sorted() == [200, 201, 409]
+    is_removed = statuses[0] == 200
+    expect admin().get("/labels/1").text_at("state")
+      == if is_removed { "removed" } else { "withdrawn" }
+    expect admin().get("/route").contains("overdue") != is_removed
+    expect slot_field("r", 3, "bicycle.label") == "3" and admin().get("/labels/4").status() == 404
+  })
+}
+
 // Each stop's rack and slots, as in "a1 [1, 2]".
 fn route_of(client: TestClient, query: Str = "") -> List<Text> {
   reply = client.get("/route{query}")

@@ -16,13 +16,17 @@ pub fn keeps_slots(was: Rack, rack: Rack, now: Moment) -> Bool {
     is_reported
       or slot == before
       or finding_at(slot, now) is not none
-      or changes_only_label(before, slot)
+      or is_label_step(before, slot)
   })
 }
 
-fn changes_only_label(was: Slot, slot: Slot) -> Bool {
-  (some(before), some(stay)) = (was.stay, slot.stay) else return false
-  slot.without_stay() == was.without_stay() and stay.without_label() == before.without_label()
+// Whether it only changes a stay's label, or takes a labelled bicycle away.
+fn is_label_step(was: Slot, slot: Slot) -> Bool {
+  before = was.stay else return false
+  slot.without_stay() == was.without_stay() and match slot.stay {
+    some(stay) => stay.without_label() == before.without_label()
+    none => before.label is not none and before.empty_since is none
+  }
 }
 
 // Only a finding retires a sensor, or changes one that's retired or waiting for an attendant.

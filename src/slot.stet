@@ -126,6 +126,10 @@ pub fn Slot.take_off_label(edit self) {
   if edit @stay is some(stay) { stay.take_off_label() }
 }
 
+// The signal is left as it is. So the slot isn't free until it reads empty, and if it goes on
+// reading occupied, that's no arrival.
+pub fn Slot.remove_bicycle(edit self) { @stay = none }
+
 // All that's known of its sensor, for the rules to compare.
 pub fn Slot.without_stay(self) -> Slot { Slot { ..self, stay: none } }
 

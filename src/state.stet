@@ -5,6 +5,7 @@ import server/saved_state { Tx }
 import server/store
 import ./access
 import ./label { Label }
+import ./label_rules { is_recorded_removal }
 import ./rack { Rack }
 import ./rack_rules {
   all_slots, counts_only_trusted_time, has_news, hides_no_break, is_ruled_on, keeps_slots,
@@ -139,7 +140,10 @@ pub State is saved_state.Stored {
     kept_sensors = tx.keeps_rule("a sensor comes back only on an attendant's word", sensors_wait)
     proved require kept_sensors
 
-    stays_go_on = all_slot_changes(before, after, (was, slot) => keeps_stay(was, slot, now))
+    stays_go_on = all_slot_changes(before, after, (was, slot) => {
+      keeps_stay(was, slot, now) or is_recorded_removal(was, slot, after, now)
+    })
+
     kept_stays = tx.keeps_rule("a parked bicycle keeps its time", stays_go_on)
     proved require kept_stays
 
