@@ -59,18 +59,17 @@ pub fn keeps_stay(was: Slot, slot: Slot, now: Moment) -> Bool {
 // A stay gains no more than the time between two readings in a row, at most 90 seconds apart, in
 // which a trusted sensor showed a bicycle. Only a passed self-test confirms any.
 pub fn counts_only_trusted_time(was: Slot, slot: Slot, now: Moment) -> Bool {
-  in_view = match (shows_bicycle_at(was), shows_bicycle_at(slot)) {
-    (some(from), some(to)) if to == now and 0s <= to - from <= 90s => to - from
-    else => 0s
-  }
+  counted(slot) <= counted(was) + time_in_view(was, slot, now)
+    and (has_passed(was, slot) or confirmed(slot) <= confirmed(was))
+}
 
-  has_passed = was.health.trust is :trusted
-    and slot.health.trust is :trusted
-    and was.health.pending is not none
-    and slot.health.pending is none
-    and slot.health.last_result == :passed
-
-  counted(slot) <= counted(was) + in_view and (has_passed or confirmed(slot) <= confirmed(was))
+// The same goes for a label, which gains nothing until a report has come since it was put on.
+pub fn serves_only_trusted_time(was: Slot, slot: Slot, now: Moment) -> Bool {
+  (some(before), some(label)) = (was.stay?.label, slot.stay?.label) else return true
+  gain = if before.is_counting { time_in_view(was, slot, now) } else { 0s }
+  label.served + label.unconfirmed <= before.served + before.unconfirmed + gain
+    and (has_passed(was, slot) or label.served <= before.served)
+    and (before.is_counting or not label.is_counting or slot.signal.heard_at == now)
 }
 
 // A stay only counts as watched from before now if its sensor is trusted on both sides of the
@@ -97,6 +96,21 @@ pub fn is_ruled_on(was: Slot, slot: Slot) -> Bool {
   slot.last_finding != was.last_finding
     or (slot.health.trust != was.health.trust
       and (slot.health.trust is :retired or was.health.trust is :retired | :distrusted(_)))
+}
+
+fn time_in_view(was: Slot, slot: Slot, now: Moment) -> Duration {
+  match (shows_bicycle_at(was), shows_bicycle_at(slot)) {
+    (some(from), some(to)) if to == now and 0s <= to - from <= 90s => to - from
+    else => 0s
+  }
+}
+
+fn has_passed(was: Slot, slot: Slot) -> Bool {
+  was.health.trust is :trusted
+    and slot.health.trust is :trusted
+    and was.health.pending is not none
+    and slot.health.pending is none
+    and slot.health.last_result == :passed
 }
 
 fn shows_bicycle_at(slot: Slot) -> Moment? {

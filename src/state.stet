@@ -5,11 +5,11 @@ import server/saved_state { Tx }
 import server/store
 import ./access
 import ./label { Label }
-import ./label_rules { is_recorded_removal }
+import ./label_rules { is_recorded_removal, matches_records, may_be_removed, only_gains_a_step }
 import ./rack { Rack }
 import ./rack_rules {
   all_slots, counts_only_trusted_time, has_news, hides_no_break, is_ruled_on, keeps_slots,
-  keeps_stay, waits_for_attendant,
+  keeps_stay, serves_only_trusted_time, waits_for_attendant,
 }
 import ./slot { Slot }
 
@@ -114,7 +114,7 @@ pub State is saved_state.Stored {
   }
 
   fn rules(before: State, after: State, edit tx: Tx) {
-    State { aisles, racks, keys, .. } = after
+    State { aisles, racks, keys, labels } = after
 
     // A rack outside every aisle would be on no sign and no attendant's route.
     in_an_aisle = racks.all_new_values(before.racks, rack => rack.aisle, name => aisles.has(name))
@@ -156,6 +156,16 @@ pub State is saved_state.Stored {
     kept_breaks = tx.keeps_rule("a stay's watch starts again after a break", breaks_show)
     proved require kept_breaks
 
+    labels_match =
+      all_slot_changes(before, after, (was, slot) => matches_records(was, slot, before, after))
+    kept_labels = tx.keeps_rule("a stay's label matches its record", labels_match)
+    proved require kept_labels
+
+    grace_is_earned =
+      all_slot_changes(before, after, (was, slot) => serves_only_trusted_time(was, slot, now))
+    kept_grace = tx.keeps_rule("only a trusted sensor's time serves a grace", grace_is_earned)
+    proved require kept_grace
+
     // The rules above only see edits, so a rack mustn't begin with anything that they'd refuse.
     starts_blank = racks.all_changes(before.racks, (_, was, rack) => {
       was is not none or (rack?.slots.all(slot => slot == Slot.new()) else true)
@@ -164,7 +174,20 @@ pub State is saved_state.Stored {
     kept_blank = tx.keeps_rule("a new rack has heard nothing", starts_blank)
     proved require kept_blank
 
-    // A proof doesn't know who a route's caller is, so these two are only checked.
+    records_stay =
+      labels.all_changes(before.labels, (_, was, label) => only_gains_a_step(was, label, now))
+    kept_records = tx.keeps_rule("a label's record only gains its next step", records_stay)
+    proved require kept_records
+
+    removals_wait = labels.all_changes(before.labels, (number, was, new_label) => {
+      label = new_label else return true
+      label.removed == was?.removed or may_be_removed(before, number, label, now)
+    })
+
+    kept_removals = tx.keeps_rule("a bicycle is only removed after its grace", removals_wait)
+    proved require kept_removals
+
+    // A proof doesn't know who a route's caller is, so these three are only checked.
     by_controller = all_edited_racks(before, after, (name, was, rack) => {
       access.is_by_controller(tx, name) or not has_news(was, rack)
     })
@@ -174,6 +197,10 @@ pub State is saved_state.Stored {
     by_staff = access.is_by_staff(tx)
       or all_slot_changes(before, after, (was, slot) => not is_ruled_on(was, slot))
     tx.guard_rule("only staff restore or retire a sensor", by_staff)
+
+    labelled_by_staff =
+      access.is_by_staff(tx) or labels.all_changes(before.labels, (_, _, _) => false)
+    tx.guard_rule("only staff add or change a label", labelled_by_staff)
   }
 }
 

@@ -1,5 +1,6 @@
 // Each test breaks a rule in `State.rules` on purpose, so that it's noticed if one is weakened.
 import ./health { Answer }
+import ./label { Step }
 import ./signal { Reading }
 import ./slot { Finding, News, Sight, Verdict }
 
@@ -41,13 +42,21 @@ table Author       | id: Str        | role: Int {
   nobody           | ""             | 0
 }
 
-// The rule that refuses this change to the rack "r" at noon, if one does.
-fn refusal(was: Rack?, rack: Rack, by: Author = :admin) -> Text? {
+// The rule that refuses this change to the rack "r", and to label 1's record, at noon, if one does.
+fn refusal(
+  was: Rack?,
+  rack: Rack,
+  by: Author = :admin,
+  old_record: Label? = none,
+  record: Label? = none,
+) -> Text? {
   var before = State {}
   before.aisles.put("a", Aisle { floor: 0, position: 0, walk_seconds: 0 })
   if was is some(known) { before.racks.put("r", known) }
+  if old_record is some(label) { before.labels.put(1, label) }
   var after = copy before, tx = saved_state.fake_tx(by.id, noon, by.role)
   after.racks.put("r", rack)
+  if record is some(label) { after.labels.put(1, label) } else { after.labels.remove(1) }
   saved_state.run_rules(before, after, edit tx)
   (tx.broken_rule?.text()).map(line => copy Str(line))
 }
@@ -166,4 +175,116 @@ test "a finding is saved only for staff, and can't carry a reading" {
 
   expect refusal_of_finding(was, slot.heard(:empty, noon))
     == "only a rack's own controller reports for it"
+}
+
+fn step_at(at: Moment) -> Step { Step { at, by: "attendant:r" } }
+
+// The record of a label on slot 1, with a grace of an hour.
+fn record_of(labelled_at: Moment = earlier) -> Label {
+  labelled = step_at(labelled_at)
+  Label { description: "Red", floor: 0, aisle: "a", rack: "r", slot: 1, grace: 1h, labelled }
+}
+
+fn Slot.labelled(take self, number: Int = 1, grace: Duration = 1h) -> Slot {
+  @put_label(number, grace)
+  self
+}
+
+// Its label has served almost a day.
+fn with_served_label(number: Int = 1, grace: Duration = 1h, until: Moment = earlier) -> Slot {
+  var slot = parked(0m, until: until - 24h - 1m).labelled(number, grace)
+  for minutes in reverse 1..=24h / 1m { slot = slot.heard(:occupied, until - 1m * minutes) }
+  slot.heard(:occupied, until, Answer { number: 1, passed: true })
+}
+
+fn refusal_of_step(was: Slot, slot: Slot, old_record: Label?, record: Label?) -> Text? {
+  refusal(rack_of([was]), rack_of([slot]), :attendant, old_record, record)
+}
+
+test "a stay's label comes with a new record, and only goes with a withdrawal" {
+  rule = "a stay's label matches its record"
+  (bare, label, new_label) = (parked(1h), record_of(), record_of(noon))
+  expect refusal_of_step(bare, bare.labelled(), none, new_label) is none
+  expect refusal_of_step(bare, bare.labelled(), none, none) == rule
+  expect refusal_of_step(bare, bare.labelled(), label, label) == rule
+  expect refusal_of_step(bare, bare.labelled(grace: 1m), none, new_label) == rule
+  expect refusal_of_step(bare.labelled(), bare.labelled(grace: 1m), label, label) == rule
+
+  withdrawn = Label { ..label, withdrawn: step_at(noon) }
+  expect refusal_of_step(bare.labelled(), bare, label, withdrawn) is none
+  expect refusal_of_step(bare.labelled(), bare, label, label) == rule
+
+  var unlabelled = with_served_label()
+  unlabelled.take_off_label()
+  expect refusal_of_step(unlabelled, with_served_label(), none, new_label) == rule
+}
+
+test "a label's step changes nothing else in a slot" {
+  rule = "only a report, a finding or a label changes a slot"
+  was = parked(1h)
+  expect refusal_of_step(was, was.heard(:occupied, noon).labelled(), none, record_of(noon)) == rule
+  expect refusal_of_step(was, was.without_stay(), none, none) == rule
+}
+
+test "a label serves no time from before its first report" {
+  rule = "only a trusted sensor's time serves a grace"
+  was = parked(1h).labelled()
+  expect refusal_of_report(was, was.heard(:occupied, noon)) is none
+  expect refusal_of_report(was, was.heard(:occupied, earlier).heard(:occupied, noon)) == rule
+  expect refusal_of_report(was, was.heard(:occupied, earlier)) == rule
+}
+
+test "a bicycle is only removed with a record, once its own label's grace is served" {
+  (was, label) = (with_served_label(), record_of())
+  removed = Label { ..label, removed: step_at(noon) }
+  expect refusal_of_step(was, was.without_stay(), label, removed) is none
+  expect refusal_of_step(was, was.without_stay(), label, label) == "a parked bicycle keeps its time"
+  early = with_served_label(grace: 24h + 1ms)
+  expect refusal_of_step(early, early.without_stay(), label, removed)
+    == "a parked bicycle keeps its time"
+
+  other = each(
+    early,
+    with_served_label(number: 2),
+    with_served_label(until: noon - 91s),
+    was.heard(:empty, earlier),
+    was.heard(:occupied, earlier, Answer { number: 1, passed: false }),
+    parked(1h),
+  )
+
+  expect refusal_of_step(other, other, label, removed)
+    == "a bicycle is only removed after its grace"
+}
+
+test "a label's record is never deleted or rewritten, and takes its steps in order" {
+  label = record_of()
+  (withdrawn, removed) =
+    (Label { ..label, withdrawn: step_at(earlier) }, Label { ..label, removed: step_at(earlier) })
+  returned = Label { ..removed, returned: step_at(noon) }
+  expect refusal_of_step(free(), free(), removed, returned) is none
+
+  wrong: List<(Label?, Label?)> = [
+    (removed, none),
+    (removed, label),
+    (returned, removed),
+    (removed, Label { ..returned, description: "Blue" }),
+    (removed, Label { ..removed, removed: step_at(noon) }),
+    (label, withdrawn),
+    (label, Label { ..label, grace: 1m }),
+    (label, Label { ..label, returned: step_at(noon) }),
+    (withdrawn, Label { ..withdrawn, removed: step_at(noon) }),
+    (none, Label { ..record_of(noon), removed: step_at(noon) }),
+  ]
+
+  for (old_record, record) in wrong {
+    expect refusal_of_step(free(), free(), old_record, record)
+      == "a label's record only gains its next step"
+  }
+}
+
+test "a label is saved only for staff" {
+  (by, bare) = (each(Author.all), parked(1h))
+  refused = refusal(rack_of([bare]), rack_of([bare.labelled()]), by, none, record_of(noon))
+  expect refused
+    == if by is :attendant | :admin { none } else { "only staff add or change a label" }
 }
