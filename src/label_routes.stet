@@ -6,12 +6,14 @@ import server/http { Request, Response }
 import server/verbs { Verbs }
 import ./access { Attendant, name_of }
 import ./label { Description, LabelState, Step }
+import ./label_lists { Filter, find_labels }
 import ./labelling { Refusal, standing_of }
 import ./policy { Policy }
 import ./state { Name, SlotNumber, State, database }
 
 pub fn add_routes(edit router: http.Router<Text>) {
   router.write("POST /racks/:name/slots/:number/labels", add_label)
+  router.read("GET /labels", list_labels)
   router.read("GET /labels/:number", show_label)
   router.write("POST /labels/:number/withdraw", withdraw_label)
   router.write("POST /labels/:number/remove", remove_bicycle)
@@ -65,6 +67,18 @@ fn view_of(state: State, number: Int, policy: Policy, now: Moment) -> LabelView 
 fn show_label(_: Attendant, request: Request, number: Int) -> LabelView {
   (policy, now) = (settings.Given<Policy>.get(), Clock.now())
   database.read(request, state => view_of(state, number, policy, now))
+}
+
+data Wanted is http.Query { state: LabelState?, rack: Name?, before: Int? }
+data LabelList is Json { labels: List<LabelView> }
+
+fn list_labels(_: Attendant, request: Request, wanted: Wanted) -> LabelList {
+  (policy, now) = (settings.Given<Policy>.get(), Clock.now())
+  filter = Filter { state: wanted.state, rack: wanted.rack, before: wanted.before }
+  database.read(request, state => {
+    numbers = find_labels(state, filter, policy, now)
+    LabelList { labels: numbers.map(number => view_of(state, number, policy, now)) }
+  })
 }
 
 data NewLabel is Json { description: Description }

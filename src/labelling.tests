@@ -2,6 +2,7 @@
 import json
 import system { FakeEnv }
 import ./health { Answer }
+import ./label_lists { Filter, find_labels }
 import ./rack { Rack, Report }
 import ./route { floor_route }
 import ./signal { Reading }
@@ -84,6 +85,10 @@ fn Bench.give_back(edit self, number: Int = 1) { give_back(edit @state, number, 
 fn Bench.shows(self, number: Int = 1) -> Text {
   Standing { state, served } = standing_of(@state, number, @record(number), @policy, @now)
   if served is some(time) { "{state.name} {time.seconds()}" } else { state.name }
+}
+
+fn Bench.list(self, filter: Filter = Filter {}) -> List<Int> {
+  find_labels(@state, filter, @policy, @now)
 }
 
 // The route's entries, as they're sent.
@@ -223,6 +228,8 @@ test "case 6: a label waits out a silence, and the one after a withdrawal starts
   expect bench.shows() == "withdrawn" and bench.record(1).withdrawn == bench.step()
   expect bench.entries() == [entry(none, back_at, 21_490, true)]
   expect bench.label() == 2 and bench.record(2).grace == 48h and bench.shows(2) == "waiting 0"
+
+  expect bench.list() == [2, 1]
 
   // The old label has no hold on the new one.
   expect bench.withdraw(1) fails :wrong_state

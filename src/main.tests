@@ -659,6 +659,44 @@ test "of attendants who act on one bicycle at the same time, only one succeeds" 
   })
 }
 
+// The numbers in the list `name` of the reply.
+fn numbers_in(reply: Reply, name: Str) -> List<Int> {
+  List.filled_by(reply.int_at("{name}.size"), i => reply.int_at("{name}.{i}.number"))
+}
+
+fn listed(query: Str) -> List<Int> { numbers_in(admin().get("/labels{query}"), "labels") }
+
+test "staff list labels by state, rack and number, highest first" {
+  set_time_limit(120s)
+  with_server(() => {
+    controller = add_due_rack("B.B.B.B.B")
+    for step in ["1/remove", "2/remove", "2/return", "3/withdraw"] {
+      expect admin().post("/labels/{step}", "").status() == 200
+    }
+
+    _ = send_label(admin(), 5)
+    _ = send_finding(admin(), "r", 7, "bicycle", "broken")
+    for i, state in ["removed", "returned", "withdrawn", "lapsed", "due", "waiting"] {
+      number = i + 1
+      expect listed("?state={state}") == [number] and listed("?state={state}&rack=s").is_empty()
+      expect listed("?state={state}&rack=r&before={number + 1}") == [number]
+      expect listed("?state={state}&before={number}").is_empty()
+    }
+
+    expect listed("") == [6, 5, 4, 3, 2, 1] and listed("?rack=r&before=3") == [2, 1]
+    expect listed("?rack=s").is_empty() and listed("?before=-1").is_empty()
+    expect admin().get("/labels").json_at("labels.4") == admin().get("/labels/2").body
+    for query in ["state=open", "rack=R", "before=two"] {
+      expect admin().get("/labels?{query}").status() == 400
+    }
+
+    expect anonymous().get("/labels").status() == 401
+      and controller.client.get("/labels").status() == 403
+    _ = admin().delete("/racks/r")
+    expect listed("?state=lapsed&rack=r") == [6, 5, 4] and listed("?state=due").is_empty()
+  })
+}
+
 // Each stop's rack and slots, as in "a1 [1, 2]".
 fn route_of(client: TestClient, query: Str = "") -> List<Text> {
   reply = client.get("/route{query}")

@@ -4,7 +4,7 @@ import json { Json }
 import server/saved_state { Tx }
 import server/store
 import ./access
-import ./label { Label }
+import ./label { Label, LabelState }
 import ./label_rules { is_recorded_removal, matches_records, may_be_removed, only_gains_a_step }
 import ./rack { Rack }
 import ./rack_rules {
@@ -48,12 +48,30 @@ KeyIndexes is store.Indexes<(Text, Text), Key> {
   fn add_keys(edit self, _holder: (Text, Text), key: Key) { @hash.add_unique(key.hash) }
 }
 
+pub data LabelIndexes { filter: store.Index<(Text, Text)> }
+
+// A label is found by its rack, its state, both or neither. Open ones are among the lapsed, since
+// a record doesn't change when its label lapses.
+LabelIndexes is store.Indexes<Int, Label> {
+  fn add_keys(edit self, _number: Int, label: Label) {
+    state = label.closed_as() else :lapsed
+    @filter.add(filter_key(label.rack, state))
+    @filter.add(filter_key(label.rack, none))
+    @filter.add(filter_key(none, state))
+    @filter.add(filter_key(none, none))
+  }
+}
+
+pub fn filter_key(rack: Str?, state: LabelState?) -> (Text, Text) {
+  (rack else "", state?.name else "")
+}
+
 pub type State {
   pub aisles: store.Table<Text, Aisle> = store.Table(),
   pub racks: store.Table<Text, Rack, store.InMemory, RackIndexes> = store.Table(),
   // By the role's name and the holder's. A controller has the name of its rack.
   pub keys: store.Table<(Text, Text), Key, store.InMemory, KeyIndexes> = store.Table(),
-  pub labels: store.Table<Int, Label> = store.Table(),  // by number
+  pub labels: store.Table<Int, Label, store.InMemory, LabelIndexes> = store.Table(),
 }
 
 pub State is store.Tables
