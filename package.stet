@@ -11,5 +11,7 @@ limits src/main.stet
   only src/reports may use src/rack.Rack.hear
   // Every sign is made by code that's proved to count the whole of its aisle or floor.
   only src/tally may use src/sign.AisleSign.new, src/sign.FloorSign.new, src/sign.GarageSign.new
+  // Only the signs and the depot's list are public, so no other route can show a label to anyone.
+  only src/sign_routes, src/depot may use http.Anyone.admit
   // No change is left out of the proofs of `State.rules`.
   nobody may use saved_state.Tx.skip_proof

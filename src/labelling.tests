@@ -274,7 +274,7 @@ test "case 7: a label survives a blip, and lapses when its bicycle leaves" {
 
   bench.report(:occupied, time_on(5, 0, 2, 40))
   expect bench.shows() == "lapsed" and bench.slot().stay is some(stay) and stay.label is none
-  expect bench.entries().is_empty()
+  expect bench.entries().is_empty() and bench.list(Filter { state: :removed }).is_empty()
   expect bench.withdraw() fails :wrong_state
   expect bench.remove() fails :wrong_state
 }

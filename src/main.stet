@@ -8,6 +8,7 @@ import server/config
 import server/http
 import server/saved_state
 import ./access
+import ./depot
 import ./key_routes
 import ./label_routes
 import ./layout
@@ -24,6 +25,7 @@ fn add_routes(edit router: http.Router<Text>) {
   rounds.add_routes(edit router)
   label_routes.add_routes(edit router)
   sign_routes.add_routes(edit router)
+  depot.add_routes(edit router)
   router.health("/healthz", () => true)
 }
 

@@ -625,13 +625,42 @@ test "a removal's record outlasts its rack, its aisle and a power cut" {
     start([])
     expect ann.get("/labels/1").body == removed.body
 
+    // The public sees where and when, and nothing else.
+    for query in ["", "?rack=r", "?before=2", "?state=due"] {
+      expect anonymous().get("/depot{query}").body
+        == `{"bicycles":[{"number":1,"floor":2,"aisle":"a","rack":"r","slot":1,"removed_at":`
+          + removed.json_at("removed_at")
+          + "}]}"
+    }
+
+    for query in ["before=1", "rack=s"] { expect in_depot("?{query}").is_empty() }
+    for query in ["before=one", "rack=R"] {
+      expect anonymous().get("/depot?{query}").status() == 400
+    }
+
+    expect anonymous().get("/labels/1").status() == 401
+
     wait(1h)
     returned = with_new_key("attendant", "bo").post("/labels/1/return", "")
     expect returned.status() == 200 and returned.text_at("state") == "returned"
     expect ["labelled", "removed", "returned"].map(step => returned.text_at("{step}_by"))
       == ["boss", "ann", "bo"]
     expect returned.text_at("removed_at") == removed.text_at("removed_at")
-    expect returned.is_time_near("returned_at", 0s)
+    expect returned.is_time_near("returned_at", 0s) and in_depot().is_empty()
+    expect ann.get("/labels?state=returned").json_at("labels.0") == returned.body
+    expect returned.text_at("description") == "Black, wicker basket"
+  })
+}
+
+test "through a crash, a removal is saved whole or not at all, and is kept once acknowledged" {
+  set_time_limit(5m)
+  with_server(() => {
+    _ = add_due_rack("B")
+    ann = with_new_key("attendant", "ann")
+    reply = simulate(only: [:crash, :power_loss], () => ann.post("/labels/1/remove", ""))
+    is_removed = in_depot() == [1]
+    if reply.end is :status(200) { expect is_removed }
+    expect ann.get("/racks/r").contains("bicycle") != is_removed
   })
 }
 
@@ -664,6 +693,10 @@ fn numbers_in(reply: Reply, name: Str) -> List<Int> {
   List.filled_by(reply.int_at("{name}.size"), i => reply.int_at("{name}.{i}.number"))
 }
 
+fn in_depot(query: Str = "") -> List<Int> {
+  numbers_in(anonymous().get("/depot{query}"), "bicycles")
+}
+
 fn listed(query: Str) -> List<Int> { numbers_in(admin().get("/labels{query}"), "labels") }
 
 test "staff list labels by state, rack and number, highest first" {
@@ -694,6 +727,7 @@ test "staff list labels by state, rack and number, highest first" {
       and controller.client.get("/labels").status() == 403
     _ = admin().delete("/racks/r")
     expect listed("?state=lapsed&rack=r") == [6, 5, 4] and listed("?state=due").is_empty()
+    expect in_depot() == [1]
   })
 }
 
@@ -758,9 +792,12 @@ fn set_up_customer(name: Str) -> Customer {
   Customer {
     people: [admin(), attendant],
     refused: [
-      (attendant, "/* except /route /signs/* /healthz /racks/:name /racks/:name/slots/* /labels/*"),
+      (
+        attendant,
+        "/* except /route /signs/* /healthz /racks/:name /racks/:name/slots/* /labels/* /depot",
+      ),
       (attendant, "PUT DELETE /racks/:name"),
-      (controller.client, "/* except /signs/* /healthz /racks/:name/reports"),
+      (controller.client, "/* except /signs/* /healthz /racks/:name/reports /depot"),
     ],
   }
 }
