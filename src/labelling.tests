@@ -1,6 +1,7 @@
 // The ticket's cases are here with their exact times. main.tests has what takes a server.
 import json
 import system { FakeEnv }
+import server/saved_state
 import ./health { Answer }
 import ./label_lists { Filter, find_labels }
 import ./rack { Rack, Report }
@@ -294,4 +295,195 @@ test "a label lapses with no further report, once none could say that it was onl
   expect bench.shows() == "lapsed"
   expect bench.label() fails :not_overdue
   expect bench.withdraw() fails :wrong_state
+}
+
+// A plain model, written from the ticket. It keeps a diary of slot 1's sensor for each label, and
+// works out what's served from that. It takes the code's word only for which sensors are trusted
+// and which bicycles are overdue.
+data Note { at: Moment, shows_bicycle: Bool, is_trusted: Bool, has_passed: Bool }
+data PaperLabel { grace: Duration, diary: List<Note> = [], closed: LabelState? = none }
+data Model { bench: Bench, labels: List<PaperLabel> = [], empty_since: Moment? = none }
+
+// A trusted sensor's time between two reports is served if it passes a test before it's doubted.
+fn PaperLabel.served(self) -> Duration {
+  var served = 0s, will_pass = false
+  for i in reverse 1..@diary.size {
+    (from, to) = (@diary[i - 1], @diary[i])
+    will_pass = to.is_trusted and (will_pass or to.has_passed)
+    is_in_view = from.is_trusted and from.shows_bicycle and to.shows_bicycle
+    if will_pass and is_in_view and to.at - from.at <= 90s { served += to.at - from.at }
+  }
+
+  served
+}
+
+fn Model.is_overdue(self) -> Bool { @bench.slot().is_overdue(@bench.policy.overstay, @bench.now) }
+
+fn Model.state_of(self, number: Int) -> LabelState? {
+  label = try @labels.get(number - 1)
+  if label.closed is some(closed) { return closed }
+  if label.served() >= label.grace and @is_overdue() { :due } else { :waiting }
+}
+
+fn Model.lapse(edit self) {
+  for edit label in @labels {
+    if label.closed is none { label.closed = :lapsed }
+  }
+}
+
+fn Model.note(edit self, shows_bicycle: Bool, has_passed: Bool) {
+  is_trusted = @bench.slot().health.is_trusted()
+  for edit label in @labels {
+    if label.closed is none {
+      label.diary.push(Note { at: @bench.now, shows_bicycle, is_trusted, has_passed })
+    }
+  }
+}
+
+fn Model.report(edit self, reading: Reading, gap: Duration, passed: Bool = true) {
+  is_tested = @bench.slot().health.pending is not none
+  @bench.report(reading, @bench.now + gap, passed)
+  if @empty_since is some(since) and @bench.now - since >= 10s { @lapse() }
+  if reading is :occupied { @empty_since = none }
+  if reading is :empty and @empty_since is none { @empty_since = @bench.now }
+  @note(reading is :occupied, is_tested and passed)
+}
+
+table Gap     | length: Duration {
+  instant     | 1_300ms
+  vacancy     | 10s
+  longest     | 90s
+  just_silent | 90_001ms
+  outage      | 25h
+}
+
+type Move = remove | withdraw | give_back
+
+type Action =
+  | hold_for_a_day
+  | report(Reading, Gap)
+  | wait(Gap)
+  | fail_test
+  | flicker
+  | see_bicycle
+  | inspect(Sight, Verdict)
+  | replace_rack
+  | label
+  | move(Move, is_latest: Bool)
+
+type Actions = List<Action> where it.size <= 20
+
+fn Model.act(edit self, action: Action) {
+  match action {
+    :hold_for_a_day => for _ in 0..=24h / 90s { @report(:occupied, 90s) }
+    :report(reading, gap) => @report(reading, gap.length)
+    :wait(gap) => {
+      @bench.now += gap.length
+      if @empty_since is some(since) and @bench.now - since >= 25s { @lapse() }
+    }
+    :fail_test => {
+      while @bench.slot().health.is_trusted() and @bench.slot().health.pending is none {
+        @report(:occupied, 90s)
+      }
+
+      @report(:occupied, 1s, passed: false)
+    }
+    :flicker => for i in 0..6 {
+      @report(if i % 2 == 0 { :empty } else { :occupied }, 1s)
+    }
+    :see_bicycle => @act(:inspect(:bicycle, :working))
+    :inspect(saw, sensor) => {
+      @bench.inspect(saw, sensor)
+      if saw is :empty or sensor is :broken { @lapse() }
+      if not @bench.slot().health.is_trusted() { @note(false, false) }
+    }
+    :replace_rack => {
+      @bench.state.racks.put("r", Rack("a", 0, 2))
+      @lapse()
+    }
+    :label => @as_attendant(model => model.label())
+    :move(move, is_latest) =>
+      @as_attendant(model => model.move(move, if is_latest { model.labels.size } else { 1 }))
+  }
+}
+
+// What an attendant does has to get past the saved rules, and leave the sensor as it was.
+fn Model.as_attendant(edit self, work: fn(edit Model)) {
+  (before, sensor) = (copy @bench.state, @bench.slot().without_stay())
+  work(edit self)
+  var tx = saved_state.fake_tx("attendant:ann", @bench.now, 1)
+  saved_state.run_rules(before, @bench.state, edit tx)
+  expect tx.broken_rule is none and @bench.slot().without_stay() == sensor
+}
+
+fn Model.label(edit self) {
+  if @labels.any(label => label.closed is none) {
+    expect @bench.label() fails :already_labelled
+  } else if not @is_overdue() {
+    expect @bench.label() fails :not_overdue
+  } else {
+    is_warned = @bench.entries()[0].contains(`"may_be_swapped":true`)
+    @labels.push(PaperLabel { grace: if is_warned { 48h } else { 24h } })
+    expect @bench.label() == @labels.size
+  }
+}
+
+table state_after(move: Move, state: LabelState) -> LabelState? {
+  :remove    | :due             => :removed
+  :withdraw  | :waiting or :due => :withdrawn
+  :give_back | :removed         => :returned
+  _          | _                => none
+}
+
+fn Bench.move(edit self, move: Move, number: Int) {
+  match move {
+    :remove => @remove(number)
+    :withdraw => @withdraw(number)
+    :give_back => @give_back(number)
+  }
+}
+
+fn Model.move(edit self, move: Move, number: Int) {
+  state = @state_of(number) else panic("there's a label from the start")
+  if state_after(move, state) is some(next) {
+    @bench.move(move, number)
+    @labels[number - 1].closed = next
+  } else {
+    expect @bench.move(move, number) fails :wrong_state
+  }
+}
+
+fn Model.compare(self) {
+  numbers = List.filled_by(@labels.size, i => @labels.size - i)
+  for number in numbers {
+    (label, state) = (@labels[number - 1], @state_of(number) else panic("it's a label's number"))
+    served = if label.closed is none { " {label.served().seconds()}" } else { "" }
+    expect @bench.shows(number) == "{state.name}{served}"
+      and @bench.record(number).grace == label.grace
+  }
+
+  for state in LabelState.all {
+    expect @bench.list(Filter { state }) == numbers.filter(number => @state_of(number) == state)
+  }
+
+  route = @bench.entries().join("")
+  latest = @state_of(@labels.size)
+  expect route.contains(`"reason":"remove","label":` + "{@labels.size},") == (latest == :due)
+  expect route.contains("overdue") == (@is_overdue() and latest is not some(:waiting | :due))
+}
+
+test "labels, their lists and the route agree with a plain model" (
+  starts_due: Bool,
+  actions: Actions,
+) {
+  var model = Model { bench: Bench() }
+  opening: List<Action> = [:hold_for_a_day, :hold_for_a_day, :label]
+  for action in opening { model.act(action) }
+  if starts_due { model.act(:hold_for_a_day) }
+  expect model.state_of(1) == if starts_due { LabelState.due } else { LabelState.waiting }
+
+  for action in actions {
+    model.act(action)
+    model.compare()
+  }
 }
