@@ -1,11 +1,10 @@
 // Runs the largest garage that the quotas allow through the built server, and kills it partway.
 import exec
 import json { Json }
-import settings
 import tasks
 import web
+import ./support/built { admin_token, client, expect_that, start }
 
-const admin_token = "a-long-token-for-the-admin"
 const aisle_count = 200
 const rack_count = 1_000
 const slot_count = 64
@@ -16,20 +15,6 @@ data Sign is Json { spaces: Int }
 data Errand { slot: Int }
 data Stop { slots: List<Errand> }
 data Route is Json { stops: List<Stop> }
-
-fn start() -> exec.Child {
-  program = settings.program("PROGRAM") else panic("PROGRAM isn't set")
-  var options = exec.Start { output: :pipe, overrides: exec.any_environment() }
-  options.env.push(exec.Variable { name: "ADMIN_TOKENS", value: "boss:{admin_token}" })
-  :started(server) = exec.start(program, options) else panic("the server didn't start")
-  if Exec.stream(server, :output)?.next() is none { panic("the server didn't start") }
-  server
-}
-
-fn client(token: Str) -> web.Client {
-  url = settings.url("URL") else panic("URL isn't set")
-  web.Client { site: web.site(url), auth: web.bearer_from_secret(token, url) }
-}
 
 fn put(path: Url, take body: json.Writer) -> Int {
   request = web.Request { method: "PUT", body: :json(body.finish()) }
@@ -54,12 +39,6 @@ fn report(n: Int, key: Str) {
     client(key).post_json<Receipt>("/racks/r{n}/reports", body).accepted,
     "a report is heard",
   )
-}
-
-fn expect_that(holds: Bool, what: Literal) {
-  if holds { return }
-  Log.line("it isn't so that {what}")
-  panic("a check failed")
 }
 
 fn main() {
