@@ -2,7 +2,9 @@
 import ./label { Label, LabelState, Step }
 import ./policy { Policy }
 import ./rack { open_label }
+import ./slot { Slot }
 import ./state { SlotNumber, State }
+import ./stay { OpenLabel }
 
 pub type Refusal = not_found | already_labelled | not_overdue | wrong_state
 
@@ -16,6 +18,17 @@ pub fn standing_of(
   policy: Policy,
   now: Moment,
 ) -> Standing {
+  claim (result.state is :due) == is_due(state, number, label, policy, now)
+  claim (result.state is :waiting | :due) == is_open(state, number, label, now)
+  claim result.served
+    == if is_open(state, number, label, now) {
+      slot_at(state, label.rack, label.slot)?.stay?.label?.served
+    } else {
+      none
+    }
+
+  claim (result.state is :removed) == (label.removed is not none and label.returned is none)
+
   if label.closed_as() is some(closed) { return Standing { state: closed } }
 
   lapsed = Standing { state: :lapsed }
@@ -39,6 +52,30 @@ pub fn put_on(
   policy: Policy,
   step: Step,
 ) -> Int fails Refusal {
+  claim if fails { identical(state, old state) }
+  claim succeeds
+    == (slot_at(old state, name, slot_number) is some(slot)
+      and slot.is_overdue(policy.overstay, step.at)
+      and slot.stay?.label is none)
+
+  // The label is new, is on that bicycle with nothing served, and has the grace that's owed to it.
+  claim if succeeds {
+    (old state).labels.row(result) is none
+      and state.labels.row(result) is some(label)
+      and label.rack == name
+      and label.slot == slot_number
+      and label.labelled == step
+      and slot_at(state, name, slot_number)?.stay?.label
+        == OpenLabel { number: result, grace: label.grace }
+      and slot_at(old state, name, slot_number)?.stay?.watched_since is some(since)
+      and label.grace
+        == if step.at - since < policy.overstay {
+          max(policy.grace, policy.overstay)
+        } else {
+          policy.grace
+        }
+  }
+
   var rack = state.racks.get(name) else fail Refusal.not_found
   index = slot_number - 1
   slot = rack.slots.get(index) else fail Refusal.not_found
@@ -64,6 +101,17 @@ pub fn put_on(
 }
 
 pub fn withdraw(edit state: State, number: Int, policy: Policy, step: Step) fails Refusal {
+  claim if fails { identical(state, old state) }
+  claim succeeds
+    == ((old state).labels.row(number) is some(label)
+      and is_open(old state, number, label, step.at))
+  claim if succeeds {
+    state.labels.row(number) is some(label)
+      and label.withdrawn == step
+      and slot_at(state, label.rack, label.slot)?.stay is some(stay)
+      and stay.label is none
+  }
+
   label = state.labels.get(number) else fail Refusal.not_found
   if standing_of(state, number, label, policy, step.at).state is not (:waiting | :due) {
     fail Refusal.wrong_state
@@ -74,6 +122,17 @@ pub fn withdraw(edit state: State, number: Int, policy: Policy, step: Step) fail
 }
 
 pub fn remove(edit state: State, number: Int, policy: Policy, step: Step) fails Refusal {
+  claim if fails { identical(state, old state) }
+  claim succeeds
+    == ((old state).labels.row(number) is some(label)
+      and is_due(old state, number, label, policy, step.at))
+  claim if succeeds {
+    state.labels.row(number) is some(label)
+      and label.removed == step
+      and slot_at(state, label.rack, label.slot) is some(slot)
+      and slot.stay is none
+  }
+
   label = state.labels.get(number) else fail Refusal.not_found
   if standing_of(state, number, label, policy, step.at).state is not :due {
     fail Refusal.wrong_state
@@ -84,7 +143,36 @@ pub fn remove(edit state: State, number: Int, policy: Policy, step: Step) fails 
 }
 
 pub fn give_back(edit state: State, number: Int, step: Step) fails Refusal {
+  claim if fails { identical(state, old state) }
+  claim succeeds
+    == ((old state).labels.row(number) is some(label)
+      and label.removed is not none
+      and label.returned is none)
+  claim if succeeds { state.labels.row(number)?.returned == step }
+
   label = state.labels.get(number) else fail Refusal.not_found
   if label.closed_as() != :removed { fail Refusal.wrong_state }
   state.labels.put(number, Label { ..label, returned: step })
+}
+
+// The terms of the claims above.
+spec fn slot_at(state: State, rack: Str, number: Int) -> Slot? {
+  found = try state.racks.row(rack)
+  found.slots.get(number - 1)
+}
+
+// No attendant has closed it, and its stay goes on, or may yet turn out to.
+spec fn is_open(state: State, number: Int, label: Label, now: Moment) -> Bool {
+  stay = slot_at(state, label.rack, label.slot)?.stay else return false
+  label.withdrawn is none
+    and label.removed is none
+    and label.returned is none
+    and stay.label?.number == number
+    and not (stay.empty_since is some(since) and now - since >= 25s)
+}
+
+spec fn is_due(state: State, number: Int, label: Label, policy: Policy, now: Moment) -> Bool {
+  is_open(state, number, label, now)
+    and slot_at(state, label.rack, label.slot) is some(slot)
+    and slot.is_due(policy.overstay, now)
 }

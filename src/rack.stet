@@ -1,8 +1,11 @@
 // A row of slots with one controller, which reports on all of them at once.
 import ./health { Answer }
-import ./rack_rules { counts_only_trusted_time, hides_no_break, keeps_stay, waits_for_attendant }
+import ./rack_rules {
+  counts_only_trusted_time, hides_no_break, keeps_stay, serves_only_trusted_time,
+  waits_for_attendant,
+}
 import ./signal { Reading }
-import ./slot { News, Slot, ends_stay_rightly }
+import ./slot { News, Slot, carries_label, ends_stay_rightly }
 import ./stay { OpenLabel }
 import ./symptoms { Neighbor, Surroundings }
 
@@ -45,6 +48,7 @@ pub fn Rack.hear(edit self, report: Report, now: Moment) -> Bool fails Refusal {
       and keeps_stay((old @slots)[i], @slots[i], now)
       and counts_only_trusted_time((old @slots)[i], @slots[i], now)
       and hides_no_break((old @slots)[i], @slots[i], now)
+      and serves_only_trusted_time((old @slots)[i], @slots[i], now)
   }
 
   // A self-test's result only helps the slot that it was sent for.
@@ -69,6 +73,7 @@ pub fn Rack.hear(edit self, report: Report, now: Moment) -> Bool fails Refusal {
   claim if succeeds and result {
     every i in 0..@slots.size {
       ends_stay_rightly((old @slots)[i], @slots[i], report.readings[i], report.measured_at)
+        and carries_label((old @slots)[i], @slots[i], report.measured_at)
     }
   }
 

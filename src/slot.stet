@@ -3,7 +3,7 @@ import json { Json }
 import server/store
 import ./health { Answer, Health }
 import ./signal { Reading, Signal }
-import ./stay { Stay, differ_only_in_watch }
+import ./stay { OpenLabel, Stay, differ_only_in_watch }
 import ./symptoms { Surroundings, Symptoms }
 
 const routine_test_interval = 24h
@@ -114,6 +114,12 @@ pub fn Slot.may_be_swapped(self, limit: Duration, now: Moment) -> Bool {
 
 // Whether its bicycle may be removed now.
 pub fn Slot.is_due(self, limit: Duration, now: Moment) -> Bool {
+  claim result
+    == (shows_bicycle(self, now)
+      and confirmed(self) >= limit
+      and @stay?.label is some(label)
+      and label.served >= label.grace)
+
   @stay?.label is some(label) and label.served >= label.grace and @is_overdue(limit, now)
 }
 
@@ -202,6 +208,12 @@ pub fn Slot.hear(edit self, news: News, now: Moment) {
   // A bicycle doesn't inherit the time of one that had left, or lose its own to a blip.
   claim ends_stay_rightly(old self, self, news.reading, news.measured_at)
 
+  // A label lasts exactly as long as its stay, and serves that stay's time from its first report.
+  claim carries_label(old self, self, news.measured_at)
+  claim if (old @stay)?.label is some(was) and @stay?.label is some(label) {
+    serves_rightly(was, label, old self, self, news, now)
+  }
+
   // A break lasts until a trusted sensor shows the bicycle. Nothing else restarts the watch.
   claim if @stay is some(stay) { stay.watched_since == watch_after(old self, self, news, now) }
 
@@ -282,6 +294,13 @@ pub fn Slot.inspect(edit self, finding: Finding, now: Moment) -> Outcome {
     @stay?.parked_at == (old @stay)?.parked_at
       and confirmed(self) == confirmed(old self)
       and (@health.trust is not :trusted or differ_only_in_watch(@stay, old @stay))
+  }
+
+  // A stay that goes on keeps its label, which only loses unconfirmed time, and only to a doubt.
+  claim if @stay is some(stay) {
+    stay.label == (old @stay)?.label.map(was => {
+      if @health.trust is :trusted { was } else { OpenLabel { ..was, unconfirmed: 0s } }
+    })
   }
 
   // Silence is no evidence against a sensor, so looking in during an outage costs a bicycle
@@ -367,6 +386,33 @@ pub spec fn ends_stay_rightly(
     :empty => stay.empty_since == (before.empty_since else measured_at)
     :unknown => stay.empty_since == before.empty_since
   }
+}
+
+pub spec fn carries_label(was: Slot, slot: Slot, measured_at: Moment) -> Bool {
+  has_left = was.stay?.empty_since is some(since) and not (0s <= measured_at - since < 10s)
+  if has_left { return slot.stay?.label is none }
+  slot.stay?.label?.number == was.stay?.label?.number
+    and slot.stay?.label?.grace == was.stay?.label?.grace
+}
+
+spec fn serves_rightly(
+  before: OpenLabel,
+  label: OpenLabel,
+  was: Slot,
+  slot: Slot,
+  news: News,
+  now: Moment,
+) -> Bool {
+  unconfirmed = before.unconfirmed
+    + if before.is_counting { time_in_view(was, news, now) } else { 0s }
+  label.is_counting == (before.is_counting or news.reading is :occupied)
+    and if slot.health.trust is not :trusted {
+      label.served == before.served and label.unconfirmed == 0s
+    } else if passes(was, news) {
+      label.served == before.served + unconfirmed and label.unconfirmed == 0s
+    } else {
+      label.served == before.served and label.unconfirmed == unconfirmed
+    }
 }
 
 // Since when a stay has been watched after a report, or none if it's in a break.

@@ -35,6 +35,9 @@ pub type Stay {
   measured_at: Moment? = none,  // when it was first seen. Earlier releases didn't save this.
 }
   claim @confirmed >= 0s and @unconfirmed >= 0s
+  claim if @label is some(label) {
+    0s <= label.served <= @confirmed and 0s <= label.unconfirmed <= @unconfirmed
+  }
 
 pub Stay is store.Row
 
