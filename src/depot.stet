@@ -17,11 +17,28 @@ data Wanted is http.Query { rack: Name?, before: Int? }
 
 fn show_depot(_: Anyone, request: Request, wanted: Wanted) -> Depot {
   (policy, now) = (settings.Given<Policy>.get(), Clock.now())
+  database.read(request, state => depot_of(state, wanted, policy, now))
+}
+
+fn depot_of(state: State, wanted: Wanted, policy: Policy, now: Moment) -> Depot {
+  // Each is at the depot, and is shown with nothing but its number, its place and its time.
+  claim every shown in result.bicycles {
+    state.labels.row(shown.number) is some(label)
+      and label.removed is some(removed)
+      and label.returned is none
+      and shown == Bicycle {
+        number: shown.number,
+        floor: label.floor,
+        aisle: label.aisle,
+        rack: label.rack,
+        slot: label.slot,
+        removed_at: removed.at,
+      }
+  }
+
   filter = Filter { state: :removed, rack: wanted.rack, before: wanted.before }
-  database.read(request, state => {
-    numbers = find_labels(state, filter, policy, now)
-    Depot { bicycles: numbers.map(number => bicycle_of(state, number)) }
-  })
+  numbers = find_labels(state, filter, policy, now)
+  Depot { bicycles: numbers.map(number => bicycle_of(state, number)) }
 }
 
 fn bicycle_of(state: State, number: Int) -> Bicycle {

@@ -11,6 +11,14 @@ pub data Filter { state: LabelState? = none, rack: Text? = none, before: Int? = 
 
 // Returns their numbers, highest first.
 pub fn find_labels(state: State, filter: Filter, policy: Policy, now: Moment) -> List<Int> {
+  claim if filter.state == :removed {
+    every number in result {
+      state.labels.row(number) is some(label)
+        and label.removed is not none
+        and label.returned is none
+    }
+  }
+
   var found = List<Int>()
 
   // The index can't tell an open label from the many that have lapsed, but the racks can.
