@@ -1,5 +1,5 @@
 # Bicycle garage space counts
-An HTTP service for one station's bicycle garage. Rack controllers report which slots are occupied. It spots sensors that flicker, stick or echo a neighbor, orders self-tests for them, and leaves them off the signs. It times each parked bicycle through outages, and gives attendants a route past doubtful slots and overdue bicycles. NOTES.md has the exact rules and the decisions behind them.
+An HTTP service for one station's bicycle garage. Rack controllers report which slots are occupied. It spots sensors that flicker, stick or echo a neighbor, orders self-tests for them, and leaves them off the signs. It times each parked bicycle through outages, and gives attendants a route past doubtful slots and overdue bicycles. Attendants label those, and take them to the depot after a grace period, where owners can look them up. NOTES.md has the exact rules and the decisions behind them.
 
 ## Running it
     stet build
@@ -9,6 +9,7 @@ An HTTP service for one station's bicycle garage. Rack controllers report which 
 |-|-|-|
 | `ADMIN_TOKENS` | required | `name:token` pairs, with commas between them |
 | `OVERSTAY_DAYS` | 14 | 1 to 365 |
+| `GRACE_DAYS` | 7 | 1 to 60. Changing it leaves existing labels as they are |
 | `HOST`, `PORT` | 127.0.0.1, 8080 | Put a proxy with TLS in front, and list its names in `HOSTS` |
 | `DATA` | data | The folder for its data. Each change is on disk before its reply |
 
@@ -31,9 +32,10 @@ curl $url/racks/a1/slots/3/findings -H "$admin" --json '{"saw": "empty", "sensor
 ```
 
 ## What the operator has to know
-- **Don't set the server's clock back.** A reading's age is told by that clock. When it catches up, an old reading is believed again, so a sign can offer a slot whose sensor is silent, and a break in a stay can go unnoticed.
-- **A rack that's removed and added again counts as new hardware.** All its sensors are trusted, including those that were retired or waiting for an attendant, and its bicycles' times start again. To move a rack, `PUT` it without removing it.
+- **Don't set the server's clock back.** A reading's age is told by that clock. When it catches up, an old reading is believed again, so a sign can offer a slot whose sensor is silent, a break in a stay can go unnoticed, and a label that has just lapsed can be open again.
+- **A rack that's removed and added again counts as new hardware.** All its sensors are trusted, including those that were retired or waiting for an attendant, its bicycles' times start again, and their open labels lapse. To move a rack, `PUT` it without removing it.
 - **Some faults go unseen.** An echo is missed if it began in an outage, or if its neighbor's sensor isn't trusted, so a slot can be called overdue with no bicycle in it. If four sensors of one rack all stick on empty, their slots are offered until one fails its daily test.
+- **Labels are kept for good,** in memory as well as on disk. They don't slow signs or reports, but 200,000 add about a second to starting.
 - **Back up `DATA` before you upgrade.** This release reads earlier releases' data, but they can't read its own. A stay that was saved before breaks were recorded counts as having had one up to its sensor's last reading, so it has the warning below for one overstay limit.
 
 ## Routes
@@ -42,11 +44,15 @@ Bodies are JSON, and keys are bearer tokens. An admin may do all that an attenda
 | Who | Route | |
 |-|-|-|
 | Anyone | `GET /signs`, `/signs/floors/:floor`, `/signs/aisles/:name` | Display `spaces`. For an aisle that's `free` less `walking`, and never below 0 |
+| Anyone | `GET /depot` | The `bicycles` that were removed and not yet returned, each with only its label's `number`, `floor`, `aisle`, `rack`, `slot` and `removed_at`. Takes `rack` and `before`, as `/labels` does |
 | Anyone | `GET /healthz` | |
 | Its controller | `POST /racks/:name/reports` | See below |
-| Attendant | `GET /route`, or `/route?floor=0` | Racks in walking order, each with its `doubtful`, `silent` and `overdue` slots. See below |
-| Attendant | `GET /racks/:name` | Each slot's reading, sensor, bicycle and last finding |
+| Attendant | `GET /route`, or `/route?floor=0` | Racks in walking order, each with its `doubtful`, `silent`, `overdue` and `remove` slots. See below |
+| Attendant | `GET /racks/:name` | Each slot's reading, sensor, bicycle and last finding. A bicycle has its open `label`'s number |
 | Attendant | `POST /racks/:name/slots/:number/findings` | `saw` is `empty` or `bicycle`, and `sensor` is `working` or `broken`. The reply's `outcome` is `restored`, `retired`, `contradicted` or `silent` |
+| Attendant | `POST /racks/:name/slots/:number/labels` | Labels an overdue bicycle, with a `description` of 1 to 200 characters. Otherwise 409 `already_labelled` or `not_overdue` |
+| Attendant | `POST /labels/:number/remove`, `/withdraw`, `/return` | No body. For a label that's due, open or removed, in that order. Otherwise 409 `wrong_state` |
+| Attendant | `GET /labels/:number`, `/labels` | The list has at most 100 `labels`, highest number first. It takes `state`, `rack` and `before`, which keeps only lower numbers |
 | Admin | `GET /layout` | |
 | Admin | `PUT`, `DELETE /aisles/:name` | `floor`, `position` on it, and `walk_seconds` from the first sign that shows the aisle |
 | Admin | `PUT`, `DELETE /racks/:name` | `aisle`, `position` along it, and the number of `slots` |
@@ -59,12 +65,27 @@ Bodies are JSON, and keys are bearer tokens. An admin may do all that an attenda
 
 A repeated or overtaken report gets `"accepted": false`, and one that's out of time gets 422. Neither changes anything.
 
-**An attendant** should read an `overdue` entry's warning before taking a bicycle away:
+**An attendant** labels the bicycle at each `overdue` entry, which takes it off the route. Once the label is due, it comes back as a `remove` entry:
 
-    {"slot": 1, "reason": "overdue", "watched_since": "2027-03-02T07:00:00.000Z", "uncounted_seconds": 21600, "may_be_swapped": true}
+    {"slot": 1, "reason": "remove", "label": 7, "watched_since": "2027-03-02T07:00:00.000Z", "uncounted_seconds": 21600, "may_be_swapped": true}
 
-A sensor can't tell two bicycles apart. A stay has a *break* whenever its sensor is silent or not trusted, until the sensor is next both trusted and showing the bicycle. The stay goes on afterwards, though its owner may have left and someone else parked there. A blip or a routine test is no break.
-- `may_be_swapped` is true if less than the overstay limit has passed since `watched_since`. This may then be another bicycle that has every right to be there, so don't remove it on the route's word alone. Once it's false, the slot has been watched for the whole limit.
+1. **Check that the label is on the bicycle.** If it isn't, withdraw it and leave the bicycle. It can be labelled again, with a fresh grace.
+2. **Record the removal.** If that's refused, leave the bicycle.
+3. **Only then take it.** If it's taken first, the sensor sees it go and the label lapses, so its owner won't find it on the depot's list.
+
+An owner proves a bicycle theirs by describing it. Compare that with the label's `description`, and record the return.
+
+| A label's `state` | |
+|-|-|
+| `waiting` | It's open, and its grace isn't served or its bicycle isn't overdue just now, as when its sensor is silent |
+| `due` | It's open, its grace is served and its bicycle is overdue |
+| `lapsed` | Its stay ended in another way than by its removal, or its rack was removed |
+| `withdrawn`, `removed`, `returned` | An attendant did that, and it has `removed_at`, `removed_by` and so on |
+
+A label also has its `number`, `description`, `grace_seconds`, `labelled_at`, `labelled_by`, and the `floor`, `aisle`, `rack` and `slot` where it was labelled. An open one has `served_seconds`, which is the bicycle's confirmed time since then, and so grows in steps, with each daily self-test. The grace is `GRACE_DAYS`, or the overstay limit if that's longer and `may_be_swapped` was true at labelling.
+
+**The warning** is the last three fields of an `overdue` or a `remove` entry. A sensor can't tell two bicycles apart. A stay has a *break* whenever its sensor is silent or not trusted, until the sensor is next both trusted and showing the bicycle. The stay goes on afterwards, though its owner may have left and someone else parked there. A blip or a routine test is no break.
+- `may_be_swapped` is true if less than the overstay limit has passed since `watched_since`. This may then be another bicycle that has every right to be there, so don't remove it unless the label is on it. Once it's false, the slot has been watched for the whole limit.
 - `watched_since` is when the latest break ended, or when the bicycle was parked if there was none.
 - `uncounted_seconds` is the rack's view's `parked_seconds`, less its confirmed and unconfirmed seconds. It tells a hiccup from a month's outage. It covers the whole stay, including blips, time that a doubt threw away and the time since the last report.
 
@@ -79,11 +100,14 @@ The numbers are those of the rules in NOTES.md. The proofs take the store's word
 - A floor's sign lists each of its aisles once, with that aisle's own count, and shows their sum. The garage's does the same for its floors.
 
 **Proved of every change that any route saves,** and also checked as it's saved. These hold from when a rack is added until an admin removes it, which forgets all about it.
-- A new rack has heard nothing. After that, only a report or a finding changes a slot, so moving a rack doesn't.
+- A new rack has heard nothing. After that, only a report, a finding or a label changes a slot, so moving a rack doesn't. Labelling, withdrawing and removing change nothing in it but the stay's label, or end the stay.
 - (3) A bicycle's time grows by no more than the time between two readings in a row, at most 90 seconds apart, in which a trusted sensor showed it. It's confirmed only when a trusted sensor's pending self-test ends in a pass.
-- (4) Until its slot reads empty, or a finding says that it's empty or its sensor is broken, a bicycle keeps its time of arrival and its confirmed time. It keeps the rest too, as long as its sensor is trusted.
+- (4) Until its slot reads empty, a finding says that it's empty or its sensor is broken, or its removal is recorded after its grace, a bicycle keeps its time of arrival and its confirmed time. It keeps the rest too, as long as its sensor is trusted.
 - (5) A sensor that's retired or waiting for an attendant comes back only with a finding that calls it working. It's retired only by one that calls it broken.
 - (7) A stay's `watched_since` is only ever set to the present time. A stay only keeps an earlier one if its sensor is trusted before and after, and its readings are at most 90 seconds apart, with no `unknown` between them.
+- (9) A stay only gains a label with a new record, that record's grace and nothing served. Its served time grows only as a bicycle's confirmed time may, under (3).
+- (9) A label only becomes `removed` while it's on its slot's stay, its whole grace is served, and a trusted sensor showed the bicycle in the last 90 seconds.
+- (10) A label's record is never deleted or rewritten, even when its rack is removed. It only gains its next step, with the present time: withdrawn or removed, and after removed, returned.
 
 **Proved of reports, findings and the limit:**
 - In a report that's accepted, each slot hears its own reading, and only gains from a passing result that names it and its pending test. Failing that test always puts its sensor out of use.
@@ -92,17 +116,26 @@ The numbers are those of the rules in NOTES.md. The proofs take the store's word
 - A sensor is no longer trusted once it has shown a bicycle for a day that arrived within 5 seconds after a neighbor's, if there has been no finding since it was parked. Seeing an earlier bicycle there excuses nothing. Finding the neighbors' stays and the times of arrival is only tested.
 - A finding restores a sensor exactly if it's called working, is heard, and reads what the attendant saw. Seeing a bicycle at a silent sensor, and calling it working, changes neither the stay nor the sensor's state.
 - The limit is `OVERSTAY_DAYS` days of 24 hours, or 14. A bicycle is overdue exactly if its confirmed time has reached that and a trusted sensor shows it now. A slot's view says so, and the route calls no other bicycle overdue.
-- (7) A break ends with the first report in which a trusted sensor shows the bicycle, or with the finding that restores its sensor. Nothing else moves `watched_since`. Each overdue entry on the route has its stay's `watched_since`, and `may_be_swapped` is true exactly if that's less than the limit ago. No other entry has any of the three fields.
+- (7) A break ends with the first report in which a trusted sensor shows the bicycle, or with the finding that restores its sensor. Nothing else moves `watched_since`. Each `overdue` or `remove` entry on the route has its stay's `watched_since`, and `may_be_swapped` is true exactly if that's less than the limit ago. No other entry has any of the three fields.
 - (8) The rules above about a bicycle's time, and when it's overdue, hold whatever its `watched_since` is.
 
-**Checked on every change, and not proved:** that a report is from the rack's own controller and a finding is from staff (6), that each rack is in an aisle, and the quotas.
+**Proved of labels:**
+- (9) A report keeps a label exactly as long as it keeps the stay, so the next bicycle never gets it. From the first report that shows the bicycle after the labelling, the label gains just the time that the stay does. A passed test makes that served, and a doubt drops what isn't. A finding adds none.
+- Labelling succeeds exactly if the bicycle is overdue and has no label. The grace is `GRACE_DAYS` days or 7, or the limit if that's longer and the stay has been watched for less than it.
+- A label is due exactly if it's open, its grace is served and its bicycle is overdue. Removing succeeds exactly for a due one, and ends the stay. Withdrawing succeeds exactly for an open one, and returning for a removed one. A refusal changes nothing.
+- The route's `overdue` entries are only for bicycles with no label. Its `remove` entries are only for due ones, and have the label's number.
+- (11) Each entry in the depot's list is for a label that's removed and not returned, and holds just its number, its place and when it was removed. package.stet lets only the signs' and the depot's modules take a caller who isn't signed in.
+
+**Checked on every change, and not proved:** that a report is from the rack's own controller and a finding is from staff (6), that only staff add or change a label's record, that each rack is in an aisle, and the quotas.
 
 **Only tested:**
 - Which other sensors get doubted and with what fault, and the tests that are ordered for a doubt or an unchanging sensor. That failing an earlier test counts too, and that neither a blip nor a late report makes or hides an arrival.
 - That a route applies a report or a finding to the rack and slot in its path, with the present time. That a rack's view and the attendants' route use the present time, and that the view numbers its slots rightly.
 - The attendants' route's order, that it leaves nothing out, and the value of `uncounted_seconds`.
+- That a label's route acts on the label or slot in its path, and the description, place and names that it records and shows.
+- The order, limit and filters of the lists of labels and of the depot, and that they leave nothing out.
 - The break that's assumed for a stay that an earlier release saved.
 - Signing in, who may call what, and the JSON that's read and written.
-- That data survives crashes and power cuts.
+- That data, including a removal's record (10), survives crashes and power cuts.
 
-Generated histories compare the server's replies and the route's warnings with plain models, and two searches send it generated requests in a garage with bicycles, doubts and pending tests. test/largest.stet runs the largest garage, of 64,000 slots.
+Generated histories compare the server's replies, the route's warnings and labels with plain models, and two searches send it generated requests in a garage with bicycles, doubts and pending tests. Those searches never get as far as a label, which takes a day of reports. test/largest.stet runs the largest garage, of 64,000 slots, and test/most_labels.stet runs it with 214,000 labels.
