@@ -848,20 +848,34 @@ fn set_up_with_admin(name: Str) -> Customer {
   Customer { people: [admin()] + garage.people }
 }
 
+// These can't save anything until a bicycle has had a day of reports, which no search sends.
+// labelling.tests generates their histories.
+const label_writes: [Str] = [
+  "POST /racks/:name/slots/:number/labels",
+  "POST /labels/:number/withdraw",
+  "POST /labels/:number/remove",
+  "POST /labels/:number/return",
+]
+
 test "no sequence of requests breaks a rule or gets a 500" (seed: request_search.Seed) {
-  request_search.run(with_server, seed, set_up_with_admin)
+  request_search.run(with_server, seed, set_up_with_admin, except: label_writes)
 }
 
 // An admin soon removes the rack or replaces its key, so few reports get through beside one.
 test "no sequence of reports and findings breaks a rule or gets a 500" (seed: request_search.Seed) {
-  request_search.run(with_server, seed, set_up_busy_garage, except: [
-    "PUT /aisles/:name",
-    "DELETE /aisles/:name",
-    "PUT /racks/:name",
-    "DELETE /racks/:name",
-    "POST /keys/:role/:name",
-    "DELETE /keys/:role/:name",
-  ])
+  request_search.run(
+    with_server,
+    seed,
+    set_up_busy_garage,
+    except: label_writes + [
+      "PUT /aisles/:name",
+      "DELETE /aisles/:name",
+      "PUT /racks/:name",
+      "DELETE /racks/:name",
+      "POST /keys/:role/:name",
+      "DELETE /keys/:role/:name",
+    ],
+  )
 }
 
 // A plain model of two racks of two slots, written from NOTES.md. Slots change one at a time and
