@@ -28,9 +28,11 @@ SPEC.md is a brief, and leaves these out. The owner has decided them as follows.
 9. My bicycle is never removed until its own stay has been labelled and the whole grace served. Time when its sensor was silent or not trusted serves none of it.
 10. A removal's record is never lost, whatever happens to its rack or the server.
 11. The public never sees a description or an attendant's name.
+12. A label's record always shows when it was really entered, whatever time the attendant gave.
+13. A label that's entered without `labelled_at` gets no credit: it only serves time between reports that both reach the server after it's entered.
 
 ## Other rules
-The time between two changes, as in a blip, a flicker or an echo, is taken from the reports' `measured_at`. Every other time is the server's.
+The time between two changes, as in a blip, a flicker or an echo, is taken from the reports' `measured_at`. An attendant may say when a label was tied on. Every other time is the server's.
 
 Sensors
 - A sensor is silent until its first reading, after 90 seconds without one, and while it's reported as `unknown`. It comes back with its next reading. Changes across a silence are no evidence of a fault.
@@ -49,8 +51,11 @@ Bicycles
 - A stay also ends when an attendant finds the slot empty, retires its sensor or records the bicycle's removal. No bicycle is timed in a retired slot.
 
 Labels
-- Only an overdue bicycle can be labelled, and a stay has one open label at most. Its grace is fixed then: `GRACE_DAYS`, or the overstay limit if that's longer and the bicycle may have been swapped.
-- A label serves its bicycle's confirmed time between reports that both reached the server after the labelling. It orders no self-test, so it can wait up to a day past its grace for the next one.
+- Only an overdue bicycle can be labelled, and a stay has one open label at most. Both go by when the label is entered, and its grace is fixed then: `GRACE_DAYS`, or the overstay limit if that's longer and the bicycle may have been swapped.
+- `labelled_at` may be up to 12 hours before the label is entered, even if the bicycle wasn't overdue yet or had another label then. `null` isn't a time, and gets 400. A rack or a slot that doesn't exist gets 404 ahead of `bad_time`.
+- A label serves its bicycle's confirmed time from `labelled_at`, if a report reached the server after that and before the label was entered. Otherwise it serves it from the next report. It orders no self-test, so it can wait up to a day past its grace for the next one.
+- The hours before a label is entered count only as they did for its bicycle. So silences, blips, spells of distrust and time that a doubt threw away are left out of its credit (rule 9).
+- Earlier releases didn't record when a stay's uncounted time fell. If `labelled_at` is from before the upgrade, as much of that time as fits is taken to have come after it. So the credit can be too small, and never too large.
 - It's `due` while its grace is served and its bicycle is overdue, and only then can the bicycle be removed. If the sensor still reads occupied after that, its next report starts a new stay, which is no arrival.
 - It survives blips, breaks and moving the rack, and lapses when its stay ends in another way than by its removal, or its rack is removed.
 - After an empty reading it's `waiting` until the stay is known to have ended. That's at a report measured 10 seconds later, or else 25 seconds after the reading, when a report of a blip's end would be too late to accept.
