@@ -295,6 +295,38 @@ test "a restored sensor's stay goes on, without any of the time before it was re
   expect bench.stay().parked_at == parked_at and bench.stay().unconfirmed == 30s
 }
 
+test "a stay knows how much of its time came after a moment, on either side of a gap" {
+  var bench = parked()
+  (last_seen_at, gap) = (bench.now, each(91s, 5h))
+  bench.report(:occupied, after: gap)
+  bench.keep(:occupied, 1h)
+  for (offset, counted) in [
+    (-2h, 2h),
+    (-10s, 1h + 10s),
+    (0s, 1h),
+    (1ms, 1h),
+    (gap, 1h),
+    (gap + 10s, 1h - 10s),
+    (gap + 2h, 0s),
+  ] {
+    expect bench.stay().counted_after(last_seen_at + offset) == counted
+  }
+}
+
+test "the time that a doubt threw away came after no moment" {
+  var bench = parked()
+  bench.keep_healthy(:occupied, 23h)
+  confirmed_at = bench.now
+  bench.keep(:occupied, 1h)
+  bench.report(:occupied, after: 1h)
+  bench.keep(:occupied, 1h)
+  bench.flicker()
+  bench.answer(true)
+  bench.keep(:occupied, 10m)
+  expect bench.stay().counted_after(confirmed_at - 1m) == 11m
+  expect bench.stay().counted_after(confirmed_at + each(0s, 30m, 90m, 150m)) == 10m
+}
+
 // A bicycle with a day confirmed and an hour that isn't is labelled, 10 seconds after a report.
 fn labelled() -> Bench {
   var bench = parked()
@@ -493,4 +525,16 @@ test "a saved stay's break goes on until a trusted sensor shows its bicycle" {
 
   restored = reopened(saved_restored, after: 51s)
   expect restored.stay().watched_since == restored.now
+}
+
+test "a saved stay's time is known from before the upgrade" {
+  var unbroken = reopened(saved_parked, after: 0s)
+  last_seen_at = unbroken.now
+  unbroken.keep(:occupied, 1h)
+  expect unbroken.stay().counted_after(last_seen_at - 10m) == 70m
+
+  var in_blip = reopened(saved_in_blip, after: 30s)
+  in_blip.report(:occupied, after: 5s)
+  in_blip.keep(:occupied, 1h)
+  expect in_blip.stay().counted_after(last_seen_at - 10m) == 70m
 }

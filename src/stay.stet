@@ -8,6 +8,7 @@
 // bicycle may then be another one.
 import server/store
 import ./signal { is_recent }
+import ./timeline { Timeline }
 
 // Nobody can swap two bicycles faster than this, so a shorter empty reading is the sensor's slip.
 const shortest_vacancy = 10s
@@ -30,6 +31,7 @@ pub type Stay {
   pub readonly seen_at: Moment? = none,        // the latest report, if a trusted sensor showed it
   pub readonly watched_since: Moment? = none,  // none once a break is known of, until it ends
   pub readonly label: OpenLabel? = none,
+  timeline: Timeline = Timeline(),
   // These two are by the controller's clock.
   pub readonly empty_since: Moment? = none,  // set while it may have left
   measured_at: Moment? = none,  // when it was first seen. Earlier releases didn't save this.
@@ -52,10 +54,19 @@ pub fn Stay.arrival(self) -> Moment? {
 
 pub fn Stay.parked_seconds(self, now: Moment) -> Int { (now - @parked_at).seconds() }
 
+fn Stay.counted(self) -> Duration { @confirmed + @unconfirmed }
+
+// How much of its time, confirmed or not, came after `at`, which is within the last 12 hours.
+pub fn Stay.counted_after(self, at: Moment) -> Duration {
+  @timeline.counted_after(at, @counted(), @parked_at)
+}
+
 // Time only adds up between two reports in a row that both show the bicycle, with no silence
 // between them. So an outage needs no bookkeeping, even if it's the server's own.
 pub fn Stay.see(edit self, now: Moment) {
   in_view = if @seen_at is some(at) and at <= now and is_recent(at, now) { now - at } else { 0s }
+  if in_view > 0s { @timeline.count_from(now - in_view, @counted(), @parked_at) }
+  @timeline.forget_old(now)
   @unconfirmed += in_view
   if edit @label is some(label) {
     if label.is_counting { label.unconfirmed += in_view }
@@ -89,6 +100,7 @@ pub fn Stay.confirm(edit self) {
 pub fn Stay.doubt(edit self) {
   @unconfirmed = 0s
   if edit @label is some(label) { label.unconfirmed = 0s }
+  @timeline.cut_to(@confirmed)
   @lose_sight()
 }
 
