@@ -12,13 +12,14 @@ pub data Step { at: Moment, by: Text }
 // A label is open while its stay has it (`OpenLabel`). So it lapses with no change to this record.
 pub data Label {
   description: Text,
-  // These four are as they were at labelling.
+  // These four are as they were when it was entered.
   floor: Int,
   aisle: Text,
   rack: Text,
   slot: Int,
   grace: Duration,
-  labelled: Step,
+  labelled: Step,           // when it was entered
+  tied_at: Moment? = none,  // when it was tied on, if the attendant said
   withdrawn: Step? = none,
   removed: Step? = none,
   returned: Step? = none,

@@ -134,6 +134,7 @@ inline fn change_label(
 fn error_for(refusal: Refusal) -> error.Error {
   match refusal {
     :not_found => error.not_found()
+    :bad_time => error.new(422, "labelled_at must be within the last 12 hours.", code: "bad_time")
     :already_labelled => error.conflict("The bicycle has a label.", code: "already_labelled")
     :not_overdue => error.conflict("The slot has no overdue bicycle.", code: "not_overdue")
     :wrong_state => error.conflict("The label's state doesn't allow that.", code: "wrong_state")

@@ -5,8 +5,9 @@ import ./rack { open_label }
 import ./slot { Slot }
 import ./state { SlotNumber, State }
 import ./stay { OpenLabel }
+import ./timeline { longest_delay }
 
-pub type Refusal = not_found | already_labelled | not_overdue | wrong_state
+pub type Refusal = not_found | bad_time | already_labelled | not_overdue | wrong_state
 
 // `served` is set while the label is open.
 pub data Standing { state: LabelState, served: Duration? = none }
@@ -43,7 +44,7 @@ pub fn standing_of(
   }) else lapsed
 }
 
-// Returns the new label's number.
+// Returns the new label's number. `tied_at` is when the attendant says that it was tied on.
 pub fn put_on(
   edit state: State,
   name: Str,
@@ -51,22 +52,28 @@ pub fn put_on(
   description: Str,
   policy: Policy,
   step: Step,
+  tied_at: Moment? = none,
 ) -> Int fails Refusal {
   claim if fails { identical(state, old state) }
   claim succeeds
     == (slot_at(old state, name, slot_number) is some(slot)
       and slot.is_overdue(policy.overstay, step.at)
-      and slot.stay?.label is none)
+      and slot.stay?.label is none
+      and 0s <= step.at - (tied_at else step.at) <= 12h)
 
-  // The label is new, is on that bicycle with nothing served, and has the grace that's owed to it.
+  // The label is new, is on that bicycle, and has the grace that's owed to it. It has no credit
+  // unless the attendant gave a time.
   claim if succeeds {
     (old state).labels.row(result) is none
       and state.labels.row(result) is some(label)
       and label.rack == name
       and label.slot == slot_number
       and label.labelled == step
-      and slot_at(state, name, slot_number)?.stay?.label
-        == OpenLabel { number: result, grace: label.grace }
+      and label.tied_at == tied_at
+      and slot_at(state, name, slot_number)?.stay?.label is some(open)
+      and open.number == result
+      and open.grace == label.grace
+      and (tied_at is not none or open == OpenLabel { number: result, grace: label.grace })
       and slot_at(old state, name, slot_number)?.stay?.watched_since is some(since)
       and label.grace
         == if step.at - since < policy.overstay {
@@ -79,6 +86,7 @@ pub fn put_on(
   var rack = state.racks.get(name) else fail Refusal.not_found
   index = slot_number - 1
   slot = rack.slots.get(index) else fail Refusal.not_found
+  if tied_at is some(at) and not (0s <= step.at - at <= longest_delay) { fail Refusal.bad_time }
   if open_label(slot, step.at) is not none { fail Refusal.already_labelled }
   if not slot.is_overdue(policy.overstay, step.at) { fail Refusal.not_overdue }
 
@@ -93,9 +101,10 @@ pub fn put_on(
     slot: slot_number,
     grace,
     labelled: step,
+    tied_at,
   })
 
-  rack.slots[index].put_label(number, grace)
+  rack.slots[index].put_label(number, grace, tied_at)
   state.racks.put(name, rack)
   number
 }

@@ -74,8 +74,8 @@ fn Bench.record(self, number: Int) -> Label {
   @state.labels.get(number) else panic("no such label")
 }
 
-fn Bench.label(edit self, slot: SlotNumber = 1) -> Int {
-  put_on(edit @state, "r", slot, "Black, wicker basket", @policy, @step())
+fn Bench.label(edit self, slot: SlotNumber = 1, tied_at: Moment? = none) -> Int {
+  put_on(edit @state, "r", slot, "Black, wicker basket", @policy, @step(), tied_at)
 }
 
 fn Bench.withdraw(edit self, number: Int = 1) { withdraw(edit @state, number, @policy, @step()) }
@@ -295,6 +295,119 @@ test "a label lapses with no further report, once none could say that it was onl
   expect bench.shows() == "lapsed"
   expect bench.label() fails :not_overdue
   expect bench.withdraw() fails :wrong_state
+}
+
+// The cases below are those of a label that's entered after the round.
+fn watched_until(now: Moment) -> Bench {
+  var bench = Bench()
+  bench.keep(until: now)
+  bench
+}
+
+fn Bench.shows_at(edit self, now: Moment) -> Text {
+  @keep(until: now)
+  @shows()
+}
+
+test "late case 1: a label's grace runs from when it was tied on" {
+  var bench = watched_until(time_on(3, 18, 0, 10))
+  tied_at = time_on(3, 12, 0, 10)
+  expect bench.label(tied_at: tied_at) == 1
+  label = bench.record(1)
+  expect label.tied_at == tied_at and label.labelled.at == bench.now and label.grace == 24h
+  expect bench.shows() == "waiting 0"
+  expect bench.shows_at(time_on(4, 0, 1, 30)) == "waiting 43280"
+  expect bench.shows_at(time_on(5, 0, 2)) == "due 129710"
+}
+
+test "late case 2: credit that a test has confirmed already is served at once" {
+  var bench = watched_until(time_on(4, 6, 0, 10))
+  _ = bench.label(tied_at: time_on(3, 20))
+  expect bench.shows() == "waiting 14490"
+  expect bench.shows_at(time_on(5, 0, 2, 10)) == "due 100920"
+  bench.remove()
+  expect bench.shows() == "removed"
+}
+
+test "late case 3: a label that's given no time gets no credit" {
+  var bench = watched_until(time_on(4, 6, 0, 10))
+  _ = bench.label()
+  expect bench.shows_at(time_on(5, 0, 2)) == "waiting 64890"
+}
+
+test "late case 4: with no report since it was tied on, a label's grace runs from the next" {
+  var bench = watched_until(time_on(3, 12, 0, 10))
+  (offset, served) = each((5s, 43_260), (10s, 43_260), (0s, 43_260), (-1ms, 43_290), (-1s, 43_291))
+  _ = bench.label(tied_at: time_on(3, 12) + offset)
+  expect bench.shows_at(time_on(4, 0, 1, 30)) == "waiting {served}"
+}
+
+test "late case 5: a time outside the last 12 hours is refused, ahead of either conflict" {
+  var bench = watched_until(time_on(3, 18, 0, 10))
+  for at in [time_on(3, 6, 0, 9), bench.now - 12h - 1ms, bench.now + 1ms, time_on(3, 18, 0, 11)] {
+    expect bench.label(tied_at: at) fails :bad_time
+    expect bench.label(slot: 2, tied_at: at) fails :bad_time
+    expect bench.label(slot: 3, tied_at: at) fails :not_found
+  }
+
+  expect bench.entries() == [entry(none, time_on(1, 0), 10, false)]
+  expect bench.label(tied_at: time_on(3, 6, 0, 10)) == 1
+  expect bench.label(tied_at: time_on(3, 17)) fails :already_labelled
+  expect bench.label(tied_at: time_on(3, 5)) fails :bad_time
+}
+
+test "late case 6: a bicycle has to be overdue when its label is entered, and needn't be before" {
+  var bench = watched_until(time_on(3, 0, 0, 40))
+  expect bench.label(tied_at: time_on(3, 0, 0, 10)) fails :not_overdue
+  bench.keep(until: time_on(3, 0, 1, 10))
+  expect bench.label(tied_at: time_on(3, 0, 0, 10)) == 1 and bench.shows() == "waiting 50"
+}
+
+test "a late label gets no credit for an outage, and the longer grace that the outage calls for" {
+  var bench = watched_until(time_on(3, 22))
+  bench.report(:occupied, time_on(3, 23))
+  bench.keep(until: time_on(4, 6, 0, 10))
+
+  // The outage has put the test off by an hour, to 01:01:30.
+  (tied_at, served) = each((time_on(3, 20), 14_490), (time_on(3, 22, 30), 7_290))
+  _ = bench.label(tied_at: tied_at)
+  expect bench.shows() == "waiting {served}" and bench.record(1).grace == 48h
+  expect bench.shows_at(time_on(5, 1, 2)) == "waiting {served + 86_430}"
+}
+
+test "a late label gets no credit for a blip" {
+  var bench = watched_until(time_on(3, 22))
+  bench.report(:empty, time_on(3, 22, 0, 25))
+  bench.report(:occupied, time_on(3, 22, 0, 30))
+  bench.keep(until: time_on(4, 6, 0, 10))
+  _ = bench.label(tied_at: time_on(3, 20))
+  expect bench.shows() == "waiting 14490" and bench.record(1).grace == 24h
+  expect bench.slot().stay?.label?.unconfirmed == 6h - 2m
+}
+
+test "a late label gets no credit for the time that a failed test put in doubt" {
+  var bench = watched_until(time_on(4, 0, 1))
+  tied_at = time_on(3, 20)
+  is_entered_first = each(true, false)
+  if is_entered_first { _ = bench.label(tied_at: tied_at) }
+  bench.report(:occupied, time_on(4, 0, 1, 30), passed: false)
+  bench.keep(until: time_on(4, 2, 0, 10))
+  bench.inspect(:bicycle, :working)
+  bench.keep(until: time_on(4, 6, 0, 10))
+  if not is_entered_first { _ = bench.label(tied_at: tied_at) }
+  expect bench.shows_at(time_on(5, 2)) == "waiting 0"
+
+  // One that's entered after the break has the longer grace.
+  expect bench.shows_at(time_on(5, 2, 0, 30))
+    == if is_entered_first { "due 86400" } else { "waiting 86400" }
+}
+
+test "a clock that was set back gives a label no more credit than the time since it was tied on" {
+  var bench = watched_until(time_on(4, 0, 2))
+  bench.report(:occupied, bench.now - each(2h, 240h))
+  bench.keep(until: bench.now + 1h)
+  _ = bench.label(tied_at: bench.now - 3h)
+  expect bench.slot().stay?.label is some(open) and open.served + open.unconfirmed == 3h
 }
 
 // A plain model, written from the ticket. It keeps a diary of slot 1's sensor for each label, and

@@ -185,8 +185,13 @@ fn record_of(labelled_at: Moment = earlier) -> Label {
   Label { description: "Red", floor: 0, aisle: "a", rack: "r", slot: 1, grace: 1h, labelled }
 }
 
-fn Slot.labelled(take self, number: Int = 1, grace: Duration = 1h) -> Slot {
-  @put_label(number, grace)
+fn Slot.labelled(
+  take self,
+  number: Int = 1,
+  grace: Duration = 1h,
+  tied_at: Moment? = none,
+) -> Slot {
+  @put_label(number, grace, tied_at)
   self
 }
 
@@ -217,6 +222,28 @@ test "a stay's label comes with a new record, and only goes with a withdrawal" {
   var unlabelled = with_served_label()
   unlabelled.take_off_label()
   expect refusal_of_step(unlabelled, with_served_label(), none, new_label) == rule
+}
+
+test "a new label has no credit from before the time in its record" {
+  rule = "a stay's label matches its record"
+  (bare, tied_at) = (parked(1h), noon - 10m)
+  credited = bare.labelled(tied_at: tied_at)
+  expect refusal_of_step(bare, credited, none, Label { ..record_of(noon), tied_at }) is none
+
+  recorded: Moment? = each(none, some(tied_at + 1ms), some(earlier))
+  expect refusal_of_step(bare, credited, none, Label { ..record_of(noon), tied_at: recorded })
+    == rule
+}
+
+test "a new record says when it was entered, and was tied on in the 12 hours up to then" {
+  rule = "a label's record only gains its next step"
+  for (age, is_allowed) in [(-1ms, false), (0s, true), (12h, true), (12h + 1ms, false)] {
+    label = Label { ..record_of(noon), tied_at: noon - age }
+    expect refusal_of_step(free(), free(), none, label) == if is_allowed { none } else { rule }
+  }
+
+  backdated = Label { ..record_of(earlier), tied_at: earlier }
+  expect refusal_of_step(free(), free(), none, backdated) == rule
 }
 
 test "a label's step changes nothing else in a slot" {
@@ -271,6 +298,7 @@ test "a label's record is never deleted or rewritten, and takes its steps in ord
     (removed, Label { ..removed, removed: step_at(noon) }),
     (label, withdrawn),
     (label, Label { ..label, grace: 1m }),
+    (label, Label { ..label, tied_at: earlier }),
     (label, Label { ..label, returned: step_at(noon) }),
     (withdrawn, Label { ..withdrawn, removed: step_at(noon) }),
     (none, Label { ..record_of(noon), removed: step_at(noon) }),

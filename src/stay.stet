@@ -108,6 +108,20 @@ pub fn Stay.put_label(edit self, number: Int, grace: Duration) {
   @label = OpenLabel { number, grace }
 }
 
+// Gives its label the time from when it was tied on to the latest report, which came after that.
+pub fn Stay.credit_label(edit self, tied_at: Moment, reported_at: Moment) {
+  require tied_at < reported_at
+
+  // More can be counted than lies between the two if the clock was set back.
+  credit = min(@counted_after(tied_at), reported_at - tied_at)
+  edit label = @label else panic("only a label gets credit")
+
+  // The unconfirmed time is the latest.
+  label.unconfirmed = min(credit, @unconfirmed)
+  label.served = credit - label.unconfirmed
+  label.is_counting = true
+}
+
 pub fn Stay.take_off_label(edit self) { @label = none }
 
 pub fn Stay.see_empty(edit self, measured_at: Moment) {
