@@ -32,6 +32,7 @@ data LabelView is Json {
   served_seconds: Int?,
   labelled_at: Moment,
   labelled_by: Text,
+  entered_at: Moment,
   withdrawn_at: Moment?,
   withdrawn_by: Text?,
   removed_at: Moment?,
@@ -53,8 +54,9 @@ fn view_of(state: State, number: Int, policy: Policy, now: Moment) -> LabelView 
     slot: label.slot,
     grace_seconds: label.grace.seconds(),
     served_seconds: standing.served.map(served => served.seconds()),
-    labelled_at: label.labelled.at,
+    labelled_at: label.tied_at else label.labelled.at,
     labelled_by: name_of(label.labelled.by),
+    entered_at: label.labelled.at,
     withdrawn_at: label.withdrawn?.at,
     withdrawn_by: label.withdrawn.map(step => name_of(step.by)),
     removed_at: label.removed?.at,
@@ -81,7 +83,8 @@ fn list_labels(_: Attendant, request: Request, wanted: Wanted) -> LabelList {
   })
 }
 
-data NewLabel is Json { description: Description }
+data NewLabel { description: Description, labelled_at: Moment? = none }
+NewLabel is Json { null_is_none = false }
 
 fn add_label(
   attendant: Attendant,
@@ -91,7 +94,7 @@ fn add_label(
   sent: NewLabel,
 ) -> Response {
   change_label(attendant, request, 201, (state, policy, step) => {
-    labelling.put_on(edit state, name, number, sent.description, policy, step)
+    labelling.put_on(edit state, name, number, sent.description, policy, step, sent.labelled_at)
   })
 }
 

@@ -550,7 +550,9 @@ test "staff label an overdue bicycle, and a refusal uses up no number" {
       == `{"number":1,"description":"Black, wicker basket","state":"waiting","floor":2,"aisle":"a",`
         + `"rack":"r","slot":1,"grace_seconds":86400,"served_seconds":0,"labelled_at":`
         + label.json_at("labelled_at")
-        + `,"labelled_by":"ann"}`
+        + `,"labelled_by":"ann","entered_at":`
+        + label.json_at("labelled_at")
+        + "}"
     expect ann.get("/labels/1").body == label.body
     expect anonymous().get("/labels/1").status() == 401
     expect controller.client.get("/labels/1").status() == 403
@@ -560,6 +562,76 @@ test "staff label an overdue bicycle, and a refusal uses up no number" {
 
     second = send_label(admin(), 3, "é".repeat(200))
     expect second.int_at("number") == 2 and second.text_at("labelled_by") == "boss"
+  })
+}
+
+fn send_late_label(client: TestClient, slot: Int, labelled_at: Moment) -> Reply {
+  body = json.object().put("description", "Red").put("labelled_at", labelled_at).finish()
+  client.post("/racks/r/slots/{slot}/labels", body)
+}
+
+fn ago(age: Duration) -> Moment { Moment.from_ms(checkpoint().at) - age }
+
+fn is_bad_time(reply: Reply) -> Bool { reply.status() == 422 and reply.contains(`"bad_time"`) }
+
+test "a label's time is refused unless it's a time in the last 12 hours, and that changes nothing" {
+  set_time_limit(120s)
+  with_server(() => {
+    _ = add_overdue_rack("B.")
+    ann = with_new_key("attendant", "ann")
+    for sent in [`"noon"`, `""`, `"2027-03-02"`, "1803980000", "null"] {
+      body = `{"description":"Red","labelled_at":` + sent + "}"
+      expect ann.post("/racks/r/slots/1/labels", body).status() == 400
+    }
+
+    for age in [12h + 1s, -1s, 24h * 700_000, -24h * 700_000] {
+      for slot in [1, 2] { expect is_bad_time(send_late_label(ann, slot, ago(age))) }
+    }
+
+    expect errand_field("reason") == "overdue" and listed("").is_empty()
+    expect is_conflict(send_late_label(ann, 2, ago(1h)), "not_overdue")
+    expect send_late_label(ann, 1, ago(12h - 1s)).int_at("number") == 1
+    expect is_conflict(send_late_label(ann, 1, ago(1h)), "already_labelled")
+    expect is_bad_time(send_late_label(ann, 1, ago(13h)))
+  })
+}
+
+test "a late label shows both of its times, and its credit outlasts restarts" {
+  set_time_limit(120s)
+  with_server(() => {
+    (controller, ann) = (add_overdue_rack("B.B"), with_new_key("attendant", "ann"))
+    (tied_at, tied_earlier) = (ago(4h), ago(5h))
+
+    // The server is down for two hours, and is restarted again once it has seen the gap.
+    kill()
+    move_clock(2h)
+    start([])
+    for _ in 0..2 { _ = controller.report("B.B") }
+    power_loss()
+    start([])
+
+    label = send_late_label(ann, 1, tied_at)
+    expect label.status() == 201 and label.json_at("labelled_at") == json.encode(tied_at)
+    expect label.is_time_near("entered_at", 0s) and label.text_at("state") == "waiting"
+    expect 14_399 <= label.int_at("served_seconds") <= 14_400
+
+    // Numbers go by the order of entry.
+    expect send_late_label(ann, 3, tied_earlier).int_at("number") == 2
+    power_loss()
+    start([])
+    expect ann.get("/labels/1").body == label.body
+    expect ann.get("/labels").json_at("labels.1") == label.body
+
+    controller.confirm_a_day("B.B")
+    removed = ann.post("/labels/1/remove", "")
+    for field in ["labelled_at", "entered_at"] {
+      expect removed.text_at(field) == label.text_at(field)
+    }
+
+    expect anonymous().get("/depot").json_at("bicycles.0")
+      == `{"number":1,"floor":2,"aisle":"a","rack":"r","slot":1,"removed_at":`
+        + removed.json_at("removed_at")
+        + "}"
   })
 }
 
