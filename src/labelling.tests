@@ -1,4 +1,6 @@
 // The ticket's cases are here with their exact times. main.tests has what takes a server.
+import bytes
+import codec
 import json
 import system { FakeEnv }
 import server/saved_state
@@ -363,6 +365,41 @@ test "late case 6: a bicycle has to be overdue when its label is entered, and ne
   expect bench.label(tied_at: time_on(3, 0, 0, 10)) == 1 and bench.shows() == "waiting 50"
 }
 
+// Case 1's slot and label as the release before `tied_at` saved them, at 06:00:00 on day 4.
+const saved_slot = """
+  86000072079f2f843d17861bd80283c8318341f8bbe01e00b8cef2656506c085fd843116e881de9622d842000000
+  401c808d180205e086a60fce721ea164aca8bb83e6c0a5e603c035f100e0e089f919ae572b6c8d97b0ad00c1d1dc
+  6ae111fb1e00c0d2912465061c806ae35e3c1e00c0d291246506001e00b8cef2656506e01e00c0d291246506853c
+  07766b23e621f411fb1c00377f120a011c0060d71d14011c808d1802051c808d180205
+  """
+
+const saved_label = """
+  8a4905060fc933e43796613e8378a5fab42cc023e6416154426c61636b2c207769636b6572206261736b65744172
+  01e082ad42bf981e80c605dd5665064d617474656e64616e743a616e6ee000e01c0060d71d14
+  """
+
+fn cell_of(row: Str) -> List<u8> {
+  codec.from_hex(row.replace("\n", "")) else panic("it isn't hex")
+}
+
+test "late case 7: a label that an earlier release saved is as it was, and goes on serving" {
+  slot = bytes.read_row<Slot>(cell_of(saved_slot)) else panic("an old slot can't be read")
+  label = bytes.read_row<Label>(cell_of(saved_label)) else panic("an old label can't be read")
+  expect label.labelled.at == time_on(3, 12, 0, 10) and label.tied_at is none
+
+  var bench = watched_until(time_on(4, 6))
+  bench.state.labels.put(1, label)
+  expect bench.state.racks.update("r", rack => { rack.slots[0] = slot })
+  expect bench.shows() == "waiting 43260"
+
+  // Its stay had no gap, so a new label gets all its credit from before the upgrade.
+  var relabelled = copy bench
+  relabelled.withdraw()
+  expect relabelled.label(tied_at: time_on(3, 20)) == 2 and relabelled.shows(2) == "waiting 14490"
+
+  expect bench.shows_at(time_on(5, 0, 2)) == "due 129690"
+}
+
 test "a late label gets no credit for an outage, and the longer grace that the outage calls for" {
   var bench = watched_until(time_on(3, 22))
   bench.report(:occupied, time_on(3, 23))
@@ -410,21 +447,31 @@ test "a clock that was set back gives a label no more credit than the time since
   expect bench.slot().stay?.label is some(open) and open.served + open.unconfirmed == 3h
 }
 
-// A plain model, written from the ticket. It keeps a diary of slot 1's sensor for each label, and
-// works out what's served from that. It takes the code's word only for which sensors are trusted
-// and which bicycles are overdue.
+// A plain model, written from the ticket. It keeps a diary of slot 1's sensor, and works out what
+// each label has served from that. It takes the code's word only for which sensors are trusted and
+// which bicycles are overdue.
 data Note { at: Moment, shows_bicycle: Bool, is_trusted: Bool, has_passed: Bool }
-data PaperLabel { grace: Duration, diary: List<Note> = [], closed: LabelState? = none }
-data Model { bench: Bench, labels: List<PaperLabel> = [], empty_since: Moment? = none }
+
+// `runs_from` is none until the report that its grace runs from.
+data PaperLabel { grace: Duration, runs_from: Moment?, closed: LabelState? = none }
+
+data Model {
+  bench: Bench,
+  diary: List<Note> = [],
+  labels: List<PaperLabel> = [],
+  empty_since: Moment? = none,
+}
 
 // A trusted sensor's time between two reports is served if it passes a test before it's doubted.
-fn PaperLabel.served(self) -> Duration {
+fn PaperLabel.served(self, diary: [Note]) -> Duration {
+  start = @runs_from else return 0s
   var served = 0s, will_pass = false
-  for i in reverse 1..@diary.size {
-    (from, to) = (@diary[i - 1], @diary[i])
+  for i in reverse 1..diary.size {
+    (from, to) = (diary[i - 1], diary[i])
+    if to.at <= start { break }
     will_pass = to.is_trusted and (will_pass or to.has_passed)
     is_in_view = from.is_trusted and from.shows_bicycle and to.shows_bicycle
-    if will_pass and is_in_view and to.at - from.at <= 90s { served += to.at - from.at }
+    if will_pass and is_in_view and to.at - from.at <= 90s { served += to.at - max(from.at, start) }
   }
 
   served
@@ -435,7 +482,7 @@ fn Model.is_overdue(self) -> Bool { @bench.slot().is_overdue(@bench.policy.overs
 fn Model.state_of(self, number: Int) -> LabelState? {
   label = try @labels.get(number - 1)
   if label.closed is some(closed) { return closed }
-  if label.served() >= label.grace and @is_overdue() { :due } else { :waiting }
+  if label.served(@diary) >= label.grace and @is_overdue() { :due } else { :waiting }
 }
 
 fn Model.lapse(edit self) {
@@ -446,11 +493,7 @@ fn Model.lapse(edit self) {
 
 fn Model.note(edit self, shows_bicycle: Bool, has_passed: Bool) {
   is_trusted = @bench.slot().health.is_trusted()
-  for edit label in @labels {
-    if label.closed is none {
-      label.diary.push(Note { at: @bench.now, shows_bicycle, is_trusted, has_passed })
-    }
-  }
+  @diary.push(Note { at: @bench.now, shows_bicycle, is_trusted, has_passed })
 }
 
 fn Model.report(edit self, reading: Reading, gap: Duration, passed: Bool = true) {
@@ -460,6 +503,9 @@ fn Model.report(edit self, reading: Reading, gap: Duration, passed: Bool = true)
   if reading is :occupied { @empty_since = none }
   if reading is :empty and @empty_since is none { @empty_since = @bench.now }
   @note(reading is :occupied, is_tested and passed)
+  for edit label in @labels {
+    if label.runs_from is none { label.runs_from = @bench.now }
+  }
 }
 
 table Gap     | length: Duration {
@@ -482,6 +528,7 @@ type Action =
   | inspect(Sight, Verdict)
   | replace_rack
   | label
+  | label_late(Gap)
   | move(Move, is_latest: Bool)
 
 type Actions = List<Action> where it.size <= 20
@@ -514,7 +561,8 @@ fn Model.act(edit self, action: Action) {
       @bench.state.racks.put("r", Rack("a", 0, 2))
       @lapse()
     }
-    :label => @as_attendant(model => model.label())
+    :label => @as_attendant(model => model.label(none))
+    :label_late(gap) => @as_attendant(model => model.label(model.bench.now - gap.length))
     :move(move, is_latest) =>
       @as_attendant(model => model.move(move, if is_latest { model.labels.size } else { 1 }))
   }
@@ -529,15 +577,18 @@ fn Model.as_attendant(edit self, work: fn(edit Model)) {
   expect tx.broken_rule is none and @bench.slot().without_stay() == sensor
 }
 
-fn Model.label(edit self) {
-  if @labels.any(label => label.closed is none) {
-    expect @bench.label() fails :already_labelled
+fn Model.label(edit self, tied_at: Moment?) {
+  if tied_at is some(at) and at < @bench.now - 12h {
+    expect @bench.label(1, tied_at) fails :bad_time
+  } else if @labels.any(label => label.closed is none) {
+    expect @bench.label(1, tied_at) fails :already_labelled
   } else if not @is_overdue() {
-    expect @bench.label() fails :not_overdue
+    expect @bench.label(1, tied_at) fails :not_overdue
   } else {
     is_warned = @bench.entries()[0].contains(`"may_be_swapped":true`)
-    @labels.push(PaperLabel { grace: if is_warned { 48h } else { 24h } })
-    expect @bench.label() == @labels.size
+    runs_from = if tied_at is some(at) and @bench.reported_at > at { tied_at } else { none }
+    @labels.push(PaperLabel { grace: if is_warned { 48h } else { 24h }, runs_from })
+    expect @bench.label(1, tied_at) == @labels.size
   }
 }
 
@@ -570,7 +621,7 @@ fn Model.compare(self) {
   numbers = List.filled_by(@labels.size, i => @labels.size - i)
   for number in numbers {
     (label, state) = (@labels[number - 1], @state_of(number) else panic("it's a label's number"))
-    served = if label.closed is none { " {label.served().seconds()}" } else { "" }
+    served = if label.closed is none { " {label.served(@diary).seconds()}" } else { "" }
     expect @bench.shows(number) == "{state.name}{served}"
       and @bench.record(number).grace == label.grace
   }
@@ -598,5 +649,65 @@ test "labels, their lists and the route agree with a plain model" (
   for action in actions {
     model.act(action)
     model.compare()
+  }
+}
+
+// What can befall a stay without ending it.
+type Minutes = Int where 0 <= it <= 240
+
+type Mishap =
+  | calm(Minutes)
+  | outage(Minutes)
+  | gap(Gap)
+  | unknown
+  | blip
+  | flicker
+  | failure
+  | visit
+
+type Mishaps = List<Mishap> where it.size <= 12
+type Age = Int where 0 <= it <= 43_200
+
+fn Model.befall(edit self, mishap: Mishap) {
+  match mishap {
+    :calm(minutes) => for _ in 0..minutes { @report(:occupied, 1m) }
+    :outage(minutes) => @report(:occupied, 91s + 1m * minutes)
+    :gap(gap) => @report(:occupied, gap.length)
+    :unknown => @report(:unknown, 20s)
+    :blip => @report(:empty, 20s)
+    :flicker => @act(:flicker)
+    :failure => @act(:fail_test)
+    :visit => @act(:see_bicycle)
+  }
+
+  @report(:occupied, 3s)
+}
+
+test "a late label's credit agrees with the model, whatever befell its stay in the hours before" (
+  before_test: Minutes,
+  mishaps: Mishaps,
+  age: Age,
+  is_confirmed: Bool,
+) {
+  // The mishaps begin up to 4 hours before a daily test.
+  var model = Model { bench: Bench() }
+  for _ in 0..2 { model.act(:hold_for_a_day) }
+  for _ in 0..(24h - 1m * before_test) / 90s { model.report(:occupied, 90s) }
+  var middle = model.bench.now
+  for i, mishap in mishaps {
+    model.befall(mishap)
+    if i == mishaps.size / 2 { middle = model.bench.now - 4s }
+  }
+
+  model.act(:see_bicycle)
+
+  now = model.bench.now
+  for tied_at in [now - 1s * age, now - 12h, max(middle, now - 12h)] {
+    var late = copy model
+    late.as_attendant(it => it.label(tied_at))
+    expect late.labels.size == 1
+    late.compare()
+    late.act(if is_confirmed { :hold_for_a_day } else { :fail_test })
+    late.compare()
   }
 }
