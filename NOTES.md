@@ -55,6 +55,7 @@ Labels
 - `labelled_at` may be up to 12 hours before the label is entered, even if the bicycle wasn't overdue yet or had another label then. `null` isn't a time, and gets 400. A rack or a slot that doesn't exist gets 404 ahead of `bad_time`.
 - A label serves its bicycle's confirmed time from `labelled_at`, if a report reached the server after that and before the label was entered. Otherwise it serves it from the next report. It orders no self-test, so it can wait up to a day past its grace for the next one.
 - The hours before a label is entered count only as they did for its bicycle. So silences, blips, spells of distrust and time that a doubt threw away are left out of its credit (rule 9).
+- The credit is exact unless the stay has had about 500 such gaps or more within 12 hours. Then it can be up to a minute too small, and is never too large. Recording each gap of a chattering sensor would slow every rack's reports.
 - Earlier releases didn't record when a stay's uncounted time fell. If `labelled_at` is from before the upgrade, as much of that time as fits is taken to have come after it. So the credit can be too small, and never too large.
 - It's `due` while its grace is served and its bicycle is overdue, and only then can the bicycle be removed. If the sensor still reads occupied after that, its next report starts a new stay, which is no arrival.
 - It survives blips, breaks and moving the rack, and lapses when its stay ends in another way than by its removal, or its rack is removed.

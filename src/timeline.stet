@@ -7,8 +7,16 @@ import server/store
 // How long before it's entered a label may have been tied on.
 pub const longest_delay = 12h
 
+// Every report saves its rack's marks, so a controller that chatters would hold up all the others.
+// Past this many, which is more than reports 30 s apart can make, marks are thinned out.
+const plenty_of_marks = 500
+const thinned_spacing = 1m
+
 // The count went on from `counted` at this time.
 data Mark { at: Moment, counted: Duration }
+
+// What the count would be at `time`, if no gap came first.
+fn Mark.pace(self, time: Moment) -> Duration { @counted + (time - @at) }
 
 pub type Timeline { marks: List<Mark> = [] }
 
@@ -19,8 +27,17 @@ pub fn Timeline.new() -> Timeline { Timeline {} }
 // Notes that the count goes on from `counted` at the time `at`.
 pub fn Timeline.count_from(edit self, at: Moment, counted: Duration, parked_at: Moment) {
   last = @marks.last() else Mark { at: parked_at, counted: 0s }
-  is_on_pace = counted - last.counted == at - last.at
-  if not is_on_pace { @marks.push(Mark { at, counted }) }
+  if counted == last.pace(at) { return }
+  if @can_spare_last(at) { _ = @marks.pop() }
+  @marks.push(Mark { at, counted })
+}
+
+// Without its mark, a gap is taken to have come just before the next one. That gives a label less
+// credit if it was tied on in between. A mark for a clock that was set back would give it more.
+fn Timeline.can_spare_last(self, next_at: Moment) -> Bool {
+  if @marks.size < plenty_of_marks { return false }
+  (before, last) = (@marks[@marks.size - 2], @marks[@marks.size - 1])
+  next_at - before.at <= thinned_spacing and last.counted <= before.pace(last.at)
 }
 
 // Notes that all but the first `counted` of the time is thrown away.
@@ -39,7 +56,7 @@ pub fn Timeline.forget_old(edit self, now: Moment) {
 // unmarked is taken to have come after `at` too, so it can only make this smaller.
 pub fn Timeline.counted_after(self, at: Moment, counted: Duration, parked_at: Moment) -> Duration {
   (on_pace, next) = match @marks.find_last_where(mark => mark.at <= at) {
-    some(i) => (@marks[i].counted + (at - @marks[i].at), i + 1)
+    some(i) => (@marks[i].pace(at), i + 1)
     none => (max(at - parked_at, 0s), 0)
   }
 

@@ -10,6 +10,7 @@ import server/store
 import /src/health { Answer }
 import /src/label { Label, Step }
 import /src/rack { Rack }
+import /src/signal { Reading }
 import /src/slot { News, Slot }
 import /src/state { Aisle }
 import ./support/built { admin_token, client, expect_that, start }
@@ -45,6 +46,19 @@ fn overdue_slot(now: Moment) -> Slot {
   slot
 }
 
+// For the last 12 hours it has been heard every second, with no reading in every third report.
+fn chattering_slot(now: Moment) -> Slot {
+  var slot = overdue_slot(now - 12h)
+  for seconds_left in reverse 0..12h / 1s {
+    at = now - 1s * seconds_left
+    reading = if seconds_left % 3 == 2 { Reading.unknown } else { Reading.occupied }
+    answer = slot.health.pending.map(test => Answer { number: test.number, passed: true })
+    slot.hear(News { reading, measured_at: at, answer }, at)
+  }
+
+  slot
+}
+
 // It has no grace, so it's due as soon as it's on an overdue bicycle.
 fn label_of(rack: Int, slot: Int, step: Step) -> Label {
   description = "x".repeat(200)
@@ -64,7 +78,7 @@ fn write_data() {
           state.labels.insert(number, Label { ..label_of(n, 1, step), removed })
         }
 
-        var slots = List.filled(slot_count, overdue)
+        var slots = List.filled(slot_count, if n == 0 { chattering_slot(step.at) } else { overdue })
         for i in 0..slot_count {
           number = old_labels + n * slot_count + i + 1
           slots[i].put_label(number, 0s)
@@ -118,6 +132,7 @@ fn main() {
     tasks.map_index(20, first => for n in first..rack_count by 20 { report(n, keys[n]) })
   })
 
+  timed("a report for the rack with the most gaps", () => report(0, keys[0]))
   _ = timed("the garage's sign", () => admin.get("/signs"))
   stops = timed("the route", () => admin.get_json<Route>("/route").stops)
   expect_that(
@@ -136,7 +151,8 @@ fn main() {
     _ = admin.request("/labels/{label_count}/remove", post)
     _ = admin.request("/labels/1/return", post)
     _ = admin.request("/labels/{old_labels + 1}/withdraw", post)
-    admin.post_json<Numbered>("/racks/r0/slots/1/labels", `{"description":"Red"}`)
+    late = json.object().put("description", "Red").put("labelled_at", Clock.now() - 12h + 1m)
+    admin.post_json<Numbered>("/racks/r0/slots/1/labels", late.finish())
   })
 
   depot = timed("the depot's list", () => admin.get_json<Depot>("/depot"))
