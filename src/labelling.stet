@@ -61,8 +61,7 @@ pub fn put_on(
       and slot.stay?.label is none
       and 0s <= step.at - (tied_at else step.at) <= 12h)
 
-  // The label is new, is on that bicycle, and has the grace that's owed to it. It has no credit
-  // unless the attendant gave a time.
+  // The label is new, is on that bicycle with just its credit, and has the grace that's owed to it.
   claim if succeeds {
     (old state).labels.row(result) is none
       and state.labels.row(result) is some(label)
@@ -73,7 +72,8 @@ pub fn put_on(
       and slot_at(state, name, slot_number)?.stay?.label is some(open)
       and open.number == result
       and open.grace == label.grace
-      and (tied_at is not none or open == OpenLabel { number: result, grace: label.grace })
+      and slot_at(old state, name, slot_number) is some(was)
+      and has_its_credit(open, was, tied_at)
       and slot_at(old state, name, slot_number)?.stay?.watched_since is some(since)
       and label.grace
         == if step.at - since < policy.overstay {
@@ -168,6 +168,21 @@ pub fn give_back(edit state: State, number: Int, step: Step) fails Refusal {
 spec fn slot_at(state: State, rack: Str, number: Int) -> Slot? {
   found = try state.racks.row(rack)
   found.slots.get(number - 1)
+}
+
+// With a report since it was tied on, it has its stay's time from then, of which all but the stay's
+// unconfirmed time is served. Otherwise it has nothing, and waits for the next report.
+spec fn has_its_credit(open: OpenLabel, slot: Slot, tied_at: Moment?) -> Bool {
+  stay = slot.stay else return false
+  match (tied_at, slot.signal.heard_at) {
+    (some(from), some(to)) if from < to => {
+      credit = min(stay.counted_after(from), to - from)
+      open.is_counting
+        and open.served + open.unconfirmed == credit
+        and open.served == max(credit - stay.unconfirmed, 0s)
+    }
+    else => not open.is_counting and open.served == 0s and open.unconfirmed == 0s
+  }
 }
 
 // No attendant has closed it, and its stay goes on, or may yet turn out to.

@@ -19,13 +19,24 @@ data Mark { at: Moment, counted: Duration }
 fn Mark.pace(self, time: Moment) -> Duration { @counted + (time - @at) }
 
 pub type Timeline { marks: List<Mark> = [] }
+  claim every i in 1..@marks.size { @marks[i - 1].counted <= @marks[i].counted }
 
 pub Timeline is store.Row
 
 pub fn Timeline.new() -> Timeline { Timeline {} }
 
+// Whether it can be the timeline of a stay that has counted this much.
+pub fn Timeline.fits(self, counted: Duration) -> Bool {
+  counted >= 0s and @marks.all(mark => 0s <= mark.counted <= counted)
+}
+
+pub spec fn Timeline.is_thinning(self) -> Bool { @marks.size >= plenty_of_marks }
+
 // Notes that the count goes on from `counted` at the time `at`.
 pub fn Timeline.count_from(edit self, at: Moment, counted: Duration, parked_at: Moment) {
+  proved require @fits(counted)
+  claim @fits(counted)
+
   last = @marks.last() else Mark { at: parked_at, counted: 0s }
   if counted == last.pace(at) { return }
   if @can_spare_last(at) { _ = @marks.pop() }
@@ -42,6 +53,8 @@ fn Timeline.can_spare_last(self, next_at: Moment) -> Bool {
 
 // Notes that all but the first `counted` of the time is thrown away.
 pub fn Timeline.cut_to(edit self, counted: Duration) {
+  claim @marks == (old @marks).map(mark => Mark { ..mark, counted: min(mark.counted, counted) })
+
   for edit mark in @marks { mark.counted = min(mark.counted, counted) }
 }
 
@@ -55,6 +68,8 @@ pub fn Timeline.forget_old(edit self, now: Moment) {
 // How much of the stay's `counted` time came after `at`. A gap that an earlier release left
 // unmarked is taken to have come after `at` too, so it can only make this smaller.
 pub fn Timeline.counted_after(self, at: Moment, counted: Duration, parked_at: Moment) -> Duration {
+  claim if @fits(counted) { 0s <= result <= counted }
+
   (on_pace, next) = match @marks.find_last_where(mark => mark.at <= at) {
     some(i) => (@marks[i].pace(at), i + 1)
     none => (max(at - parked_at, 0s), 0)
