@@ -36,7 +36,7 @@ curl $url/racks/a1/slots/3/findings -H "$admin" --json '{"saw": "empty", "sensor
 - **A rack that's removed and added again counts as new hardware.** All its sensors are trusted, including those that were retired or waiting for an attendant, its bicycles' times start again, and their open labels lapse. To move a rack, `PUT` it without removing it.
 - **Some faults go unseen.** An echo is missed if it began in an outage, or if its neighbor's sensor isn't trusted, so a slot can be called overdue with no bicycle in it. If four sensors of one rack all stick on empty, their slots are offered until one fails its daily test.
 - **Labels are kept for good,** in memory as well as on disk. They don't slow signs or reports, but 200,000 add about a second to starting.
-- **Back up `DATA` before you upgrade.** This release reads earlier releases' data, but they can't read its own. A stay that was saved before breaks were recorded counts as having had one up to its sensor's last reading, so it has the warning below for one overstay limit.
+- **Back up `DATA` before you upgrade.** This release reads earlier releases' data, but they can't read its own. A stay that was saved before breaks were recorded counts as having had one up to its sensor's last reading, so it has the warning below for one overstay limit. A label whose `labelled_at` is from before the upgrade can get too little credit, if its stay had any time that wasn't counted.
 
 ## Routes
 Bodies are JSON, and keys are bearer tokens. An admin may do all that an attendant may.
@@ -50,7 +50,7 @@ Bodies are JSON, and keys are bearer tokens. An admin may do all that an attenda
 | Attendant | `GET /route`, or `/route?floor=0` | Racks in walking order, each with its `doubtful`, `silent`, `overdue` and `remove` slots. See below |
 | Attendant | `GET /racks/:name` | Each slot's reading, sensor, bicycle and last finding. A bicycle has its open `label`'s number |
 | Attendant | `POST /racks/:name/slots/:number/findings` | `saw` is `empty` or `bicycle`, and `sensor` is `working` or `broken`. The reply's `outcome` is `restored`, `retired`, `contradicted` or `silent` |
-| Attendant | `POST /racks/:name/slots/:number/labels` | Labels an overdue bicycle, with a `description` of 1 to 200 characters. Otherwise 409 `already_labelled` or `not_overdue` |
+| Attendant | `POST /racks/:name/slots/:number/labels` | Labels an overdue bicycle, with a `description` of 1 to 200 characters and an optional `labelled_at`. Otherwise 422 `bad_time`, or else 409 `already_labelled` or `not_overdue` |
 | Attendant | `POST /labels/:number/remove`, `/withdraw`, `/return` | No body. For a label that's due, open or removed, in that order. Otherwise 409 `wrong_state` |
 | Attendant | `GET /labels/:number`, `/labels` | The list has at most 100 `labels`, highest number first. It takes `state`, `rack` and `before`, which keeps only lower numbers |
 | Admin | `GET /layout` | |
@@ -65,7 +65,13 @@ Bodies are JSON, and keys are bearer tokens. An admin may do all that an attenda
 
 A repeated or overtaken report gets `"accepted": false`, and one that's out of time gets 422. Neither changes anything.
 
-**An attendant** labels the bicycle at each `overdue` entry, which takes it off the route. Once the label is due, it comes back as a `remove` entry:
+**An attendant** labels the bicycle at each `overdue` entry, which takes it off the route. **If you enter a label after the round, send the time that you wrote on it** as `labelled_at`, with its time zone:
+
+    {"description": "Black, wicker basket", "labelled_at": "2027-03-03T12:00:10+01:00"}
+
+It can be up to 12 hours ago, and not in the future. The label then gets credit for those hours, apart from any that didn't count for the bicycle, as in an outage. The bicycle still has to be overdue when you enter it.
+
+Once the label is due, it comes back as a `remove` entry:
 
     {"slot": 1, "reason": "remove", "label": 7, "watched_since": "2027-03-02T07:00:00.000Z", "uncounted_seconds": 21600, "may_be_swapped": true}
 
@@ -82,7 +88,7 @@ An owner proves a bicycle theirs by describing it. Compare that with the label's
 | `lapsed` | Its stay ended in another way than by its removal, or its rack was removed |
 | `withdrawn`, `removed`, `returned` | An attendant did that, and it has `removed_at`, `removed_by` and so on |
 
-A label also has its `number`, `description`, `grace_seconds`, `labelled_at`, `labelled_by`, and the `floor`, `aisle`, `rack` and `slot` where it was labelled. An open one has `served_seconds`, which is the bicycle's confirmed time since then, and so grows in steps, with each daily self-test. The grace is `GRACE_DAYS`, or the overstay limit if that's longer and `may_be_swapped` was true at labelling.
+A label also has its `number`, `description`, `grace_seconds`, `labelled_at`, `labelled_by`, and the `floor`, `aisle`, `rack` and `slot` where it was labelled. `entered_at` is the server's time when it was entered, which is also its `labelled_at` if none was sent. An open one has `served_seconds`, which is the bicycle's confirmed time since `labelled_at`, or since the next report if none had come by its entry. So it grows in steps, with each daily self-test. The grace is `GRACE_DAYS`, or the overstay limit if that's longer and `may_be_swapped` was true when it was entered.
 
 **The warning** is the last three fields of an `overdue` or a `remove` entry. A sensor can't tell two bicycles apart. A stay has a *break* whenever its sensor is silent or not trusted, until the sensor is next both trusted and showing the bicycle. The stay goes on afterwards, though its owner may have left and someone else parked there. A blip or a routine test is no break.
 - `may_be_swapped` is true if less than the overstay limit has passed since `watched_since`. This may then be another bicycle that has every right to be there, so don't remove it unless the label is on it. Once it's false, the slot has been watched for the whole limit.
@@ -105,8 +111,9 @@ The numbers are those of the rules in NOTES.md. The proofs take the store's word
 - (4) Until its slot reads empty, a finding says that it's empty or its sensor is broken, or its removal is recorded after its grace, a bicycle keeps its time of arrival and its confirmed time. It keeps the rest too, as long as its sensor is trusted.
 - (5) A sensor that's retired or waiting for an attendant comes back only with a finding that calls it working. It's retired only by one that calls it broken.
 - (7) A stay's `watched_since` is only ever set to the present time. A stay only keeps an earlier one if its sensor is trusted before and after, and its readings are at most 90 seconds apart, with no `unknown` between them.
-- (9) A stay only gains a label with a new record, that record's grace and nothing served. Its served time grows only as a bicycle's confirmed time may, under (3).
+- (9, 13) A stay only gains a label with a new record, and that record's grace. It starts with nothing unless the record has the attendant's time, and a report has come since. Then it starts with no more than the time between those two. After that, its served time grows only as a bicycle's confirmed time may, under (3).
 - (9) A label only becomes `removed` while it's on its slot's stay, its whole grace is served, and a trusted sensor showed the bicycle in the last 90 seconds.
+- (12) A new label's record has the present time as its time of entry. Any time that the attendant gave is kept beside that, and is within the 12 hours up to it.
 - (10) A label's record is never deleted or rewritten, even when its rack is removed. It only gains its next step, with the present time: withdrawn or removed, and after removed, returned.
 
 **Proved of reports, findings and the limit:**
@@ -120,8 +127,10 @@ The numbers are those of the rules in NOTES.md. The proofs take the store's word
 - (8) The rules above about a bicycle's time, and when it's overdue, hold whatever its `watched_since` is.
 
 **Proved of labels:**
-- (9) A report keeps a label exactly as long as it keeps the stay, so the next bicycle never gets it. From the first report that shows the bicycle after the labelling, the label gains just the time that the stay does. A passed test makes that served, and a doubt drops what isn't. A finding adds none.
-- Labelling succeeds exactly if the bicycle is overdue and has no label. The grace is `GRACE_DAYS` days or 7, or the limit if that's longer and the stay has been watched for less than it.
+- (9) A report keeps a label exactly as long as it keeps the stay, so the next bicycle never gets it. From the first report that shows the bicycle after the label is entered, or at once if it has credit, the label gains just the time that the stay does. A passed test makes that served, and a doubt drops what isn't. A finding adds none.
+- (9) A late label's credit is its stay's counted time since `labelled_at`, and at most the time from then to the latest report. It's served, except for as much as the stay has unconfirmed.
+- (9) For any moment in the last 12 hours, a stay's time since then starts at nothing, gains just the part of a report's counted time that's after it, and loses what a doubt throws away. With about 500 gaps or more in 12 hours it may gain less, but never more.
+- Labelling succeeds exactly if the bicycle is overdue and has no label, and any `labelled_at` is within the last 12 hours. The grace is `GRACE_DAYS` days or 7, or the limit if that's longer and the stay has been watched for less than it.
 - A label is due exactly if it's open, its grace is served and its bicycle is overdue. Removing succeeds exactly for a due one, and ends the stay. Withdrawing succeeds exactly for an open one, and returning for a removed one. A refusal changes nothing.
 - The route's `overdue` entries are only for bicycles with no label. Its `remove` entries are only for due ones, and have the label's number.
 - (11) Each entry in the depot's list is for a label that's removed and not returned, and holds just its number, its place and when it was removed. package.stet lets only the signs' and the depot's modules take a caller who isn't signed in.
@@ -132,10 +141,11 @@ The numbers are those of the rules in NOTES.md. The proofs take the store's word
 - Which other sensors get doubted and with what fault, and the tests that are ordered for a doubt or an unchanging sensor. That failing an earlier test counts too, and that neither a blip nor a late report makes or hides an arrival.
 - That a route applies a report or a finding to the rack and slot in its path, with the present time. That a rack's view and the attendants' route use the present time, and that the view numbers its slots rightly.
 - The attendants' route's order, that it leaves nothing out, and the value of `uncounted_seconds`.
-- That a label's route acts on the label or slot in its path, and the description, place and names that it records and shows.
+- That a label's route acts on the label or slot in its path, and the description, place, names and times that it records and shows. Which refusal it gives.
+- That a stay with very many gaps costs a late label under a minute, and the credit for time from before an upgrade.
 - The order, limit and filters of the lists of labels and of the depot, and that they leave nothing out.
 - The break that's assumed for a stay that an earlier release saved.
 - Signing in, who may call what, and the JSON that's read and written.
 - That data, including a removal's record (10), survives crashes and power cuts.
 
-Generated histories compare the server's replies, the route's warnings and labels with plain models, and two searches send it generated requests in a garage with bicycles, doubts and pending tests. Those searches never get as far as a label, which takes a day of reports. test/largest.stet runs the largest garage, of 64,000 slots, and test/most_labels.stet runs it with 214,000 labels.
+Generated histories compare the server's replies, the route's warnings and labels with plain models, and two searches send it generated requests in a garage with bicycles, doubts and pending tests. Those searches never get as far as a label, which takes a day of reports. test/largest.stet runs the largest garage, of 64,000 slots, and test/most_labels.stet runs it with 214,000 labels and a rack whose sensors all chatter.

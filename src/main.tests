@@ -593,6 +593,12 @@ test "a label's time is refused unless it's a time in the last 12 hours, and tha
     expect send_late_label(ann, 1, ago(12h - 1s)).int_at("number") == 1
     expect is_conflict(send_late_label(ann, 1, ago(1h)), "already_labelled")
     expect is_bad_time(send_late_label(ann, 1, ago(13h)))
+
+    // It's now Tuesday, a little after 09:00 UTC.
+    _ = ann.post("/labels/1/withdraw", "")
+    local = `{"description":"Red","labelled_at":"2027-03-02T09:30:00+01:00"}`
+    expect ann.post("/racks/r/slots/1/labels", local).text_at("labelled_at")
+      == "2027-03-02T08:30:00.000Z"
   })
 }
 
