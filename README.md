@@ -100,6 +100,8 @@ The warning can't show a swap that left no break: one that took less than 10 sec
 ## What's proved, and what's tested
 The numbers are those of the rules in NOTES.md. The proofs take the store's word for how its tables and indexes behave, and take the server's clock as the time, except where they name the controller's.
 
+A *stay* is one bicycle's time in a slot, as far as its sensor can tell. Its time is *counted* as reports come, and *confirmed* when a self-test next passes. **No proof covers a swap that the service doesn't see,** as in an outage. The new bicycle then has the earlier one's time and its label, so an attendant has to check that the label is on it.
+
 **Proved of the signs (1, 2),** from the stored data to the sign that each route hands to the JSON writer:
 - An aisle's sign counts each slot of each of its racks once, and no others. It counts as free exactly those whose sensor is trusted, reads empty and was heard in the last 90 seconds. It shows that less its walkers, and never below 0.
 - Its walkers are its stays that were seen to begin within one walk's time, and whose sensors are trusted. Telling an arrival from a bicycle that was already there is only tested.
@@ -111,29 +113,30 @@ The numbers are those of the rules in NOTES.md. The proofs take the store's word
 - (4) Until its slot reads empty, a finding says that it's empty or its sensor is broken, or its removal is recorded after its grace, a bicycle keeps its time of arrival and its confirmed time. It keeps the rest too, as long as its sensor is trusted.
 - (5) A sensor that's retired or waiting for an attendant comes back only with a finding that calls it working. It's retired only by one that calls it broken.
 - (7) A stay's `watched_since` is only ever set to the present time. A stay only keeps an earlier one if its sensor is trusted before and after, and its readings are at most 90 seconds apart, with no `unknown` between them.
-- (9, 13) A stay only gains a label with a new record, and that record's grace. It starts with nothing unless the record has the attendant's time, and a report has come since. Then it starts with no more than the time between those two. After that, its served time grows only as a bicycle's confirmed time may, under (3).
+- (9, 13) A stay only gains a label with a new record, and that record's grace. The label starts with nothing served, unless it has a `labelled_at` and a report has come since. Then it starts with at most the time from `labelled_at` to the latest report. After that, its served time grows only as a bicycle's confirmed time may, under (3).
 - (9) A label only becomes `removed` while it's on its slot's stay, its whole grace is served, and a trusted sensor showed the bicycle in the last 90 seconds.
 - (12) A new label's record has the present time as its time of entry. Any time that the attendant gave is kept beside that, and is within the 12 hours up to it.
 - (10) A label's record is never deleted or rewritten, even when its rack is removed. It only gains its next step, with the present time: withdrawn or removed, and after removed, returned.
 
-**Proved of reports, findings and the limit:**
-- In a report that's accepted, each slot hears its own reading, and only gains from a passing result that names it and its pending test. Failing that test always puts its sensor out of use.
-- While a sensor stays trusted and shows a bicycle, all the time between such readings counts. A day of it orders a test, and a pass confirms it. A doubt drops what isn't confirmed, and no test runs out of time during a silence.
-- A bicycle keeps its stay if its slot reads occupied again within 10 seconds of reading empty, by the controller's clock. After that, the next bicycle gets none of its time. A swap that the service never hears of isn't covered.
-- A sensor is no longer trusted once it has shown a bicycle for a day that arrived within 5 seconds after a neighbor's, if there has been no finding since it was parked. Seeing an earlier bicycle there excuses nothing. Finding the neighbors' stays and the times of arrival is only tested.
+**Proved of reports, findings and the limit.** Which reports are accepted is only tested, and so is that a passed test in a report reaches its slot.
+- In a report that's accepted, each slot gets its own reading. A report only restores a sensor, or confirms its time, with a pass that names its slot and its pending test. Failing that test always puts the sensor out of use.
+- While a sensor stays trusted and shows a bicycle, all the time between readings at most 90 seconds apart counts. A day of it orders a test, and a pass confirms it. A doubt drops what isn't confirmed, and no test runs out of time during a silence.
+- A bicycle keeps its stay if its slot reads occupied again within 10 seconds of reading empty, by the controller's clock. After that, the next bicycle gets none of its time.
+- A sensor is no longer trusted if its bicycle was seen to arrive within 5 seconds after a trusted neighbor's, and both are still there a day later. The exception is a slot that has had a finding since that bicycle was parked. Finding the neighbors' stays and the times of arrival is only tested.
 - A finding restores a sensor exactly if it's called working, is heard, and reads what the attendant saw. Seeing a bicycle at a silent sensor, and calling it working, changes neither the stay nor the sensor's state.
 - The limit is `OVERSTAY_DAYS` days of 24 hours, or 14. A bicycle is overdue exactly if its confirmed time has reached that and a trusted sensor shows it now. A slot's view says so, and the route calls no other bicycle overdue.
 - (7) A break ends with the first report in which a trusted sensor shows the bicycle, or with the finding that restores its sensor. Nothing else moves `watched_since`. Each `overdue` or `remove` entry on the route has its stay's `watched_since`, and `may_be_swapped` is true exactly if that's less than the limit ago. No other entry has any of the three fields.
 - (8) The rules above about a bicycle's time, and when it's overdue, hold whatever its `watched_since` is.
 
 **Proved of labels:**
-- (9) A report keeps a label exactly as long as it keeps the stay, so the next bicycle never gets it. From the first report that shows the bicycle after the label is entered, or at once if it has credit, the label gains just the time that the stay does. A passed test makes that served, and a doubt drops what isn't. A finding adds none.
-- (9) A late label's credit is its stay's counted time since `labelled_at`, and at most the time from then to the latest report. It's served, except for as much as the stay has unconfirmed.
-- (9) For any moment in the last 12 hours, a stay's time since then starts at nothing, gains just the part of a report's counted time that's after it, and loses what a doubt throws away. With about 500 gaps or more in 12 hours it may gain less, but never more.
+- (9) No report takes a label off a stay that goes on, or passes it to the next stay.
+- (9) A label gains just the time that its stay does. That begins with the next report that shows the bicycle, or at once if the label has credit. A passed test makes the time served, and a doubt drops what isn't served yet. A finding adds none.
+- (9) A label that's entered late gets credit for its stay's counted time since `labelled_at`, and never for more. Time that a doubt threw away is left out, and only the confirmed part is served at once.
+- The credit is exact, unless the stay has had so many gaps that some are no longer recorded. It's only tested that this takes about 500 gaps in 12 hours, and costs under a minute.
 - Labelling succeeds exactly if the bicycle is overdue and has no label, and any `labelled_at` is within the last 12 hours. The grace is `GRACE_DAYS` days or 7, or the limit if that's longer and the stay has been watched for less than it.
 - A label is due exactly if it's open, its grace is served and its bicycle is overdue. Removing succeeds exactly for a due one, and ends the stay. Withdrawing succeeds exactly for an open one, and returning for a removed one. A refusal changes nothing.
 - The route's `overdue` entries are only for bicycles with no label. Its `remove` entries are only for due ones, and have the label's number.
-- (11) Each entry in the depot's list is for a label that's removed and not returned, and holds just its number, its place and when it was removed. package.stet lets only the signs' and the depot's modules take a caller who isn't signed in.
+- (11) Each entry in the depot's list is for a label that's removed and not returned, and holds just its number, its place and when it was removed. That no other route shows a label to the public is only tested.
 
 **Checked on every change, and not proved:** that a report is from the rack's own controller and a finding is from staff (6), that only staff add or change a label's record, that each rack is in an aisle, and the quotas.
 
@@ -142,7 +145,7 @@ The numbers are those of the rules in NOTES.md. The proofs take the store's word
 - That a route applies a report or a finding to the rack and slot in its path, with the present time. That a rack's view and the attendants' route use the present time, and that the view numbers its slots rightly.
 - The attendants' route's order, that it leaves nothing out, and the value of `uncounted_seconds`.
 - That a label's route acts on the label or slot in its path, and the description, place, names and times that it records and shows. Which refusal it gives.
-- That a stay with very many gaps costs a late label under a minute, and the credit for time from before an upgrade.
+- A late label's credit for time from before an upgrade.
 - The order, limit and filters of the lists of labels and of the depot, and that they leave nothing out.
 - The break that's assumed for a stay that an earlier release saved.
 - Signing in, who may call what, and the JSON that's read and written.
