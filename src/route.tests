@@ -1,10 +1,11 @@
 import json
 import system { FakeEnv }
-import ./health { Answer }
+import ./health { Answer, Trust }
 import ./rack { Report }
 import ./signal { Reading }
 import ./slot { Finding, Sight, Verdict }
 import ./state { Aisle }
+import ./tally { garage_sign }
 
 with Env = FakeEnv.new()
 
@@ -12,7 +13,7 @@ fn time_on(day: Int, hour: Int, minute: Int = 0, second: Int = 0) -> Moment {
   Moment.from_seconds(1_800_057_600) + 24h * (day - 1) + 1h * hour + 1m * minute + 1s * second
 }
 
-// A rack of two slots on a test bench, with its own clock and a limit of one day.
+// A rack on a test bench, with its own clock and a limit of one day.
 data Bench { rack: Rack = Rack("a", 0, 2), now: Moment = time_on(1, 0) }
 
 // Reports, with a result for each test that's pending. A picture has `.` for an empty slot, `B` for
@@ -40,13 +41,17 @@ fn Bench.inspect(edit self, index: Size, saw: Sight, sensor: Verdict, at: Moment
   _ = @rack.slots[index].inspect(Finding { saw, sensor, by: "ann", at }, at)
 }
 
-// The route's entries for the rack, as they're sent.
-fn Bench.entries(self) -> List<Text> {
-  Env.vars["OVERSTAY_DAYS"] = "1"
+fn Bench.state(self) -> State {
   var state = State {}
   state.aisles.put("a", Aisle { floor: 0, position: 0, walk_seconds: 0 })
   state.racks.put("r", @rack)
-  stop = floor_route(state, 0, Policy.from_settings(), @now).first() else return []
+  state
+}
+
+// The route's entries for the rack, as they're sent.
+fn Bench.entries(self) -> List<Text> {
+  Env.vars["OVERSTAY_DAYS"] = "1"
+  stop = floor_route(@state(), 0, Policy.from_settings(), @now).first() else return []
   sent = json.parse(json.encode(stop))
   List.filled_by(stop.slots.size, i => sent.at("slots").item(i).json())
 }
@@ -150,6 +155,74 @@ test "an echo isn't called overdue because an attendant saw an earlier bicycle i
   bench.keep("BB", until: time_on(2, 1, 1, 2))
   expect bench.entries()
     == [overdue(time_on(1, 0, 1), 0, false), `{"slot":2,"reason":"doubtful","fault":"echoing"}`]
+}
+
+fn Bench.spaces(self) -> Int { garage_sign(@state(), @now).spaces }
+fn Bench.trust(self, slot: Int) -> Trust { @rack.slots[slot - 1].health.trust }
+
+fn doubtful(slot: Int, fault: Fault) -> Text {
+  json.object().put("slot", slot).put("reason", "doubtful").put("fault", fault.name).finish()
+}
+
+fn Bench.picture(self) -> Text {
+  @rack.slots.map(slot => if slot.signal.last is :occupied { "B" } else { "." }).join("")
+}
+
+// Goes on showing what it did until `at`, when one slot's reading changes.
+fn Bench.change(edit self, slot: Int, to: Str, at: Moment) {
+  shown = @picture()
+  @keep(shown, until: at - 1ms)
+  @report("{shown[..slot - 1]}{to}{shown[slot..]}", at)
+}
+
+// Runs from a Monday to noon on the last day. Slots 2 to 6 fill each weekday morning and empty each
+// evening. Slot 1 reads empty, but for an hour on the weekend day `occupied_on`. Returns the
+// arrivals that changed its sensor's state, with its state after the next report.
+fn Bench.commute(edit self, days: Int, occupied_on: Int? = none) -> List<Text> {
+  var doubts = List<Text>()
+  @report("......", time_on(1, 0))
+  for day in 1..=days {
+    if day == occupied_on {
+      @change(1, "B", time_on(day, 10))
+      @change(1, ".", time_on(day, 11))
+    }
+
+    if (day - 1) % 7 >= 5 { continue }
+    for arrival in 1..=5 {
+      was = @trust(1)
+      @change(arrival + 1, "B", time_on(day, 8, 6 * arrival))
+      found = @trust(1)
+      @report(@picture(), @now + 30s)
+      if found != was {
+        doubts.push("day {day}, arrival {arrival}: {found}, then {@trust(1)}")
+      }
+    }
+
+    @keep(".BBBBB", until: time_on(day, 12))
+    if day == days { break }
+    for slot in 2..=6 { @change(slot, ".", time_on(day, 17, 6 * slot)) }
+  }
+
+  doubts
+}
+
+test "a stuck sensor reaches an attendant, though its rack only fills once each weekday" {
+  var bench = Bench { rack: Rack("a", 0, 6) }
+  expect bench.commute(days: 18) == [
+    "day 9, arrival 4: doubted(stuck), then trusted",
+    "day 18, arrival 3: distrusted(stuck), then distrusted(stuck)",
+  ]
+
+  expect bench.spaces() == 0 and bench.entries() == [doubtful(1, :stuck)]
+}
+
+test "a sensor that has read occupied since it was last found stuck is only doubted" {
+  var bench = Bench { rack: Rack("a", 0, 6) }
+  expect bench.commute(days: 32, occupied_on: 13) == [
+    "day 9, arrival 4: doubted(stuck), then trusted",
+    "day 23, arrival 4: doubted(stuck), then trusted",
+    "day 32, arrival 3: distrusted(stuck), then distrusted(stuck)",
+  ]
 }
 
 // A plain model, which writes down how slot 1's sensor was just before and after all that happens.
