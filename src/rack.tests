@@ -33,7 +33,7 @@ test "reports are still heard after the clocks are set back" {
 // hears each report `delay` after it's measured.
 data Bench { rack: Rack, now: Moment = noon, delay: Duration = 0s }
 
-// A picture has `.` for an empty slot and `B` for a bicycle.
+// A picture has `.` for an empty slot, `B` for a bicycle and `?` for no reading.
 fn Bench.new(picture: Str) -> Bench {
   var bench = Bench { rack: Rack("a", 0, picture.size) }
   bench.report(picture)
@@ -42,7 +42,12 @@ fn Bench.new(picture: Str) -> Bench {
 
 fn Bench.report(edit self, picture: Str, after: Duration = 90s) {
   @now += after
-  readings = picture.bytes.map(c => if c == 'B' { Reading.occupied } else { Reading.empty })
+  readings = picture.bytes.map(c => match c {
+    '.' => Reading.empty
+    'B' => Reading.occupied
+    else => Reading.unknown
+  })
+
   var answers = Map<Int, Answer>()
   for i, slot in @rack.slots {
     if slot.health.pending is some(pending) {
@@ -210,6 +215,69 @@ test "an empty slot is stuck at the twentieth arrival, whatever blips come betwe
   }
 
   expect bench.trust() == [:trusted, :doubted(:stuck)]
+}
+
+// What can happen to the right slot, whose sensor reads empty unless it `shows_bicycle`.
+type Arrivals = Int where 1 <= it <= 20
+type Days = Int where 1 <= it <= 400
+
+type Event =
+  | crowd(Arrivals)
+  | pause(Days)
+  | shows_bicycle(after_silence: Bool)
+  | no_reading
+  | visit(is_silent: Bool)
+
+// A plain model of the stuck rule, written from NOTES.md.
+data Suspect {
+  bench: Bench,
+  passed_over: Int = 0,
+  has_been_stuck: Bool = false,
+  cleared_at: Moment? = none,
+  needs_attendant: Bool = false,
+}
+
+fn Suspect.pass_over(edit self) {
+  @bench.play(["..", "B."])
+  if @needs_attendant { return }
+
+  @passed_over += 1
+  if @passed_over < 20 { return }
+
+  @needs_attendant = @has_been_stuck or (@cleared_at is some(at) and @bench.now - at < 168h)
+  expect @bench.trust()[1] == if @needs_attendant { :distrusted(:stuck) } else { :doubted(:stuck) }
+  @bench.report("B.")
+  (@passed_over, @has_been_stuck, @cleared_at) = (0, true, @bench.now)
+}
+
+fn Suspect.undergo(edit self, event: Event) {
+  match event {
+    :crowd(arrivals) => for _ in 0..arrivals { @pass_over() }
+    :pause(days) => @bench.report("B.", after: 24h * days)
+    :shows_bicycle(after_silence) => {
+      @bench.report("BB", after: if after_silence { 1h } else { 90s })
+      @bench.report("B.")
+      (@passed_over, @has_been_stuck) = (0, false)
+    }
+    :no_reading => @bench.play(["B?", "B."])
+    :visit(is_silent) => {
+      if is_silent { @bench.now += 1h }
+      finding = Finding { saw: :empty, sensor: :working, by: "ann", at: @bench.now }
+      _ = @bench.rack.slots[1].inspect(finding, @bench.now)
+      @bench.report("B.")
+      if not is_silent { self = Suspect { bench: @bench } }
+    }
+  }
+
+  expect @bench.trust() == [:trusted, if @needs_attendant { :distrusted(:stuck) } else { :trusted }]
+}
+
+test "whenever its doubts come, a sensor that stays stuck is only cleared by a self-test once" (
+  events: List<Event>,
+) {
+  var suspect = Suspect { bench: Bench("B.") }
+  doubt: List<Event> = [:crowd(20)]
+  for event in doubt + events + doubt { suspect.undergo(event) }
 }
 
 test "a bicycle that an attendant has seen is no echo, however it came" {
