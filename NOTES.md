@@ -40,6 +40,7 @@ Sensors
 - It's *stuck* if it goes on reading empty through 20 arrivals that each leave at most 3 of its rack's slots empty.
 - It's *echoing* if 4 changes in a row each came with the same trusted neighbor's, or up to 5 seconds after it. So is one that followed a neighbor in when both have stayed for a day, unless an attendant has seen its bicycle. If the two change in the same report, both are suspected.
 - Each of those takes the slot off the signs and orders a self-test. The sensor is then `doubted`, and a pass restores it. But an echo, or a second doubt within a week of being cleared, makes it `distrusted`, which takes an attendant.
+- So does a second `stuck` doubt, however late it comes, unless the sensor has read occupied or a finding has restored it since the first. A doubt that an earlier release saved only counts for the rule of a week.
 - A trusted sensor gets a routine test after a day without a change, and for each day of a bicycle's stay. It stays trusted meanwhile.
 - A sensor that fails a test, or is heard for 10 minutes without answering it, is `distrusted`. A failure counts even if a newer test has been ordered since, unless a finding has since restored, distrusted or retired the sensor.
 

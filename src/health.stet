@@ -31,6 +31,8 @@ pub type Health {
   tests_ordered: Int = 0,
   cleared_at: Moment? = none,
   tests_overruled: Int = 0,  // how many had been ordered at an attendant's last word
+  // Whether it has been found stuck since it last read occupied, and since that word.
+  pub readonly was_stuck: Bool = false,
 }
   claim @tests_overruled <= @tests_ordered
   claim if @pending is some(test) { @tests_overruled < test.number <= @tests_ordered }
@@ -44,18 +46,24 @@ pub fn Health.is_trusted(self) -> Bool { @trust is :trusted }
 pub fn Health.suspect(edit self, fault: Fault, now: Moment) {
   require @is_trusted()
 
-  is_relapse = @cleared_at is some(at) and now - at < probation
+  // A stuck sensor can pass every test, and a quiet rack takes longer than a week to show it again.
+  is_relapse =
+    (@cleared_at is some(at) and now - at < probation) or (fault is :stuck and @was_stuck)
+  if fault is :stuck { @was_stuck = true }
 
   // An echoing sensor works, and is only aimed badly, so a self-test can't clear it.
   @trust = if is_relapse or fault is :echoing { :distrusted(fault) } else { :doubted(fault) }
   @order_test()
 }
 
+pub fn Health.note_occupied(edit self) { @was_stuck = false }
+
 // An attendant's word settles any doubt, along with the test and the probation that came of it.
 pub fn Health.overrule(edit self, trust: Trust) {
   @trust = trust
   @pending = none
   @cleared_at = none
+  @was_stuck = false
   @tests_overruled = @tests_ordered
 }
 

@@ -243,6 +243,7 @@ pub fn Slot.hear(edit self, news: News, now: Moment) {
 
   follow_stay(edit @stay, reading, is_change, measured_at, now)
   @symptoms.observe(@signal, around, is_change, elapsed, measured_at, now)
+  if reading is :occupied { @health.note_occupied() }
 
   if answer is some(given) and not given.passed { @health.note_failure(given.number, now) }
 
