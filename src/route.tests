@@ -225,6 +225,49 @@ test "a sensor that has read occupied since it was last found stuck is only doub
   ]
 }
 
+// Bicycles take these slots one at a time, 6 minutes apart, once any that are there have left.
+fn Bench.fill(edit self, slots: [Int], times: Int = 1) {
+  for _ in 0..times {
+    for slot in slots {
+      if @rack.slots[slot - 1].signal.last is :occupied { @change(slot, ".", @now + 6m) }
+    }
+
+    for slot in slots { @change(slot, "B", @now + 6m) }
+  }
+}
+
+test "retired sensors that read empty don't hide a stuck one" {
+  var bench = Bench { rack: Rack("a", 0, 5) }
+  bench.report(".....", bench.now)
+  for index in 0..3 { bench.inspect(index, :bicycle, :broken, bench.now) }
+  bench.fill([5], times: 19)
+  expect bench.spaces() == 1
+  bench.fill([5])
+  expect bench.trust(4) == :doubted(:stuck) and bench.spaces() == 0
+
+  bench.fill([5], times: 19)
+  expect bench.trust(4) == :trusted
+  bench.fill([5])
+  expect bench.trust(4) == :distrusted(:stuck)
+}
+
+test "four stuck sensors all reach an attendant once one has failed its daily test" {
+  var bench = Bench { rack: Rack("a", 0, 8) }
+  bench.report("........", time_on(1, 0))
+  bench.keep("........", until: time_on(2, 0))
+  bench.report("........", time_on(2, 0, 0, 30), passed: false)
+  expect bench.entries() == [doubtful(1, :stuck)]
+
+  bench.fill([5, 6, 7, 8], times: 19)
+  expect bench.spaces() == 3
+  bench.fill([5, 6, 7, 8])
+  expect [2, 3, 4].all(slot => bench.trust(slot) == :doubted(:stuck)) and bench.spaces() == 0
+
+  bench.fill([5, 6, 7, 8], times: 20)
+  expect [2, 3, 4].all(slot => bench.trust(slot) == :distrusted(:stuck))
+  expect bench.entries() == [1, 2, 3, 4].map(slot => doubtful(slot, :stuck))
+}
+
 // A plain model, which writes down how slot 1's sensor was just before and after all that happens.
 // It's sound if it's neither silent nor untrusted.
 data Note { at: Moment, is_sound: Bool, shows_bicycle: Bool }
