@@ -1,6 +1,6 @@
 import random
 import ./health { Trust }
-import ./slot { Finding }
+import ./slot { Finding, Verdict }
 
 const noon = Moment.from_seconds(1_800_000_000)
 
@@ -278,6 +278,35 @@ test "whenever its doubts come, a sensor that stays stuck is only cleared by a s
   var suspect = Suspect { bench: Bench("B.") }
   doubt: List<Event> = [:crowd(20)]
   for event in doubt + events + doubt { suspect.undergo(event) }
+}
+
+// One report for a rack of 6.
+data Frame { shown: [Reading; 6], gap: Gap }
+
+fn picture_of(readings: [Reading]) -> Text {
+  readings.map(reading => [".", "B", "?"][Int(reading)]).join("")
+}
+
+test "what a sensor reads while it isn't trusted makes no difference to any other slot" (
+  verdicts: [Verdict?; 6],
+  frames: List<Frame>,
+) {
+  var bench = Bench("......")
+  for i, verdict in verdicts {
+    finding = Finding { saw: :bicycle, sensor: verdict else continue, by: "ann", at: bench.now }
+    _ = bench.rack.slots[i].inspect(finding, bench.now)
+  }
+
+  for frame in frames {
+    is_trusted = bench.rack.slots.map(slot => slot.health.is_trusted())
+    heeded = List.filled_by(6, i => if is_trusted[i] { frame.shown[i] } else { Reading.unknown })
+    var muted = copy bench
+    muted.report(picture_of(heeded), after: 1s * frame.gap)
+    bench.report(picture_of(frame.shown), after: 1s * frame.gap)
+    for i in 0..6 {
+      if is_trusted[i] { expect bench.rack.slots[i] == muted.rack.slots[i] }
+    }
+  }
 }
 
 test "a bicycle that an attendant has seen is no echo, however it came" {
