@@ -14,7 +14,7 @@ SPEC.md is a brief, and leaves these out. The owner has decided them as follows.
 6. **May a reading count again after the server's clock is set back?** Its age is told by that clock. So if no report replaces it, it's silent while it lies in the future, and is believed for 95 seconds once the clock catches up.
 7. **What does one empty reading mean, next to an outage?** If it's the last before the outage, the stay ends, though it may have been a blip. If it's the first after, and a bicycle shows within 10 seconds, the stay goes on, though the slot may have been empty for hours. Ending that one too would let a controller that wakes up with a wrong reading erase a whole rack's stays.
 8. **Should a retired sensor stay retired if its rack is removed and added again?** A rack that's added is taken for new hardware, so all its sensors are trusted. That's also the only way to change a rack's size.
-9. **How hard should the service look for faults?** It misses an echo that began in an outage, or whose neighbor isn't trusted, so such a slot can be called overdue with no bicycle in it. Four sensors of one rack that all stick on empty keep it from looking crowded, so they're offered until one fails its daily test. Looking harder would send attendants to more healthy sensors.
+9. **How hard should the service look for faults?** It misses an echo that began in an outage, or whose neighbor isn't trusted, so such a slot can be called overdue with no bicycle in it. Four sensors of one rack that all stick on empty keep it from looking crowded, so they're offered until one is out of use, as when it fails its daily test. The other three are then found as any stuck sensor is. Looking harder would send attendants to more healthy sensors.
 
 ## What must always hold
 1. A sign never offers me a slot whose sensor is silent or distrusted. This relies on the server's clock not being set back (question 6).
@@ -37,7 +37,7 @@ The time between two changes, as in a blip, a flicker or an echo, is taken from 
 Sensors
 - A sensor is silent until its first reading, after 90 seconds without one, and while it's reported as `unknown`. It comes back with its next reading. Changes across a silence are no evidence of a fault.
 - It's *flickering* at 6 changes within 5 minutes.
-- It's *stuck* if it goes on reading empty through 20 arrivals that each leave at most 3 of its rack's slots empty.
+- It's *stuck* if it goes on reading empty through 20 arrivals that each leave at most 3 of its rack's slots empty. Only sensors that were trusted when the report came count, for the arrival and for the empty slots.
 - It's *echoing* if 4 changes in a row each came with the same trusted neighbor's, or up to 5 seconds after it. So is one that followed a neighbor in when both have stayed for a day, unless an attendant has seen its bicycle. If the two change in the same report, both are suspected.
 - Each of those takes the slot off the signs and orders a self-test. The sensor is then `doubted`, and a pass restores it. But an echo, or a second doubt within a week of being cleared, makes it `distrusted`, which takes an attendant.
 - So does a second `stuck` doubt, however late it comes, unless the sensor has read occupied or a finding has restored it since the first. A doubt that an earlier release saved only counts for the rule of a week.

@@ -94,7 +94,7 @@ pub fn Rack.hear(edit self, report: Report, now: Moment) -> Bool fails Refusal {
 // them, so that left and right are treated alike.
 fn Rack.surroundings(self, report: Report, now: Moment) -> List<Surroundings> {
   Report { measured_at, readings, .. } = report
-  var row = List<Neighbor?>(), has_arrival = false
+  var row = List<Neighbor?>(), has_arrival = false, empty_count = 0
   for i, slot in @slots {
     if not slot.health.is_trusted() {
       row.push(none)
@@ -108,9 +108,10 @@ fn Rack.surroundings(self, report: Report, now: Moment) -> List<Surroundings> {
     })
 
     if slot.is_arrival(reading, measured_at, now) { has_arrival = true }
+    if reading is :empty { empty_count += 1 }
   }
 
-  is_filling_up = has_arrival and readings.count(reading => reading is :empty) <= last_few_slots
+  is_filling_up = has_arrival and empty_count <= last_few_slots
   List.filled_by(row.size, i => {
     Surroundings { neighbors: [row.get(i - 1) else none, row.get(i + 1) else none], is_filling_up }
   })
