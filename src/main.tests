@@ -423,6 +423,21 @@ test "an attendant's findings restore and retire sensors, and a controller's don
   })
 }
 
+test "a sensor that comes back against what an attendant saw is distrusted, even after a restart" {
+  with_server(() => {
+    _ = put_aisle("a")
+    controller = add_rack("r", "a", 1)
+    _ = controller.report(".")
+    wait(200s)
+    expect send_finding(admin(), "r", 1, "bicycle", "working").text_at("outcome") == "silent"
+    power_loss()
+    start([])
+    _ = controller.report(".")
+    expect slot_field("r", 1, "sensor.state") == "distrusted" and spaces("") == 0
+    expect errand_field("reason") == "doubtful" and errand_field("fault") == "contradicted"
+  })
+}
+
 fn errand_field(field: Str) -> Text { admin().get("/route").text_at("stops.0.slots.0.{field}") }
 
 test "the route warns of an overdue bicycle that was out of view, even after a restart or a move" {

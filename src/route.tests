@@ -268,6 +268,35 @@ test "four stuck sensors all reach an attendant once one has failed its daily te
   expect bench.entries() == [1, 2, 3, 4].map(slot => doubtful(slot, :stuck))
 }
 
+// The rack's one slot read empty, and after 200 seconds of silence its sensor is called working.
+fn seen_in_silence(saw: Sight) -> Bench {
+  var bench = Bench { rack: Rack("a", 0, 1) }
+  bench.report(".", bench.now)
+  bench.inspect(0, saw, :working, bench.now + 200s)
+  bench
+}
+
+test "a sensor that comes back within 5 minutes is distrusted unless it reads what was seen" {
+  (saw, picture, is_wrong) = each(
+    (Sight.bicycle, ".", true),
+    (Sight.bicycle, "B", false),
+    (Sight.empty, "B", true),
+    (Sight.empty, ".", false),
+  )
+
+  var bench = seen_in_silence(saw)
+  (found_at, delay) = (bench.now, each(1s, 300s, 301s))
+  if each(false, true) { bench.report("?", found_at + 500ms) }
+  bench.report(picture, found_at + delay)
+  if is_wrong and delay != 301s {
+    expect bench.trust(1) == :distrusted(:contradicted)
+    expect bench.spaces() == 0 and bench.entries() == [doubtful(1, :contradicted)]
+  } else {
+    expect bench.trust(1) == :trusted and bench.entries().is_empty()
+    expect bench.spaces() == if picture == "." { 1 } else { 0 }
+  }
+}
+
 // A plain model, which writes down how slot 1's sensor was just before and after all that happens.
 // It's sound if it's neither silent nor untrusted.
 data Note { at: Moment, is_sound: Bool, shows_bicycle: Bool }
