@@ -994,7 +994,11 @@ data ModelSlot {
   state: Text = "trusted",
   minutes: Int? = none,  // its bicycle's counted time, if it has one
   is_watched: Bool = false,
+  sighting: Sighting? = none,
 }
+
+// What an attendant saw at a silent sensor, which has given no reading since.
+data Sighting { saw_bicycle: Bool, age: Duration = 0s }
 
 data Model {
   slots: [ModelSlot; 4] = [ModelSlot {}; 4],
@@ -1004,6 +1008,12 @@ data Model {
 
 fn ModelSlot.hear(edit self) {
   @is_heard = @shown is not :unknown
+  if @is_heard and @sighting.take() is some(seen) and seen.age <= 5m and @state == "trusted" {
+    if seen.saw_bicycle != (@shown is :occupied) {
+      (@state, @minutes) = ("distrusted", @minutes.map(_ => 0))
+    }
+  }
+
   was_watched = replace(edit @is_watched, @shown is :occupied and @state == "trusted")
   if @shown is :empty or @state == "retired" {
     @minutes = none
@@ -1013,6 +1023,7 @@ fn ModelSlot.hear(edit self) {
 }
 
 fn ModelSlot.find(edit self, saw_bicycle: Bool, is_working: Bool) {
+  @sighting = if is_working and not @is_heard { Sighting { saw_bicycle } } else { none }
   if not is_working {
     @state = "retired"
   } else if @is_heard and saw_bicycle == (@shown is :occupied) {
@@ -1027,8 +1038,15 @@ fn ModelSlot.find(edit self, saw_bicycle: Bool, is_working: Bool) {
   }
 }
 
+fn Model.pass(edit self, time: Duration) {
+  move_clock(time)
+  for edit slot in @slots {
+    if edit slot.sighting is some(seen) { seen.age += time }
+  }
+}
+
 fn Model.report(edit self, controllers: [Controller]) {
-  move_clock(61s)
+  @pass(61s)
   for edit slot in @slots { slot.hear() }
   for r, controller in controllers {
     picture = @slots[2 * r..2 * r + 2].map(slot => [".", "B", "?"][Int(slot.shown)]).join("")
@@ -1044,7 +1062,7 @@ fn Model.act(edit self, action: Action, controllers: [Controller]) {
     }
     :report_again => @report(controllers)
     :outage => {
-      move_clock(91s)
+      @pass(91s)
       for edit slot in @slots { (slot.is_heard, slot.is_watched) = (false, false) }
     }
     :find(spot, saw_bicycle, is_working) => {

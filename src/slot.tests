@@ -469,6 +469,71 @@ test "a failure of any test that was ordered since an attendant's visit puts a s
   }
 }
 
+table Pause     | length: Duration {
+  brief         | 1s
+  silence       | 91s
+  rest_of_limit | 209s
+  just_over     | 209_001ms
+  limit         | 5m
+}
+
+// A report answers any test that's pending.
+type Happening = pause(Pause) | report(Reading, passed: Bool) | visit(Sight, Verdict)
+type Opening = unheard | parked | being_tested | doubted
+
+fn Opening.bench(self) -> Bench {
+  match self {
+    :unheard => Bench {}
+    :parked => parked()
+    :being_tested => {
+      var bench = parked()
+      bench.keep(:occupied, 23h)
+      bench
+    }
+    :doubted => doubted()
+  }
+}
+
+test "a finding at a silent sensor counts against its first reading, if that's soon and differs" (
+  opening: Opening,
+  first_saw: Sight,
+  happenings: List<Happening>,
+) {
+  var bench = opening.bench(), unanswered: Finding? = none
+  first: List<Happening> = [:pause(:silence), :visit(first_saw, :working)]
+  for happening in first + happenings {
+    match happening {
+      :pause(pause) => bench.now += pause.length
+      :visit(saw, verdict) => {
+        outcome = bench.inspect(saw, verdict)
+        unanswered = if outcome is :silent { copy bench.slot.last_finding } else { none }
+      }
+      :report(reading, passed) => {
+        was = copy bench.slot
+        answer = was.health.pending.map(test => Answer { number: test.number, passed })
+        bench.hear(reading, answer)
+        finding = if reading is :unknown { none } else { unanswered.take() }
+        is_belied = finding is some(found)
+          and bench.now - found.at <= 5m
+          and (found.saw is :empty) != (reading is :empty)
+
+        health = bench.slot.health
+        if was.health.trust is :distrusted(_) | :retired {
+          expect health.trust == was.health.trust
+        } else {
+          expect (health.trust == :distrusted(:contradicted)) == is_belied
+        }
+
+        if is_belied {
+          expect (bench.slot.stay?.confirmed else 0s) <= (was.stay?.confirmed else 0s)
+        }
+
+        if answer?.passed == false { expect health.last_result == :failed }
+      }
+    }
+  }
+}
+
 // Slots as version 1 saved them. The first is `parked()`, and the rest go on from one another. The
 // slot reads empty 30 seconds later. An attendant then sees its bicycle, which distrusts the
 // sensor, and it reads occupied a second later. It's restored 20 seconds after that.
