@@ -68,6 +68,7 @@ Labels
 
 Attendants
 - `working` restores a sensor only if it reads what the attendant saw. If it reads otherwise it's distrusted, unless it's retired, and if it's silent its state stays as it was.
+- After a finding whose outcome is `silent`, the sensor's first reading is compared with what was seen, if it reaches the server within 5 minutes, inclusive. `unknown` is no reading, and only the slot's latest finding counts. If they differ, a trusted or doubted sensor is `distrusted` as `contradicted`. Its report's test results are recorded, but restore and confirm nothing. A finding that an earlier release saved isn't compared.
 - The route takes floors from the lowest up, and goes up one aisle and back down the next that has a stop, so it assumes that aisles are open at both ends. A rack that's wholly silent is one stop, with `is_silent`.
 
 Layout

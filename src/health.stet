@@ -58,6 +58,11 @@ pub fn Health.suspect(edit self, fault: Fault, now: Moment) {
 
 pub fn Health.note_occupied(edit self) { @was_stuck = false }
 
+// A reading has gone against what an attendant saw. Any test goes on, but can't clear this.
+pub fn Health.contradict(edit self) {
+  if @trust is :trusted | :doubted(_) { @trust = :distrusted(:contradicted) }
+}
+
 // An attendant's word settles any doubt, along with the test and the probation that came of it.
 pub fn Health.overrule(edit self, trust: Trust) {
   @trust = trust

@@ -8,6 +8,9 @@ import ./symptoms { Surroundings, Symptoms }
 
 const routine_test_interval = 24h
 
+// What an attendant saw at a silent sensor is taken to be still there for this long.
+const sight_limit = 5m
+
 pub type Sight = empty | bicycle
 pub type Verdict = working | broken
 pub data Finding { saw: Sight, sensor: Verdict, by: Text, at: Moment }
@@ -23,6 +26,8 @@ pub type Slot {
   pub readonly health: Health = Health(),
   pub readonly stay: Stay? = none,
   pub readonly last_finding: Finding? = none,
+  // Whether that finding's outcome was `silent`, and no reading has come since.
+  pub readonly awaits_reading: Bool = false,
   symptoms: Symptoms = Symptoms(),
 }
   // An untrusted sensor holds no time that a later test could confirm, and adds none.
@@ -162,6 +167,14 @@ fn Slot.unchecked_stay(self, reading: Reading, measured_at: Moment) -> Stay? {
   if was_seen { none } else { stay }
 }
 
+// Whether this is a silent sensor's first reading since a finding just now, and differs from it.
+fn Slot.is_contradicted_by(self, reading: Reading, now: Moment) -> Bool {
+  @awaits_reading
+    and @last_finding is some(found)
+    and now - found.at <= sight_limit
+    and outcome_of(found.sensor, found.saw, reading) is :contradicted
+}
+
 // One slot's part of a report.
 pub data News {
   reading: Reading,
@@ -223,8 +236,16 @@ pub fn Slot.hear(edit self, news: News, now: Moment) {
   // A report only restores a sensor by passing its test, and never one that needs an attendant.
   claim match (old @health).trust {
     :trusted => true
-    :doubted(_) => (@health.trust is :trusted) == passes(old self, news)
+    :doubted(_) =>
+      (@health.trust is :trusted) == (passes(old self, news) and not belies(old self, news, now))
     :distrusted(_) | :retired => @health.trust == (old @health).trust
+  }
+
+  // A finding at a silent sensor is held against its first reading, and no later one.
+  claim @last_finding == old @last_finding
+  claim @awaits_reading == (old @awaits_reading and news.reading is :unknown)
+  claim if belies(old self, news, now) and (old @health).trust is :trusted | :doubted(_) {
+    @health.trust == :distrusted(:contradicted)
   }
 
   // A failed test puts it out of use, whatever else the report says.
@@ -238,6 +259,8 @@ pub fn Slot.hear(edit self, news: News, now: Moment) {
   elapsed = @signal.elapsed(now)
   unchecked = @unchecked_stay(reading, measured_at)
   if @signal.reading(now) is :unknown and edit @stay is some(stay) { stay.lose_sight() }
+  if @is_contradicted_by(reading, now) { @health.contradict() }
+  if reading is not :unknown { @awaits_reading = false }
   @signal = @signal.after(reading, measured_at, now)
   if @health.trust is :retired { return }
 
@@ -250,7 +273,7 @@ pub fn Slot.hear(edit self, news: News, now: Moment) {
   // A new doubt outranks a passed test, which mustn't confirm the time that's now in question.
   if @health.is_trusted() and @symptoms.diagnose(unchecked, around, now) is some(fault) {
     @health.suspect(fault, now)
-  } else if @health.follow_test(answer, elapsed, now) {
+  } else if @health.follow_test(answer, elapsed, now) and @health.is_trusted() {
     @symptoms.note_passed_test()
     if edit @stay is some(stay) { stay.confirm() }
   }
@@ -330,6 +353,7 @@ pub fn Slot.inspect(edit self, finding: Finding, now: Moment) -> Outcome {
   }
 
   claim @signal == old @signal and @last_finding == finding
+  claim @awaits_reading == (finding.sensor is :working and @signal.reading(now) is :unknown)
 
   outcome = outcome_of(finding.sensor, finding.saw, @signal.reading(now))
   match outcome {
@@ -349,6 +373,7 @@ pub fn Slot.inspect(edit self, finding: Finding, now: Moment) -> Outcome {
   if finding.saw is :empty or outcome is :retired { @stay = none }
   if not @health.is_trusted() and edit @stay is some(stay) { stay.doubt() }
   @last_finding = finding
+  @awaits_reading = outcome is :silent
   outcome
 }
 
@@ -448,6 +473,14 @@ spec fn is_long_echo(slot: Slot, news: News, now: Moment) -> Bool {
         and other.arrival() is some(first)
         and 0s <= arrival - first <= 5s
     }
+}
+
+// Whether the first reading after a finding at a silent sensor comes within 5 minutes, and differs.
+spec fn belies(slot: Slot, news: News, now: Moment) -> Bool {
+  found = slot.last_finding else return false
+  slot.awaits_reading
+    and now - found.at <= 5m
+    and news.reading == if found.saw is :empty { Reading.occupied } else { Reading.empty }
 }
 
 spec fn is_silent(slot: Slot, now: Moment) -> Bool {
