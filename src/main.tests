@@ -333,6 +333,42 @@ fn Controller.report_for_a_day(self, picture: Str) {
   }
 }
 
+test "a report may answer two of a slot's tests, and a failure outranks a pass" {
+  set_time_limit(120s)
+  (failure, pass) = (
+    TestOutcome { slot: 1, test: 1, passed: false },
+    TestOutcome { slot: 1, test: 2, passed: true },
+  )
+  outcomes = each([failure, pass], [pass, failure], [TestOutcome { ..failure, passed: true }, pass])
+  with_server(() => {
+    _ = put_aisle("a")
+    controller = add_rack("r", "a", 2)
+    controller.report_for_a_day("..")
+    _ = controller.answer("..", slot: 2, test: 1, passed: true)
+    for picture in ["B.", "..", "B.", "..", "B.", ".."] {
+      wait(14s)
+      _ = controller.report(picture)
+    }
+
+    expect controller.report("..").json_at("self_tests") == `[{"slot":1,"test":2}]`
+    before = admin().get("/racks/r").body
+    wait(1s)
+    twice = controller.send(report_body(".B").put("self_tests", [pass, failure, pass]).finish())
+    expect twice.status() == 422 and twice.contains(`"bad_result"`)
+    expect admin().get("/racks/r").body == before
+
+    receipt = controller.send(report_body(".B").put("self_tests", outcomes).finish())
+    expect receipt.body == `{"accepted":true,"self_tests":[]}`
+    expect slot_field("r", 2, "reading") == "occupied"
+    if outcomes.has(failure) {
+      expect slot_field("r", 1, "sensor.state") == "distrusted" and spaces("") == 0
+      expect slot_field("r", 1, "sensor.fault") == "flickering"
+    } else {
+      expect slot_field("r", 1, "sensor.state") == "trusted" and spaces("") == 1
+    }
+  })
+}
+
 test "of two slots that show a bicycle past the limit, only the one that passes its test is overdue" {
   set_time_limit(120s)
   with_server(() => {
