@@ -68,6 +68,14 @@ fn answers_in(sent: SentReport) -> Map<Int, Answer> {
     }
   }
 
+  // They're only refused for a slot that the rack lacks, or for the same slot and test twice.
+  spec results = sent.self_tests
+  claim succeeds == every j in 0..results.size {
+    results[j].slot <= sent.readings.size and every i in 0..j {
+      results[i].slot != results[j].slot or results[i].test != results[j].test
+    }
+  }
+
   var answers = Map<Int, Answer>()
   for outcome in sent.self_tests {
     index = outcome.slot - 1
