@@ -30,6 +30,7 @@ SPEC.md is a brief, and leaves these out. The owner has decided them as follows.
 11. The public never sees a description or an attendant's name.
 12. A label's record always shows when it was really entered, whatever time the attendant gave.
 13. A label that's entered without `labelled_at` gets no credit: it only serves time between reports that both reach the server after it's entered.
+14. A failed self-test counts, whatever else its report says. A report that's refused, repeated or overtaken changes nothing, so its results have to be sent again.
 
 ## Other rules
 The time between two changes, as in a blip, a flicker or an echo, is taken from the reports' `measured_at`. An attendant may say when a label was tied on. Every other time is the server's.
@@ -43,6 +44,7 @@ Sensors
 - So does a second `stuck` doubt, however late it comes, unless the sensor has read occupied or a finding has restored it since the first. A doubt that an earlier release saved only counts for the rule of a week.
 - A trusted sensor gets a routine test after a day without a change, and for each day of a bicycle's stay. It stays trusted meanwhile.
 - A sensor that fails a test, or is heard for 10 minutes without answering it, is `distrusted`. A failure counts even if a newer test has been ordered since, unless a finding has since restored, distrusted or retired the sensor.
+- A report may have results of several tests for one slot, in any order. Each counts as it would alone, and a failure that counts outranks a pass.
 
 Bicycles
 - A stay ends 10 seconds after its slot reads empty, unless it has read occupied again by then. That holds even if the sensor is in doubt or has fallen silent. Losing a bicycle's time does less harm than giving it to the next one.

@@ -65,6 +65,8 @@ Bodies are JSON, and keys are bearer tokens. An admin may do all that an attenda
 
 A repeated or overtaken report gets `"accepted": false`, and one that's out of time gets 422. Neither changes anything.
 
+**Send every result,** even if a newer test has been ordered, until a report that has it is accepted. A report may have results of several tests for one slot, in any order, and a failure outranks a pass. The same slot and test twice, or a slot that the rack lacks, gets 422 `bad_result`.
+
 **A finding at a silent sensor** that calls it working has the outcome `silent`. If the sensor's first reading reaches the server within 5 minutes, inclusive, and differs from what was seen, the sensor is `distrusted` as `contradicted` and is back on the route. A later reading is believed, since a bicycle may have come or gone by then.
 
 **An attendant** labels the bicycle at each `overdue` entry, which takes it off the route. **If you enter a label after the round, send the time that you wrote on it** as `labelled_at`, with its time zone:

@@ -28,9 +28,9 @@ pub type Health {
   pub readonly trust: Trust = :trusted,
   pub readonly pending: SelfTest? = none,
   pub readonly last_result: TestResult? = none,
-  tests_ordered: Int = 0,
+  pub readonly tests_ordered: Int = 0,
   cleared_at: Moment? = none,
-  tests_overruled: Int = 0,  // how many had been ordered at an attendant's last word
+  pub readonly tests_overruled: Int = 0,  // how many had been ordered at an attendant's last word
   // Whether it has been found stuck since it last read occupied, and since that word.
   pub readonly was_stuck: Bool = false,
 }
@@ -83,15 +83,18 @@ fn Health.order_test(edit self) {
 }
 
 // A failure counts even if its test is no longer pending, as when a doubt has ordered another.
-pub fn Health.note_failure(edit self, number: Int, now: Moment) {
-  if @tests_overruled < number <= @tests_ordered { @end_test(:failed, now) }
+// It ends that one too, so a pass in the same report is left with nothing to answer.
+pub fn Health.note_failures(edit self, answers: [Answer], now: Moment) {
+  if answers.any(it => not it.passed and @tests_overruled < it.number <= @tests_ordered) {
+    @end_test(:failed, now)
+  }
 }
 
 // Takes in one report, in which the sensor was heard for `elapsed`. Returns whether it has just
 // passed its pending test.
-pub fn Health.follow_test(edit self, answer: Answer?, elapsed: Duration, now: Moment) -> Bool {
+pub fn Health.follow_test(edit self, answers: [Answer], elapsed: Duration, now: Moment) -> Bool {
   pending = @pending else return false
-  if answer is some(given) and given.passed and given.number == pending.number {
+  if answers.any(it => it.passed and it.number == pending.number) {
     @end_test(:passed, now)
     return true
   }

@@ -13,8 +13,12 @@ fn overdue_slot() -> Slot {
   var slot = Slot.new()
   for minutes in reverse 0..=24h / 1m + 1 {
     at = noon - 1m * minutes
-    answer = slot.health.pending.map(test => Answer { number: test.number, passed: true })
-    slot.hear(News { reading: :occupied, measured_at: at, answer }, at)
+    var news = News { reading: :occupied, measured_at: at }
+    if slot.health.pending is some(test) {
+      news.answers.push(Answer { number: test.number, passed: true })
+    }
+
+    slot.hear(news, at)
   }
 
   slot

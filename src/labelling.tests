@@ -49,10 +49,10 @@ fn Bench.report(
 ) {
   (@now, @reported_at) = (at + delay, at)
   expect @state.racks.update("r", rack => {
-    var answers = Map<Int, Answer>()
+    var answers = Map<Int, List<Answer>>()
     for i, slot in rack.slots {
       if slot.health.pending is some(pending) {
-        answers[i] = Answer { number: pending.number, passed: passed or i > 0 }
+        answers[i] = [Answer { number: pending.number, passed: passed or i > 0 }]
       }
     }
 

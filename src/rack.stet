@@ -5,7 +5,7 @@ import ./rack_rules {
   waits_for_attendant,
 }
 import ./signal { Reading }
-import ./slot { News, Slot, carries_label, ends_stay_rightly }
+import ./slot { News, Slot, carries_label, ends_stay_rightly, fails_test, passes_pending_test }
 import ./stay { OpenLabel }
 import ./symptoms { Neighbor, Surroundings }
 
@@ -22,7 +22,12 @@ pub data Rack {
 }
 
 // `answers` has the results of self-tests, by the index of their slot.
-pub data Report { measured_at: Moment, readings: List<Reading>, answers: Map<Int, Answer> = Map() }
+pub data Report {
+  measured_at: Moment,
+  readings: List<Reading>,
+  answers: Map<Int, List<Answer>> = Map(),
+}
+
 pub type Refusal = wrong_slot_count | not_current
 
 pub fn Rack.new(aisle: Str, position: Int, slot_count: Size) -> Rack {
@@ -54,16 +59,14 @@ pub fn Rack.hear(edit self, report: Report, now: Moment) -> Bool fails Refusal {
   // A self-test's result only helps the slot that it was sent for.
   claim every i in 0..@slots.size {
     if gains_from_test((old @slots)[i], @slots[i]) {
-      report.answers.get(i) is some(answer)
-        and answer.passed
-        and (old @slots)[i].health.pending?.number == answer.number
+      report.answers.get(i) is some(answers) and passes_pending_test((old @slots)[i], answers)
     }
   }
 
-  // A sensor that fails its test is out of use, whatever else the report says.
+  // A sensor that fails a test is out of use, whatever else the report says.
   claim if succeeds and result {
     every i in 0..@slots.size {
-      if fails_test((old @slots)[i], report.answers.get(i)) {
+      if report.answers.get(i) is some(answers) and fails_test((old @slots)[i], answers) {
         @slots[i].health.trust is :distrusted(_) | :retired
       }
     }
@@ -83,8 +86,8 @@ pub fn Rack.hear(edit self, report: Report, now: Moment) -> Bool fails Refusal {
 
   @measured_at = report.measured_at
   for i, around in @surroundings(report, now) {
-    (reading, answer) = (report.readings[i], report.answers.get(i))
-    @slots[i].hear(News { reading, measured_at: report.measured_at, answer, around }, now)
+    (reading, answers) = (report.readings[i], report.answers.get(i) else [])
+    @slots[i].hear(News { reading, measured_at: report.measured_at, answers, around }, now)
   }
 
   true
@@ -133,8 +136,4 @@ pub fn open_label(slot: Slot, now: Moment) -> OpenLabel? {
 spec fn gains_from_test(was: Slot, slot: Slot) -> Bool {
   (was.health.trust is not :trusted and slot.health.trust is :trusted)
     or (slot.stay?.confirmed else 0s) > (was.stay?.confirmed else 0s)
-}
-
-spec fn fails_test(slot: Slot, answer: Answer?) -> Bool {
-  answer is some(given) and not given.passed and slot.health.pending?.number == given.number
 }

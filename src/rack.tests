@@ -48,10 +48,10 @@ fn Bench.report(edit self, picture: Str, after: Duration = 90s) {
     else => Reading.unknown
   })
 
-  var answers = Map<Int, Answer>()
+  var answers = Map<Int, List<Answer>>()
   for i, slot in @rack.slots {
     if slot.health.pending is some(pending) {
-      answers[i] = Answer { number: pending.number, passed: true }
+      answers[i] = [Answer { number: pending.number, passed: true }]
     }
   }
 

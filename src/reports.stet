@@ -51,20 +51,23 @@ fn report(controller: Controller, request: Request, sent: SentReport) -> Respons
   })
 }
 
-fn answers_in(sent: SentReport) -> Map<Int, Answer> {
+fn answers_in(sent: SentReport) -> Map<Int, List<Answer>> {
   // No result is made up, or given to another slot than the one that it names.
   claim if succeeds {
-    every index, answer in result {
-      sent.self_tests.any(
-        it => it.slot == index + 1 and it.test == answer.number and it.passed == answer.passed
-      )
+    every index, answers in result {
+      every answer in answers {
+        sent.self_tests.any(
+          it => it.slot == index + 1 and it.test == answer.number and it.passed == answer.passed
+        )
+      }
     }
   }
 
   // Nor is one lost.
   claim if succeeds {
     every given in sent.self_tests {
-      result.get(given.slot - 1) == Answer { number: given.test, passed: given.passed }
+      result.get(given.slot - 1) is some(answers)
+        and answers.has(Answer { number: given.test, passed: given.passed })
     }
   }
 
@@ -76,21 +79,22 @@ fn answers_in(sent: SentReport) -> Map<Int, Answer> {
     }
   }
 
-  var answers = Map<Int, Answer>()
+  var by_slot = Map<Int, List<Answer>>()
   for outcome in sent.self_tests {
     index = outcome.slot - 1
-    if index >= sent.readings.size or answers.has(index) {
+    edit answers = by_slot.get_or_insert(index, [])
+    if index >= sent.readings.size or answers.any(it => it.number == outcome.test) {
       fail error.new(
         422,
-        "Send at most one result for each of the rack's slots.",
+        "Send at most one result for each test, and only for the rack's slots.",
         code: "bad_result",
       )
     }
 
-    answers[index] = Answer { number: outcome.test, passed: outcome.passed }
+    answers.push(Answer { number: outcome.test, passed: outcome.passed })
   }
 
-  answers
+  by_slot
 }
 
 // Every reply repeats the tests that aren't answered yet, so a lost reply loses no order.

@@ -26,10 +26,10 @@ fn Bench.report(edit self, picture: Str, at: Moment, passed: Bool = true) {
     else => Reading.unknown
   })
 
-  var answers = Map<Int, Answer>()
+  var answers = Map<Int, List<Answer>>()
   for i, slot in @rack.slots {
     if slot.health.pending is some(pending) {
-      answers[i] = Answer { number: pending.number, passed: passed or i > 0 }
+      answers[i] = [Answer { number: pending.number, passed: passed or i > 0 }]
     }
   }
 

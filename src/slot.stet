@@ -179,7 +179,7 @@ fn Slot.is_contradicted_by(self, reading: Reading, now: Moment) -> Bool {
 pub data News {
   reading: Reading,
   measured_at: Moment,
-  answer: Answer? = none,
+  answers: List<Answer> = [],
   around: Surroundings = Surroundings {},
 }
 
@@ -216,7 +216,7 @@ pub fn Slot.hear(edit self, news: News, now: Moment) {
 
   // No test runs out of time in a silence, which would cost a stay its unconfirmed time.
   claim if is_silent(old self, now)
-      and news.answer is none
+      and news.answers.is_empty()
       and (old @health).pending is some(test) {
     @health.pending is not none or test.waited >= 10m
   }
@@ -249,12 +249,12 @@ pub fn Slot.hear(edit self, news: News, now: Moment) {
   }
 
   // A failed test puts it out of use, whatever else the report says.
-  claim if answers(old self, news, passed: false) { @health.trust is :distrusted(_) | :retired }
+  claim if fails_test(old self, news.answers) { @health.trust is :distrusted(_) | :retired }
 
   // So does a day-long echo, whatever was seen in the slot before this bicycle came.
   claim if is_long_echo(old self, news, now) { @health.trust is not :trusted }
 
-  News { reading, measured_at, answer, around } = news
+  News { reading, measured_at, answers, around } = news
   is_change = @signal.is_change(reading, now)
   elapsed = @signal.elapsed(now)
   unchecked = @unchecked_stay(reading, measured_at)
@@ -267,13 +267,12 @@ pub fn Slot.hear(edit self, news: News, now: Moment) {
   follow_stay(edit @stay, reading, is_change, measured_at, now)
   @symptoms.observe(@signal, around, is_change, elapsed, measured_at, now)
   if reading is :occupied { @health.note_occupied() }
-
-  if answer is some(given) and not given.passed { @health.note_failure(given.number, now) }
+  @health.note_failures(answers, now)
 
   // A new doubt outranks a passed test, which mustn't confirm the time that's now in question.
   if @health.is_trusted() and @symptoms.diagnose(unchecked, around, now) is some(fault) {
     @health.suspect(fault, now)
-  } else if @health.follow_test(answer, elapsed, now) and @health.is_trusted() {
+  } else if @health.follow_test(answers, elapsed, now) and @health.is_trusted() {
     @symptoms.note_passed_test()
     if edit @stay is some(stay) { stay.confirm() }
   }
@@ -491,12 +490,21 @@ spec fn shows_bicycle(slot: Slot, now: Moment) -> Bool {
   slot.stay is not none and slot.health.trust is :trusted and slot.signal.reading(now) is :occupied
 }
 
-spec fn passes(slot: Slot, news: News) -> Bool { answers(slot, news, passed: true) }
+spec fn passes(slot: Slot, news: News) -> Bool {
+  passes_pending_test(slot, news.answers) and not fails_test(slot, news.answers)
+}
 
-spec fn answers(slot: Slot, news: News, passed: Bool) -> Bool {
-  news.answer is some(answer)
-    and answer.passed == passed
-    and slot.health.pending?.number == answer.number
+pub spec fn passes_pending_test(slot: Slot, answers: [Answer]) -> Bool {
+  any answer in answers {
+    answer.passed and slot.health.pending?.number == answer.number
+  }
+}
+
+// Any test that was ordered since an attendant's last word counts, and a pending one always was.
+pub spec fn fails_test(slot: Slot, answers: [Answer]) -> Bool {
+  any answer in answers {
+    not answer.passed and slot.health.tests_overruled < answer.number <= slot.health.tests_ordered
+  }
 }
 
 spec fn reads_what_was_seen(slot: Slot, finding: Finding, now: Moment) -> Bool {

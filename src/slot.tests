@@ -5,8 +5,8 @@ import ./health { TestResult }
 // A slot on a test bench, with its own clock.
 data Bench { slot: Slot = Slot.new(), now: Moment = Moment.from_seconds(1_800_000_000) }
 
-fn Bench.hear(edit self, reading: Reading, answer: Answer? = none) {
-  @slot.hear(News { reading, measured_at: @now, answer }, @now)
+fn Bench.hear(edit self, reading: Reading, answers: [Answer] = []) {
+  @slot.hear(News { reading, measured_at: @now, answers }, @now)
 }
 
 fn Bench.report(edit self, reading: Reading, after: Duration = 30s) {
@@ -81,7 +81,7 @@ fn Bench.pending(self) -> Int {
 fn Bench.answer(edit self, passed: Bool, number: Int? = none) {
   answer = Answer { number: number else @pending(), passed }
   @now += 1s
-  @hear(@slot.signal.last, answer)
+  @hear(@slot.signal.last, [answer])
 }
 
 // The slot reads empty, and its first self-test is pending.
@@ -200,7 +200,7 @@ test "a flicker loses only unconfirmed time, even if it comes with a passed test
   before = bench.stay()
   bench.keep(:occupied, 24h)
   bench.flicker(5)
-  bench.hear(:occupied, Answer { number: each(2, 3), passed: true })
+  bench.hear(:occupied, [Answer { number: each(2, 3), passed: true }])
   expect bench.stay().parked_at == before.parked_at and bench.stay().confirmed == before.confirmed
   expect bench.stay().unconfirmed == 0s
 }
@@ -212,7 +212,7 @@ test "a failed routine test counts, though a flicker has just ordered another" {
 
   // The failure comes with the sixth change, or in the report after it.
   bench.flicker(each(5, 6))
-  bench.hear(:empty, failure)
+  bench.hear(:empty, [failure])
   bench.answer(true, number: failure.number + 1)
   expect not bench.slot.is_free(bench.now)
   expect bench.slot.health.trust is :distrusted(_) and bench.slot.health.last_result == :failed
@@ -399,9 +399,9 @@ table length_of(gap: Gap) -> Duration {
 // Keeps its own account of the time when the sensor was trusted and showed a bicycle.
 data Audit { bench: Bench = Bench {}, good_time: Duration = 0s, was_good: Bool = false }
 
-fn Audit.report(edit self, reading: Reading, gap: Duration, answer: Answer? = none) {
+fn Audit.report(edit self, reading: Reading, gap: Duration, answers: [Answer] = []) {
   @bench.now += gap
-  @bench.hear(reading, answer)
+  @bench.hear(reading, answers)
   is_good = reading is :occupied and @bench.slot.health.trust is :trusted
   if @was_good and is_good and gap <= 90s { @good_time += gap }
   @was_good = is_good
@@ -417,7 +417,7 @@ test "whatever happens, a bicycle is never overdue on more time than a trusted s
       :flicker => for reading in [Reading.empty, Reading.occupied] { audit.report(reading, 1s) }
       :hold_for_a_day => for _ in 0..=24h / 90s { audit.report(:occupied, 90s) }
       :answer(passed) => if audit.bench.slot.health.pending is some(pending) {
-        audit.report(:occupied, 1s, Answer { number: pending.number, passed })
+        audit.report(:occupied, 1s, [Answer { number: pending.number, passed }])
       }
       :inspect(saw, verdict) => {
         _ = audit.bench.inspect(saw, verdict)
@@ -450,7 +450,7 @@ test "a failure of any test that was ordered since an attendant's visit puts a s
         number = ordered.get(ordered.size - 1 - age) else continue
         reading = if is_empty == with_change { Reading.occupied } else { Reading.empty }
         was_trusted = bench.slot.health.is_trusted()
-        bench.hear(reading, Answer { number, passed })
+        bench.hear(reading, [Answer { number, passed }])
         if not passed and number > visited_after { has_failed = true }
 
         // A result that's sent again doesn't undo the attendant's word.
@@ -467,6 +467,33 @@ test "a failure of any test that was ordered since an attendant's visit puts a s
     if bench.slot.health.pending is some(pending) { ordered.push_unique(pending.number) }
     if has_failed { expect bench.slot.health.trust is :distrusted(_) }
   }
+}
+
+// Test 1 was called off by an attendant, test 2 was a routine one, and a flicker ordered test 3.
+// Test 4 hasn't been ordered.
+test "each of a report's results counts as it would alone, and a failure outranks a pass" {
+  var bench = doubted()
+  _ = bench.inspect(:empty, :working)
+  bench.keep(:empty, 24h)
+  bench.flicker()
+  expect bench.pending() == 3
+
+  var answers = List<Answer>()
+  for number in 1..=4 {
+    if each(true, false) { answers.push(Answer { number, passed: each(true, false) }) }
+  }
+
+  if each(true, false) { answers.reverse() }
+  bench.hear(:empty, answers)
+  has_failed = answers.any(it => not it.passed and it.number is 2 | 3)
+  expect bench.slot.health.trust
+    == if has_failed {
+      :distrusted(:flickering)
+    } else if answers.has(Answer { number: 3, passed: true }) {
+      :trusted
+    } else {
+      :doubted(:flickering)
+    }
 }
 
 table Pause     | length: Duration {
@@ -510,8 +537,12 @@ test "a finding at a silent sensor counts against its first reading, if that's s
       }
       :report(reading, passed) => {
         was = copy bench.slot
-        answer = was.health.pending.map(test => Answer { number: test.number, passed })
-        bench.hear(reading, answer)
+        answers: List<Answer> = match was.health.pending {
+          some(test) => [Answer { number: test.number, passed }]
+          none => []
+        }
+
+        bench.hear(reading, answers)
         finding = if reading is :unknown { none } else { unanswered.take() }
         is_belied = finding is some(found)
           and bench.now - found.at <= 5m
@@ -528,7 +559,7 @@ test "a finding at a silent sensor counts against its first reading, if that's s
           expect (bench.slot.stay?.confirmed else 0s) <= (was.stay?.confirmed else 0s)
         }
 
-        if answer?.passed == false { expect health.last_result == :failed }
+        if answers.any(it => not it.passed) { expect health.last_result == :failed }
       }
     }
   }

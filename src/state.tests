@@ -6,8 +6,8 @@ import ./slot { Finding, News, Sight, Verdict }
 
 const noon = Moment.from_seconds(1_800_000_000)
 
-fn Slot.heard(take self, reading: Reading, at: Moment, answer: Answer? = none) -> Slot {
-  @hear(News { reading, measured_at: at, answer }, at)
+fn Slot.heard(take self, reading: Reading, at: Moment, answers: [Answer] = []) -> Slot {
+  @hear(News { reading, measured_at: at, answers }, at)
   self
 }
 
@@ -128,7 +128,7 @@ test "a stay gains no time while its sensor is silent or distrusted, or ahead of
 
 test "time is only confirmed by a test that was pending" {
   was = parked(24h)
-  confirmed = was.heard(:occupied, noon, Answer { number: 1, passed: true })
+  confirmed = was.heard(:occupied, noon, [Answer { number: 1, passed: true }])
   expect confirmed.stay?.confirmed == 24h + 1s and refusal_of_report(was, confirmed) is none
 
   // A finding has called the test off.
@@ -199,7 +199,7 @@ fn Slot.labelled(
 fn with_served_label(number: Int = 1, grace: Duration = 1h, until: Moment = earlier) -> Slot {
   var slot = parked(0m, until: until - 24h - 1m).labelled(number, grace)
   for minutes in reverse 1..=24h / 1m { slot = slot.heard(:occupied, until - 1m * minutes) }
-  slot.heard(:occupied, until, Answer { number: 1, passed: true })
+  slot.heard(:occupied, until, [Answer { number: 1, passed: true }])
 }
 
 fn refusal_of_step(was: Slot, slot: Slot, old_record: Label?, record: Label?) -> Text? {
@@ -275,7 +275,7 @@ test "a bicycle is only removed with a record, once its own label's grace is ser
     with_served_label(number: 2),
     with_served_label(until: noon - 91s),
     was.heard(:empty, earlier),
-    was.heard(:occupied, earlier, Answer { number: 1, passed: false }),
+    was.heard(:occupied, earlier, [Answer { number: 1, passed: false }]),
     parked(1h),
   )
 

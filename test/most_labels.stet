@@ -35,12 +35,16 @@ State is saved_state.Stored {
 
 const database = saved_state.Database<State>.new()
 
+fn passes_for(slot: Slot) -> List<Answer> {
+  test = slot.health.pending else return []
+  [Answer { number: test.number, passed: true }]
+}
+
 fn overdue_slot(now: Moment) -> Slot {
   var slot = Slot.new()
   for reports_left in reverse 0..360h / 90s {
     at = now - 90s * reports_left
-    answer = slot.health.pending.map(test => Answer { number: test.number, passed: true })
-    slot.hear(News { reading: :occupied, measured_at: at, answer }, at)
+    slot.hear(News { reading: :occupied, measured_at: at, answers: passes_for(slot) }, at)
   }
 
   slot
@@ -52,8 +56,7 @@ fn chattering_slot(now: Moment) -> Slot {
   for seconds_left in reverse 0..12h / 1s {
     at = now - 1s * seconds_left
     reading = if seconds_left % 3 == 2 { Reading.unknown } else { Reading.occupied }
-    answer = slot.health.pending.map(test => Answer { number: test.number, passed: true })
-    slot.hear(News { reading, measured_at: at, answer }, at)
+    slot.hear(News { reading, measured_at: at, answers: passes_for(slot) }, at)
   }
 
   slot
