@@ -80,7 +80,15 @@ fn answers_in(sent: SentReport) -> Map<Int, List<Answer>> {
   }
 
   var by_slot = Map<Int, List<Answer>>()
-  for outcome in sent.self_tests {
+  for at, outcome in sent.self_tests {
+    invariant every index, answers in by_slot {
+      every answer in answers {
+        any i in 0..at {
+          results[i].slot == index + 1 and results[i].test == answer.number
+        }
+      }
+    }
+
     index = outcome.slot - 1
     edit answers = by_slot.get_or_insert(index, [])
     if index >= sent.readings.size or answers.any(it => it.number == outcome.test) {

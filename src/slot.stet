@@ -172,7 +172,7 @@ fn Slot.is_contradicted_by(self, reading: Reading, now: Moment) -> Bool {
   @awaits_reading
     and @last_finding is some(found)
     and now - found.at <= sight_limit
-    and outcome_of(found.sensor, found.saw, reading) is :contradicted
+    and outcome_of(:working, found.saw, reading) is :contradicted
 }
 
 // One slot's part of a report.
@@ -251,16 +251,22 @@ pub fn Slot.hear(edit self, news: News, now: Moment) {
   // A failed test puts it out of use, whatever else the report says.
   claim if fails_test(old self, news.answers) { @health.trust is :distrusted(_) | :retired }
 
-  // So does a day-long echo, whatever was seen in the slot before this bicycle came.
+  // A stuck doubt is remembered until the sensor reads occupied, and meanwhile another takes an
+  // attendant.
+  claim if (old @health).trust is :trusted | :doubted(_) {
+    remembers_stuck(old @health, @health, news.reading)
+  }
+
+  // A day-long echo is never trusted, whatever was seen in the slot before this bicycle came.
   claim if is_long_echo(old self, news, now) { @health.trust is not :trusted }
 
   News { reading, measured_at, answers, around } = news
   is_change = @signal.is_change(reading, now)
   elapsed = @signal.elapsed(now)
   unchecked = @unchecked_stay(reading, measured_at)
-  if @signal.reading(now) is :unknown and edit @stay is some(stay) { stay.lose_sight() }
   if @is_contradicted_by(reading, now) { @health.contradict() }
   if reading is not :unknown { @awaits_reading = false }
+  if @signal.reading(now) is :unknown and edit @stay is some(stay) { stay.lose_sight() }
   @signal = @signal.after(reading, measured_at, now)
   if @health.trust is :retired { return }
 
@@ -350,6 +356,9 @@ pub fn Slot.inspect(edit self, finding: Finding, now: Moment) -> Outcome {
   claim if finding.sensor is :working and @signal.reading(now) is not :unknown {
     (@health.trust is :trusted) == reads_what_was_seen(self, finding, now)
   }
+
+  // A sensor that's restored starts afresh.
+  claim if result is :restored { not @health.was_stuck }
 
   claim @signal == old @signal and @last_finding == finding
   claim @awaits_reading == (finding.sensor is :working and @signal.reading(now) is :unknown)
@@ -480,6 +489,14 @@ spec fn belies(slot: Slot, news: News, now: Moment) -> Bool {
   slot.awaits_reading
     and now - found.at <= 5m
     and news.reading == if found.saw is :empty { Reading.occupied } else { Reading.empty }
+}
+
+spec fn remembers_stuck(was: Health, health: Health, reading: Reading) -> Bool {
+  if was.trust is :trusted and health.trust == :doubted(:stuck) {
+    return not was.was_stuck and health.was_stuck
+  }
+
+  health.trust is :distrusted(_) or health.was_stuck == (was.was_stuck and reading is not :occupied)
 }
 
 spec fn is_silent(slot: Slot, now: Moment) -> Bool {
