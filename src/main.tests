@@ -552,6 +552,75 @@ test "whatever fails, a report at the same time doesn't undo an acknowledged ret
   })
 }
 
+type Disk = sound | full | failing
+
+type Happening =
+  | disk_becomes(Disk)
+  | report
+  | repeat
+  | wrong_size
+  | bad_result
+  | stranger
+  | finding
+  | restart
+
+type Happenings = List<Happening> where it.size <= 12
+
+table fault_of(disk: Disk) -> scenarios.DiskFault {
+  :sound   => :ok
+  :full    => :full
+  :failing => :error
+}
+
+// Asks often enough to reach every core.
+fn health_is(status: Int) -> Bool {
+  wait(1s)
+  List.filled_by(8, _ => anonymous().get("/healthz").status()).all(it => it == status)
+}
+
+test "/healthz gets 503 exactly if the last report that was to be saved wasn't, since the start" (
+  is_full: Bool,
+  happenings: Happenings,
+) {
+  with_server(() => {
+    _ = put_aisle("a")
+    controller = add_rack("r", "a", 1)
+    var disk = Disk.sound, saved = report_body(".").finish(), expected = 200
+    expect controller.send(saved).status() == 200
+
+    opening: List<Happening> = [:disk_becomes(if is_full { :full } else { :failing }), :report]
+    for happening in opening + happenings {
+      match happening {
+        :disk_becomes(next) => {
+          disk = next
+          scenarios.set_disk_fault(fault_of(disk), optional: true)
+        }
+        :report => {
+          body = report_body(".").finish()
+          status = controller.send(body).status()
+          expect status == [200, 507, 503][Int(disk)]
+          if status == 200 { saved = body }
+          expected = if status == 200 { 200 } else { 503 }
+        }
+        :repeat => _ = controller.send(saved)
+        :wrong_size => expect controller.report("..").status() == 422
+        :bad_result => expect controller.answer(".", slot: 2, test: 1, passed: true).status() == 422
+        :stranger =>
+          expect Controller { rack: "r", client: anonymous() }.report(".").status() == 401
+        :finding => _ = send_finding(admin(), "r", 1, "empty", "working")
+        :restart => {
+          kill()
+          (disk, expected) = (:sound, 200)
+          scenarios.set_disk_fault(:ok)
+          start([])
+        }
+      }
+
+      expect health_is(expected)
+    }
+  })
+}
+
 // Shows the picture for a little over a day, and then passes every test that's pending.
 fn Controller.confirm_a_day(self, picture: Str) {
   @report_for_a_day(picture)
