@@ -73,6 +73,9 @@ Attendants
 - After a finding whose outcome is `silent`, the sensor's first reading is compared with what was seen, if it reaches the server within 5 minutes, inclusive. `unknown` is no reading, and only the slot's latest finding counts. If they differ, a trusted or doubted sensor is `distrusted` as `contradicted`. Its report's test results are recorded, but restore and confirm nothing. A finding that an earlier release saved isn't compared.
 - The route takes floors from the lowest up, and goes up one aisle and back down the next that has a stop, so it assumes that aisles are open at both ends. A rack that's wholly silent is one stop, with `is_silent`.
 
+Monitoring
+- `/healthz` goes by the latest report that was either saved, or got a 5xx because it couldn't be, as with a full disk. A repeated or overtaken report saves nothing, so its 200 doesn't count. Nor does any other kind of request, even one that can't be saved.
+
 Layout
 - Names are 1 to 40 lower-case letters, digits or hyphens. A garage has at most 200 aisles, 1,000 racks of 64 slots, and 2,000 keys.
 - Slots with consecutive numbers in a rack are neighbors. A rack can move, but not change its size. Removing it forgets its stays, its sensors' states and its key, and an aisle has to be empty to be removed.

@@ -35,6 +35,7 @@ curl $url/racks/a1/slots/3/findings -H "$admin" --json '{"saw": "empty", "sensor
 - **Don't set the server's clock back.** A reading's age is told by that clock. When it catches up, an old reading is believed again, so a sign can offer a slot whose sensor is silent, a break in a stay can go unnoticed, and a label that has just lapsed can be open again.
 - **A rack that's removed and added again counts as new hardware.** All its sensors are trusted, including those that were retired or waiting for an attendant, its bicycles' times start again, and their open labels lapse. To move a rack, `PUT` it without removing it.
 - **Some faults go unseen.** An echo is missed if it began in an outage, or if its neighbor's sensor isn't trusted, so a slot can be called overdue with no bicycle in it. If four sensors of one rack all stick on empty, their slots are offered until one is out of use, as when it fails its daily test. The other three are doubted once the rack has filled 20 more times, and wait for an attendant after 40.
+- **Monitor `/healthz`.** It gets 503 within 5 seconds of a report that can't be saved, and 200 within 5 seconds of one that is. It only learns from reports, so have your proxy go on passing them while it's 503.
 - **Labels are kept for good,** in memory as well as on disk. They don't slow signs or reports, but 200,000 add about a second to starting.
 - **Back up `DATA` before you upgrade.** This release reads earlier releases' data, but they can't read its own. A stay that was saved before breaks were recorded counts as having had one up to its sensor's last reading, so it has the warning below for one overstay limit. A label whose `labelled_at` is from before the upgrade can get too little credit, if its stay had any time that wasn't counted.
 
@@ -45,7 +46,7 @@ Bodies are JSON, and keys are bearer tokens. An admin may do all that an attenda
 |-|-|-|
 | Anyone | `GET /signs`, `/signs/floors/:floor`, `/signs/aisles/:name` | Display `spaces`. For an aisle that's `free` less `walking`, and never below 0 |
 | Anyone | `GET /depot` | The `bicycles` that were removed and not yet returned, each with only its label's `number`, `floor`, `aisle`, `rack`, `slot` and `removed_at`. Takes `rack` and `before`, as `/labels` does |
-| Anyone | `GET /healthz` | |
+| Anyone | `GET /healthz` | 503 from when a report can't be saved, until one is saved or the server restarts. Otherwise 200 |
 | Its controller | `POST /racks/:name/reports` | See below |
 | Attendant | `GET /route`, or `/route?floor=0` | Racks in walking order, each with its `doubtful`, `silent`, `overdue` and `remove` slots. See below |
 | Attendant | `GET /racks/:name` | Each slot's reading, sensor, bicycle and last finding. A bicycle has its open `label`'s number |

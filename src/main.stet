@@ -15,6 +15,7 @@ import ./layout
 import ./policy { Policy }
 import ./reports
 import ./rounds
+import ./saving { LastSave, Saving }
 import ./sign_routes
 import ./state { database }
 
@@ -26,7 +27,7 @@ fn add_routes(edit router: http.Router<Text>) {
   label_routes.add_routes(edit router)
   sign_routes.add_routes(edit router)
   depot.add_routes(edit router)
-  router.health("/healthz", () => true)
+  router.health("/healthz", () => Saving.is_working())
 }
 
 fn main() {
@@ -39,7 +40,9 @@ fn main() {
 
   // Check the settings first, since opening the data may upgrade it, and that can't be undone.
   http_config.validate(host)
-  with saved_state.Store = database.open(), settings.Given = settings.give(policy) {
+  with saved_state.Store = database.open(),
+      settings.Given = settings.give(policy),
+      Saving = LastSave() {
     cores.each(config.core_count(port), _ => {
       http.serve(
         host,

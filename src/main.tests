@@ -598,12 +598,23 @@ test "/healthz gets 503 exactly if the last report that was to be saved wasn't, 
         :report => {
           body = report_body(".").finish()
           status = controller.send(body).status()
-          expect status == [200, 507, 503][Int(disk)]
-          if status == 200 { saved = body }
-          expected = if status == 200 { 200 } else { 503 }
+          if disk is :sound {
+            expect status == 200
+            (saved, expected) = (body, 200)
+          } else {
+            expect status is 503 | 507
+            expected = 503
+          }
         }
-        :repeat => _ = controller.send(saved)
-        :wrong_size => expect controller.report("..").status() == 422
+        :repeat | :wrong_size => {
+          body = if happening is :repeat { saved } else { report_body("..").finish() }
+
+          // Until it has got over a failed sync, the store refuses a change without looking at it.
+          if controller.send(body).status() == 503 {
+            expect disk is not :sound
+            expected = 503
+          }
+        }
         :bad_result => expect controller.answer(".", slot: 2, test: 1, passed: true).status() == 422
         :stranger =>
           expect Controller { rack: "r", client: anonymous() }.report(".").status() == 401
@@ -617,6 +628,33 @@ test "/healthz gets 503 exactly if the last report that was to be saved wasn't, 
       }
 
       expect health_is(expected)
+    }
+  })
+}
+
+test "/healthz follows the disk when reports and a repeat come at the same time" {
+  with_server(() => {
+    _ = put_aisle("a")
+    controllers = ["r", "s", "t"].map(name => add_rack(name, "a", 1))
+    first = report_body(".").finish()
+    _ = controllers[0].send(first)
+    simulate(only: [], () => {
+      for (disk, status) in [(Disk.full, 503), (Disk.sound, 200)] {
+        scenarios.set_disk_fault(fault_of(disk))
+        bodies = [first, report_body(".").finish(), report_body(".").finish()]
+        _ = tasks.map_index(3, i => controllers[i].send(bodies[i]))
+        expect health_is(status)
+      }
+    })
+  })
+}
+
+test "a report's idempotency key is ignored" {
+  with_server(() => {
+    _ = put_aisle("a")
+    client = add_rack("r", "a", 1).client.with_header("idempotency-key", "the-same-each-time")
+    for picture in [".", "B"] {
+      expect Controller { rack: "r", client }.report(picture).text_at("accepted") == "true"
     }
   })
 }

@@ -1,12 +1,12 @@
 // The route by which a rack's controller reports.
 import error
 import json { Json }
-import server/http { Request, Response }
-import server/rules
+import server/http
 import server/verbs { Verbs }
 import ./access { Controller }
 import ./health { Answer }
 import ./rack { Rack, Refusal, Report }
+import ./saving { Saving }
 import ./signal { Reading }
 import ./state { SlotNumber, database }
 
@@ -25,7 +25,7 @@ data SentReport is Json {
 data Order { slot: Int, test: Int }
 data Receipt is Json { accepted: Bool, self_tests: List<Order> }
 
-fn report(controller: Controller, request: Request, sent: SentReport) -> Response {
+fn report(controller: Controller, sent: SentReport) -> Receipt {
   claim before Rack.hear(_, given, _) {
     given.measured_at == sent.measured_at
       and given.readings == sent.readings
@@ -40,15 +40,22 @@ fn report(controller: Controller, request: Request, sent: SentReport) -> Respons
     answers: answers_in(sent),
   }
 
-  // A report's time already makes a repeat harmless, and a day of stored replies would fill memory.
-  author = rules.caller(controller.caller).ignore_idempotency_key()
-  database.write(request, author, (state, tx) => {
+  // This isn't a `write`, which would store its reply for an idempotency key. A report's time
+  // already makes a repeat harmless, and a day of stored replies would fill memory.
+  receipt = database.change(controller.caller, (state, tx) => {
     var rack = error.found(state.racks.get(controller.rack))
     accepted = rack.hear(heard, tx.now) catch refusal { fail error_for(refusal) }
-    receipt = Receipt { accepted, self_tests: orders_for(rack) }
+    self_tests = orders_for(rack)
     if accepted { state.racks.put(controller.rack, rack) }
-    http.json_of(200, receipt)
-  })
+    Receipt { accepted, self_tests }
+  }) catch e {
+    if e.status >= 500 { Saving.note_failed() }
+    fail e
+  }
+
+  // A repeat is answered without saving anything, so it says nothing about the disk.
+  if receipt.accepted { Saving.note_saved() }
+  receipt
 }
 
 fn answers_in(sent: SentReport) -> Map<Int, List<Answer>> {
