@@ -649,6 +649,24 @@ test "/healthz follows the disk when reports and a repeat come at the same time"
   })
 }
 
+test "/healthz gets 503 while a report waits for a disk that hangs" {
+  with_server(() => {
+    _ = put_aisle("a")
+    controller = add_rack("r", "a", 1)
+    scenarios.set_disk_fault(:slow(20s))
+    (reply, _) = tasks.all(
+      () => controller.send(report_body(".").finish()),
+      () => {
+        expect health_is(200)
+        wait(2_500ms)
+        expect health_is(503)
+      },
+    )
+
+    expect reply.status() == 200 and health_is(200)
+  })
+}
+
 test "a report's idempotency key is ignored" {
   with_server(() => {
     _ = put_aisle("a")
