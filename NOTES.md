@@ -75,6 +75,7 @@ Attendants
 
 Monitoring
 - `/healthz` goes by the latest report that was either saved, or got a 5xx because it couldn't be, as with a full disk. A repeated or overtaken report saves nothing, so its 200 doesn't count. Nor does any other kind of request, even one that can't be saved.
+- It also gets 503 while a report has waited 4 seconds to be saved and none has been saved in that time, as when the disk hangs.
 
 Layout
 - Names are 1 to 40 lower-case letters, digits or hyphens. A garage has at most 200 aisles, 1,000 racks of 64 slots, and 2,000 keys.

@@ -35,7 +35,7 @@ curl $url/racks/a1/slots/3/findings -H "$admin" --json '{"saw": "empty", "sensor
 - **Don't set the server's clock back.** A reading's age is told by that clock. When it catches up, an old reading is believed again, so a sign can offer a slot whose sensor is silent, a break in a stay can go unnoticed, and a label that has just lapsed can be open again.
 - **A rack that's removed and added again counts as new hardware.** All its sensors are trusted, including those that were retired or waiting for an attendant, its bicycles' times start again, and their open labels lapse. To move a rack, `PUT` it without removing it.
 - **Some faults go unseen.** An echo is missed if it began in an outage, or if its neighbor's sensor isn't trusted, so a slot can be called overdue with no bicycle in it. If four sensors of one rack all stick on empty, their slots are offered until one is out of use, as when it fails its daily test. The other three are doubted once the rack has filled 20 more times, and wait for an attendant after 40.
-- **Monitor `/healthz`.** It gets 503 within 5 seconds of a report that can't be saved, and 200 within 5 seconds of one that is. It only learns from reports, so have your proxy go on passing them while it's 503.
+- **Monitor `/healthz`.** It gets 503 within 5 seconds of a report that can't be saved, as when the data folder is gone or the disk is full or hangs, and 200 within 5 seconds of one that is. It only learns from reports, so have your proxy go on passing them while it's 503.
 - **Labels are kept for good,** in memory as well as on disk. They don't slow signs or reports, but 200,000 add about a second to starting.
 - **Back up `DATA` before you upgrade.** This release reads earlier releases' data, but they can't read its own. A stay that was saved before breaks were recorded counts as having had one up to its sensor's last reading, so it has the warning below for one overstay limit. A label whose `labelled_at` is from before the upgrade can get too little credit, if its stay had any time that wasn't counted.
 

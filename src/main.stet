@@ -15,7 +15,7 @@ import ./layout
 import ./policy { Policy }
 import ./reports
 import ./rounds
-import ./saving { LastSave, Saving }
+import ./saving { Saves, Saving }
 import ./sign_routes
 import ./state { database }
 
@@ -27,7 +27,7 @@ fn add_routes(edit router: http.Router<Text>) {
   label_routes.add_routes(edit router)
   sign_routes.add_routes(edit router)
   depot.add_routes(edit router)
-  router.health("/healthz", () => Saving.is_working())
+  router.health("/healthz", () => Saving.is_working(Clock.monotonic()))
 }
 
 fn main() {
@@ -42,7 +42,7 @@ fn main() {
   http_config.validate(host)
   with saved_state.Store = database.open(),
       settings.Given = settings.give(policy),
-      Saving = LastSave() {
+      Saving = Saves() {
     cores.each(config.core_count(port), _ => {
       http.serve(
         host,

@@ -40,6 +40,8 @@ fn report(controller: Controller, sent: SentReport) -> Receipt {
     answers: answers_in(sent),
   }
 
+  _attempt = Saving.begin(Clock.monotonic())
+
   // This isn't a `write`, which would store its reply for an idempotency key. A report's time
   // already makes a repeat harmless, and a day of stored replies would fill memory.
   receipt = database.change(controller.caller, (state, tx) => {
@@ -54,7 +56,7 @@ fn report(controller: Controller, sent: SentReport) -> Receipt {
   }
 
   // A repeat is answered without saving anything, so it says nothing about the disk.
-  if receipt.accepted { Saving.note_saved() }
+  if receipt.accepted { Saving.note_saved(Clock.monotonic()) }
   receipt
 }
 
