@@ -1,3 +1,5 @@
+import bytes
+import codec
 import random
 import ./health { Trust }
 import ./slot { Finding, Verdict }
@@ -278,6 +280,30 @@ test "whenever its doubts come, a sensor that stays stuck is only cleared by a s
   var suspect = Suspect { bench: Bench("B.") }
   doubt: List<Event> = [:crowd(20)]
   for event in doubt + events + doubt { suspect.undergo(event) }
+}
+
+// A rack as it was saved before stuck doubts were remembered, 63 minutes after noon. It shows "B.",
+// and a self-test has just cleared the right slot's stuck doubt.
+const saved_rack = """
+  844905f91945ddd8f441611e00b9e60918650600a206000072079f2f843d17861bd80283c8318341f8bb1e806e89
+  041865061e00b9e609186506c085fd843116e881de9622d842000000eb0380d9cef91765060000242cff17650600
+  806e8904186506001b804a5d05e086a60fce721ea164aca8bb83e6e000c035f100e0e08af919ae57dd692b6c8d97
+  b0ad00c1d1dc6ae111fb1e806e890418650600815fe1601e806e8904186506011e00b9e609186506e01e806e8904
+  186506e01b804a5d050283c8318341f8bbe01e00b9e609186506c049a6843116e881de9622d8420000004000e086
+  a60fce721ea164aca8bb83e6c0a5e601c035f1001e00b9e609186506e0e0
+  """
+
+test "a rack that an earlier release saved is kept, and its doubt only counts for a week" {
+  cell = codec.from_hex(saved_rack.replace("\n", "")) else panic("it isn't hex")
+  rack = bytes.read_row<Rack>(cell) else panic("an old rack can't be read")
+  expect rack.slots[0].stay?.parked_at == noon + 61m + 30s
+    and rack.slots[0].stay?.unconfirmed == 90s
+
+  var suspect = Suspect { bench: Bench { rack, now: noon + 63m }, cleared_at: noon + 63m }
+  days = each(6, 7)
+  suspect.undergo(:pause(days))
+  suspect.undergo(:crowd(20))
+  expect suspect.needs_attendant == (days == 6)
 }
 
 // One report for a rack of 6.
