@@ -34,8 +34,9 @@ curl $url/racks/a1/slots/3/findings -H "$admin" --json '{"saw": "empty", "sensor
 ## What the operator has to know
 - **Don't set the server's clock back.** A reading's age is told by that clock. When it catches up, an old reading is believed again, so a sign can offer a slot whose sensor is silent, a break in a stay can go unnoticed, and a label that has just lapsed can be open again.
 - **A rack that's removed and added again counts as new hardware.** All its sensors are trusted, including those that were retired or waiting for an attendant, its bicycles' times start again, and their open labels lapse. To move a rack, `PUT` it without removing it.
-- **Some faults go unseen.** An echo is missed if it began in an outage, or if its neighbor's sensor isn't trusted, so a slot can be called overdue with no bicycle in it. If four sensors of one rack all stick on empty, their slots are offered until one is out of use, as when it fails its daily test. The other three are doubted once the rack has filled 20 more times, and wait for an attendant after 40.
+- **Some faults go unseen.** An echo is missed if it began in an outage, or if its neighbor's sensor isn't trusted, so a slot can be called overdue with no bicycle in it. An echo that takes over from a real bicycle goes unseen too, since the slot never reads empty when that bicycle leaves. If four sensors of one rack all stick on empty, their slots are offered until one is out of use, as when it fails its daily test. The other three are doubted once the rack has filled 20 more times, and wait for an attendant after 40.
 - **Monitor `/healthz`.** It gets 503 within 5 seconds of a report that can't be saved, as when the data folder is gone or the disk is full or hangs, and 200 within 5 seconds of one that is. It only learns from reports, so have your proxy go on passing them while it's 503.
+- **Keep an aisle to 200 racks.** A larger one is allowed, but can make the signs fail with 507.
 - **Labels are kept for good,** in memory as well as on disk. They don't slow signs or reports, but 200,000 add about a second to starting.
 - **Back up `DATA` before you upgrade.** This release reads earlier releases' data, but they can't read its own. A stay that was saved before breaks were recorded counts as having had one up to its sensor's last reading, so it has the warning below for one overstay limit. A label whose `labelled_at` is from before the upgrade can get too little credit, if its stay had any time that wasn't counted.
 
@@ -53,7 +54,7 @@ Bodies are JSON, and keys are bearer tokens. An admin may do all that an attenda
 | Attendant | `POST /racks/:name/slots/:number/findings` | `saw` is `empty` or `bicycle`, and `sensor` is `working` or `broken`. The reply's `outcome` is `restored`, `retired`, `contradicted` or `silent` |
 | Attendant | `POST /racks/:name/slots/:number/labels` | Labels an overdue bicycle, with a `description` of 1 to 200 characters and an optional `labelled_at`. Otherwise 422 `bad_time`, or else 409 `already_labelled` or `not_overdue` |
 | Attendant | `POST /labels/:number/remove`, `/withdraw`, `/return` | No body. For a label that's due, open or removed, in that order. Otherwise 409 `wrong_state` |
-| Attendant | `GET /labels/:number`, `/labels` | The list has at most 100 `labels`, highest number first. It takes `state`, `rack` and `before`, which keeps only lower numbers |
+| Attendant | `GET /labels/:number`, `/labels` | The list has at most 100 `labels`, highest number first. It takes `state`, `rack` and `before`, which keeps only lower numbers and has to fit in 64 bits |
 | Admin | `GET /layout` | |
 | Admin | `PUT`, `DELETE /aisles/:name` | `floor`, `position` on it, and `walk_seconds` from the first sign that shows the aisle |
 | Admin | `PUT`, `DELETE /racks/:name` | `aisle`, `position` along it, and the number of `slots` |
@@ -68,6 +69,8 @@ A repeated or overtaken report gets `"accepted": false`, and one that's out of t
 
 **Send every result,** even if a newer test has been ordered, until a report that has it is accepted. A report may have results of several tests for one slot, in any order, and a failure outranks a pass. The same slot and test twice, or a slot that the rack lacks, gets 422 `bad_result`.
 
+**Enter a finding on the spot,** and not after the round. It counts as made when it's entered, so a late one can excuse an echo that has begun since, and the empty slot can then be called overdue.
+
 **A finding at a silent sensor** that calls it working has the outcome `silent`. If the sensor's first reading reaches the server within 5 minutes, inclusive, and differs from what was seen, the sensor is `distrusted` as `contradicted` and is back on the route. A later reading is believed, since a bicycle may have come or gone by then.
 
 **An attendant** labels the bicycle at each `overdue` entry, which takes it off the route. **If you enter a label after the round, send the time that you wrote on it** as `labelled_at`, with its time zone:
@@ -80,7 +83,7 @@ Once the label is due, it comes back as a `remove` entry:
 
     {"slot": 1, "reason": "remove", "label": 7, "watched_since": "2027-03-02T07:00:00.000Z", "uncounted_seconds": 21600, "may_be_swapped": true}
 
-1. **Check that the label is on the bicycle.** If it isn't, withdraw it and leave the bicycle. It can be labelled again, with a fresh grace.
+1. **Check that the label is on the bicycle.** If it isn't, withdraw it and leave the bicycle. It can be labelled again. The new label runs from its own `labelled_at`, even from before the withdrawal, since both may be typed in after the round.
 2. **Record the removal.** If that's refused, leave the bicycle.
 3. **Only then take it.** If it's taken first, the sensor sees it go and the label lapses, so its owner won't find it on the depot's list.
 
@@ -100,12 +103,12 @@ A label also has its `number`, `description`, `grace_seconds`, `labelled_at`, `l
 - `watched_since` is when the latest break ended, or when the bicycle was parked if there was none.
 - `uncounted_seconds` is the rack's view's `parked_seconds`, less its confirmed and unconfirmed seconds. It tells a hiccup from a month's outage. It covers the whole stay, including blips, time that a doubt threw away and the time since the last report.
 
-The warning can't show a swap that left no break: one that took less than 10 seconds, one whose empty reading was never sent, or was lost or overtaken, between reports at most 90 seconds apart, or one at a sensor that stuck on occupied and stayed trusted.
+The warning can't show a swap that left no break: one that took less than 10 seconds, one whose empty reading was never sent, or was lost or overtaken, between reports at most 90 seconds apart, or one at a sensor that stuck on occupied, or echoed its neighbor, and stayed trusted.
 
 ## What's proved, and what's tested
 The numbers are those of the rules in NOTES.md. The proofs take the store's word for how its tables and indexes behave, and take the server's clock as the time, except where they name the controller's.
 
-A *stay* is one bicycle's time in a slot, as far as its sensor can tell. Its time is *counted* as reports come, and *confirmed* when a self-test next passes. **No proof covers a swap that the service doesn't see,** as in an outage. The new bicycle then has the earlier one's time and its label, so an attendant has to check that the label is on it.
+A *stay* is one bicycle's time in a slot, as far as its sensor can tell. Its time is *counted* as reports come, and *confirmed* when a self-test next passes. **No proof covers a swap that the service doesn't see,** as in an outage. The new bicycle then has the earlier one's time and its label, so rule 9 can't protect it, and an attendant has to check that the label is on it.
 
 **Proved of the signs (1, 2),** from the stored data to the sign that each route hands to the JSON writer:
 - An aisle's sign counts each slot of each of its racks once, and no others. It counts as free exactly those whose sensor is trusted, reads empty and was heard in the last 90 seconds. It shows that less its walkers, and never below 0.
@@ -124,11 +127,15 @@ A *stay* is one bicycle's time in a slot, as far as its sensor can tell. Its tim
 - (10) A label's record is never deleted or rewritten, even when its rack is removed. It only gains its next step, with the present time: withdrawn or removed, and after removed, returned.
 
 **Proved of reports, findings and the limit.** Which reports are accepted is only tested, and so is that a passed test in a report reaches its slot.
-- In a report that's accepted, each slot gets its own reading. A report only restores a sensor, or confirms its time, with a pass that names its slot and its pending test. Failing that test always puts the sensor out of use.
+- In a report that's accepted, each slot gets its own reading. A report only restores a sensor, or confirms its time, with a pass that names its slot and its pending test.
+- (14) Failing any test that was ordered since a finding last restored, distrusted or retired the sensor puts it out of use, whatever else an accepted report says. Keeping count of which tests those are is only tested, apart from the pending one.
+- Reading a report's results loses none and makes none up. They're refused exactly if one names a slot that the report has no reading for, or two name the same slot and test.
+- Once a sensor has been doubted as stuck, it's never merely doubted as stuck again until it has read occupied or a finding has restored it. A doubt from before the upgrade doesn't count. When it's found stuck, and that it's then `distrusted`, are only tested.
 - While a sensor stays trusted and shows a bicycle, all the time between readings at most 90 seconds apart counts. A day of it orders a test, and a pass confirms it. A doubt drops what isn't confirmed, and no test runs out of time during a silence.
 - A bicycle keeps its stay if its slot reads occupied again within 10 seconds of reading empty, by the controller's clock. After that, the next bicycle gets none of its time.
 - A sensor is no longer trusted if its bicycle was seen to arrive within 5 seconds after a trusted neighbor's, and both are still there a day later. The exception is a slot that has had a finding since that bicycle was parked. Finding the neighbors' stays and the times of arrival is only tested.
 - A finding restores a sensor exactly if it's called working, is heard, and reads what the attendant saw. Seeing a bicycle at a silent sensor, and calling it working, changes neither the stay nor the sensor's state.
+- If the latest finding called a silent sensor working, and its first reading since comes within 5 minutes and differs, a trusted or doubted sensor is `distrusted` as `contradicted`. One that's distrusted or retired stays as it is. A finding from before the upgrade doesn't count. That no other reading contradicts it is only tested.
 - The limit is `OVERSTAY_DAYS` days of 24 hours, or 14. A bicycle is overdue exactly if its confirmed time has reached that and a trusted sensor shows it now. A slot's view says so, and the route calls no other bicycle overdue.
 - (7) A break ends with the first report in which a trusted sensor shows the bicycle, or with the finding that restores its sensor. Nothing else moves `watched_since`. Each `overdue` or `remove` entry on the route has its stay's `watched_since`, and `may_be_swapped` is true exactly if that's less than the limit ago. No other entry has any of the three fields.
 - (8) The rules above about a bicycle's time, and when it's overdue, hold whatever its `watched_since` is.
@@ -146,14 +153,15 @@ A *stay* is one bicycle's time in a slot, as far as its sensor can tell. Its tim
 **Checked on every change, and not proved:** that a report is from the rack's own controller and a finding is from staff (6), that only staff add or change a label's record, that each rack is in an aisle, and the quotas.
 
 **Only tested:**
-- Which other sensors get doubted and with what fault, and the tests that are ordered for a doubt or an unchanging sensor. That failing an earlier test counts too, and that neither a blip nor a late report makes or hides an arrival.
+- Which other sensors get doubted and with what fault, and the tests that are ordered for a doubt or an unchanging sensor. That a sensor that isn't trusted has no effect on the others, and that neither a blip nor a late report makes or hides an arrival.
 - That a route applies a report or a finding to the rack and slot in its path, with the present time. That a rack's view and the attendants' route use the present time, and that the view numbers its slots rightly.
 - The attendants' route's order, that it leaves nothing out, and the value of `uncounted_seconds`.
 - That a label's route acts on the label or slot in its path, and the description, place, names and times that it records and shows. Which refusal it gives.
 - A late label's credit for time from before an upgrade.
 - The order, limit and filters of the lists of labels and of the depot, and that they leave nothing out.
 - The break that's assumed for a stay that an earlier release saved.
+- What `/healthz` gets.
 - Signing in, who may call what, and the JSON that's read and written.
 - That data, including a removal's record (10), survives crashes and power cuts.
 
-Generated histories compare the server's replies, the route's warnings and labels with plain models, and two searches send it generated requests in a garage with bicycles, doubts and pending tests. Those searches never get as far as a label, which takes a day of reports. test/largest.stet runs the largest garage, of 64,000 slots, and test/most_labels.stet runs it with 214,000 labels and a rack whose sensors all chatter.
+Generated histories compare the server's replies, the route's warnings, the stuck rule and labels with plain models, and two searches send it generated requests in a garage with bicycles, doubts and pending tests. Those searches never get as far as a label, which takes a day of reports. test/largest.stet runs the largest garage, of 64,000 slots, and test/most_labels.stet runs it with 214,000 labels and a rack whose sensors all chatter. test/moved_data.stet takes the running server's data folder away.
