@@ -10,6 +10,7 @@ const rack_count = 1_000
 const slot_count = 64
 
 data IssuedKey is Json { key: Text }
+data TestResult is Json { slot: Int, test: Int, passed: Bool }
 data Receipt is Json { accepted: Bool }
 data Sign is Json { spaces: Int }
 data Errand { slot: Int }
@@ -41,6 +42,20 @@ fn report(n: Int, key: Str) {
   )
 }
 
+// This is nearly the largest body that's allowed, with results that are all for one slot.
+fn report_most_results(key: Str) {
+  results = List.filled_by(1_750, test => TestResult { slot: 1, test, passed: true })
+  body = json.object()
+    .put("measured_at", Clock.now())
+    .put("readings", List.filled(slot_count, "empty"))
+    .put("self_tests", results)
+
+  began = Clock.monotonic()
+  receipt = client(key).post_json<Receipt>("/racks/r0/reports", body.finish())
+  Console.print("a report with {results.size} results took {Clock.monotonic() - began}")
+  expect_that(receipt.accepted, "a report with many results is heard")
+}
+
 fn main() {
   var server = start()
   admin = client(admin_token)
@@ -67,5 +82,6 @@ fn main() {
   expect_that(errands == rack_count * (slot_count - 1), "every silent slot is on the route")
   _ = admin.get("/layout")
   _ = admin.get("/keys")
+  report_most_results(keys[0])
   expect_that(exec.stop(server, :term, 10s) is :exited(0), "the server stops cleanly")
 }
