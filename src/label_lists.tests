@@ -1,24 +1,17 @@
 import system { FakeEnv }
-import ./health { Answer }
 import ./label { Step }
 import ./rack { Rack }
 import ./slot { News, Slot }
 import ./state { Aisle }
+import ./support/fixtures { answers_for, noon }
 
 with Env = FakeEnv.new()
-
-const noon = Moment.from_seconds(1_800_000_000)
 
 fn overdue_slot() -> Slot {
   var slot = Slot.new()
   for minutes in reverse 0..=24h / 1m + 1 {
     at = noon - 1m * minutes
-    var news = News { reading: :occupied, measured_at: at }
-    if slot.health.pending is some(test) {
-      news.answers.push(Answer { number: test.number, passed: true })
-    }
-
-    slot.hear(news, at)
+    slot.hear(News { reading: :occupied, measured_at: at, answers: answers_for(slot) }, at)
   }
 
   slot

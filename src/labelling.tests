@@ -1,6 +1,4 @@
 // The ticket's cases are here with their exact times. main.tests has what takes a server.
-import bytes
-import codec
 import json
 import system { FakeEnv }
 import server/saved_state
@@ -11,13 +9,10 @@ import ./route { floor_route }
 import ./signal { Reading }
 import ./slot { Finding, Sight, Slot, Verdict }
 import ./state { Aisle }
+import ./support/fixtures { saved_row, time_on }
 import ./tally { garage_sign }
 
 with Env = FakeEnv.new()
-
-fn time_on(day: Int, hour: Int, minute: Int = 0, second: Int = 0) -> Moment {
-  Moment.from_seconds(1_800_057_600) + 24h * (day - 1) + 1h * hour + 1m * minute + 1s * second
-}
 
 fn policy_of(overstay_days: Int, grace_days: Int) -> Policy {
   Env.vars["OVERSTAY_DAYS"] = "{overstay_days}"
@@ -378,13 +373,8 @@ const saved_label = """
   01e082ad42bf981e80c605dd5665064d617474656e64616e743a616e6ee000e01c0060d71d14
   """
 
-fn cell_of(row: Str) -> List<u8> {
-  codec.from_hex(row.replace("\n", "")) else panic("it isn't hex")
-}
-
 test "late case 7: a label that an earlier release saved is as it was, and goes on serving" {
-  slot = bytes.read_row<Slot>(cell_of(saved_slot)) else panic("an old slot can't be read")
-  label = bytes.read_row<Label>(cell_of(saved_label)) else panic("an old label can't be read")
+  (slot, label) = (saved_row<Slot>(saved_slot), saved_row<Label>(saved_label))
   expect label.labelled.at == time_on(3, 12, 0, 10) and label.tied_at is none
 
   var bench = watched_until(time_on(4, 6))

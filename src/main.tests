@@ -7,6 +7,7 @@ import server/scenarios {
   Reply, TestClient, anonymous, as_user, checkpoint, count_writes_containing, kill, move_clock,
   power_loss, start, wait, write,
 }
+import ./support/fixtures { readings_of }
 
 with scenarios
 
@@ -131,14 +132,8 @@ fn add_rack(name: Str, aisle: Str, slots: Int, position: Int = 0) -> Controller 
 
 data Controller { rack: Text, client: TestClient }
 
-// A picture has `.` for an empty slot, `B` for a bicycle and `?` for no reading.
 fn report_body(picture: Str, skew: Duration = 0s) -> json.Writer {
-  readings = picture.bytes.map(c => match c {
-    '.' => "empty"
-    'B' => "occupied"
-    else => "unknown"
-  })
-
+  readings = readings_of(picture).map(reading => reading.name)
   json.object().put("measured_at", Moment.from_ms(checkpoint().at) + skew).put("readings", readings)
 }
 

@@ -1,10 +1,7 @@
-import bytes
-import codec
 import random
 import ./health { Trust }
 import ./slot { Finding, Verdict }
-
-const noon = Moment.from_seconds(1_800_000_000)
+import ./support/fixtures { noon, picture_of, readings_of, saved_row }
 
 fn report_of(reading: Reading, measured_at: Moment) -> Report {
   Report { measured_at, readings: [reading] }
@@ -35,7 +32,6 @@ test "reports are still heard after the clocks are set back" {
 // hears each report `delay` after it's measured.
 data Bench { rack: Rack, now: Moment = noon, delay: Duration = 0s }
 
-// A picture has `.` for an empty slot, `B` for a bicycle and `?` for no reading.
 fn Bench.new(picture: Str) -> Bench {
   var bench = Bench { rack: Rack("a", 0, picture.size) }
   bench.report(picture)
@@ -44,11 +40,7 @@ fn Bench.new(picture: Str) -> Bench {
 
 fn Bench.report(edit self, picture: Str, after: Duration = 90s) {
   @now += after
-  readings = picture.bytes.map(c => match c {
-    '.' => Reading.empty
-    'B' => Reading.occupied
-    else => Reading.unknown
-  })
+  readings = readings_of(picture)
 
   var answers = Map<Int, List<Answer>>()
   for i, slot in @rack.slots {
@@ -294,8 +286,7 @@ const saved_rack = """
   """
 
 test "a rack that an earlier release saved is kept, and its doubt only counts for a week" {
-  cell = codec.from_hex(saved_rack.replace("\n", "")) else panic("it isn't hex")
-  rack = bytes.read_row<Rack>(cell) else panic("an old rack can't be read")
+  rack = saved_row<Rack>(saved_rack)
   expect rack.slots[0].stay?.parked_at == noon + 61m + 30s
     and rack.slots[0].stay?.unconfirmed == 90s
 
@@ -308,10 +299,6 @@ test "a rack that an earlier release saved is kept, and its doubt only counts fo
 
 // One report for a rack of 6.
 data Frame { shown: [Reading; 6], gap: Gap }
-
-fn picture_of(readings: [Reading]) -> Text {
-  readings.map(reading => [".", "B", "?"][Int(reading)]).join("")
-}
 
 test "what a sensor reads while it isn't trusted makes no difference to any other slot" (
   verdicts: [Verdict?; 6],

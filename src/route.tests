@@ -2,29 +2,20 @@ import json
 import system { FakeEnv }
 import ./health { Answer, Trust }
 import ./rack { Report }
-import ./signal { Reading }
 import ./slot { Finding, Sight, Verdict }
 import ./state { Aisle }
+import ./support/fixtures { readings_of, time_on }
 import ./tally { garage_sign }
 
 with Env = FakeEnv.new()
 
-fn time_on(day: Int, hour: Int, minute: Int = 0, second: Int = 0) -> Moment {
-  Moment.from_seconds(1_800_057_600) + 24h * (day - 1) + 1h * hour + 1m * minute + 1s * second
-}
-
 // A rack on a test bench, with its own clock and a limit of one day.
 data Bench { rack: Rack = Rack("a", 0, 2), now: Moment = time_on(1, 0) }
 
-// Reports, with a result for each test that's pending. A picture has `.` for an empty slot, `B` for
-// a bicycle and `?` for no reading.
+// Reports, with a result for each test that's pending.
 fn Bench.report(edit self, picture: Str, at: Moment, passed: Bool = true) {
   @now = at
-  readings = picture.bytes.map(c => match c {
-    '.' => Reading.empty
-    'B' => Reading.occupied
-    else => Reading.unknown
-  })
+  readings = readings_of(picture)
 
   var answers = Map<Int, List<Answer>>()
   for i, slot in @rack.slots {

@@ -1,4 +1,4 @@
-const noon = Moment.from_seconds(1_800_000_000)
+import ./support/fixtures { noon }
 
 fn Signal.heard(self, reading: Reading, at: Moment) -> Signal { @after(reading, at, at) }
 

@@ -1,9 +1,8 @@
-import bytes
-import codec
 import ./health { TestResult }
+import ./support/fixtures { answers_for, noon, saved_row }
 
 // A slot on a test bench, with its own clock.
-data Bench { slot: Slot = Slot.new(), now: Moment = Moment.from_seconds(1_800_000_000) }
+data Bench { slot: Slot = Slot.new(), now: Moment = noon }
 
 fn Bench.hear(edit self, reading: Reading, answers: [Answer] = []) {
   @slot.hear(News { reading, measured_at: @now, answers }, @now)
@@ -537,11 +536,7 @@ test "a finding at a silent sensor counts against its first reading, if that's s
       }
       :report(reading, passed) => {
         was = copy bench.slot
-        answers: List<Answer> = match was.health.pending {
-          some(test) => [Answer { number: test.number, passed }]
-          none => []
-        }
-
+        answers = answers_for(was, passed)
         bench.hear(reading, answers)
         finding = if reading is :unknown { none } else { unanswered.take() }
         is_belied = finding is some(found)
@@ -595,9 +590,7 @@ const saved_restored = """
 
 // The slot that a row holds, `after` the end of `parked()`.
 fn reopened(row: Str, after: Duration) -> Bench {
-  cell = codec.from_hex(row.replace("\n", "")) else panic("it isn't hex")
-  slot = bytes.read_row<Slot>(cell) else panic("an old slot can't be read")
-  Bench { slot, now: parked().now + after }
+  Bench { slot: saved_row<Slot>(row), now: parked().now + after }
 }
 
 test "a stay that version 1 saved is kept, with a break up to its sensor's last reading" {

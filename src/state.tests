@@ -3,8 +3,7 @@ import ./health { Answer }
 import ./label { Step }
 import ./signal { Reading }
 import ./slot { Finding, News, Sight, Verdict }
-
-const noon = Moment.from_seconds(1_800_000_000)
+import ./support/fixtures { noon }
 
 fn Slot.heard(take self, reading: Reading, at: Moment, answers: [Answer] = []) -> Slot {
   @hear(News { reading, measured_at: at, answers }, at)
