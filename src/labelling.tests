@@ -1,40 +1,28 @@
 // The ticket's cases are here with their exact times. main.tests has what takes a server.
-import json
-import system { FakeEnv }
 import server/saved_state
-import ./health { Answer }
 import ./label_lists { Filter, find_labels }
-import ./rack { Rack, Report }
+import ./policy { policy_of }
+import ./rack { Rack }
 import ./route { floor_route }
 import ./signal { Reading }
 import ./slot { Finding, Sight, Slot, Verdict }
 import ./state { Aisle }
+import ./support/bench { bicycle_entry, garage_with, report_for, route_entries }
 import ./support/fixtures { saved_row, time_on }
 import ./tally { garage_sign }
-
-with Env = FakeEnv.new()
-
-fn policy_of(overstay_days: Int, grace_days: Int) -> Policy {
-  Env.vars["OVERSTAY_DAYS"] = "{overstay_days}"
-  Env.vars["GRACE_DAYS"] = "{grace_days}"
-  Policy.from_settings()
-}
 
 // A garage with the rack "r" on a test bench. Its second slot is always empty.
 data Bench { state: State, policy: Policy, now: Moment, reported_at: Moment }
 
 // Slot 1 reads occupied from the start of day 1.
-fn Bench.new(overstay_days: Int = 2) -> Bench {
-  var state = State {}
-  state.aisles.put("a", Aisle { floor: 0, position: 0, walk_seconds: 60 })
-  state.racks.put("r", Rack("a", 0, 2))
-  now = time_on(1, 0)
-  var bench = Bench { state, policy: policy_of(overstay_days, 1), now, reported_at: now }
+fn Bench.new() -> Bench {
+  (state, now) = (garage_with(Rack("a", 0, 2), walk_seconds: 60), time_on(1, 0))
+  var bench = Bench { state, policy: policy_of(2, grace_days: 1), now, reported_at: now }
   bench.report(:occupied, now)
   bench
 }
 
-// Reports, with a result for each test that's pending. Only slot 1's can fail.
+// Reports on slot 1, and answers any pending tests.
 fn Bench.report(
   edit self,
   reading: Reading,
@@ -44,14 +32,7 @@ fn Bench.report(
 ) {
   (@now, @reported_at) = (at + delay, at)
   expect @state.racks.update("r", rack => {
-    var answers = Map<Int, List<Answer>>()
-    for i, slot in rack.slots {
-      if slot.health.pending is some(pending) {
-        answers[i] = [Answer { number: pending.number, passed: passed or i > 0 }]
-      }
-    }
-
-    expect rack.hear(Report { measured_at: at, readings: [reading, :empty], answers }, at + delay)
+    expect rack.hear(report_for(rack, [reading, :empty], at, passed), at + delay)
   })
 }
 
@@ -89,28 +70,7 @@ fn Bench.list(self, filter: Filter = Filter {}) -> List<Int> {
   find_labels(@state, filter, @policy, @now)
 }
 
-// The route's entries, as they're sent.
-fn Bench.entries(self) -> List<Text> {
-  stop = floor_route(@state, 0, @policy, @now).first() else return []
-  sent = json.parse(json.encode(stop))
-  List.filled_by(stop.slots.size, i => sent.at("slots").item(i).json())
-}
-
-// The entry for slot 1's bicycle, which is one to remove if it has a label.
-fn entry(label: Int?, watched_since: Moment, uncounted_seconds: Int, may_be_swapped: Bool) -> Text {
-  start = json.object().put("slot", 1)
-  reason = if label is some(number) {
-    start.put("reason", "remove").put("label", number)
-  } else {
-    start.put("reason", "overdue")
-  }
-
-  reason
-    .put("watched_since", watched_since)
-    .put("uncounted_seconds", uncounted_seconds)
-    .put("may_be_swapped", may_be_swapped)
-    .finish()
-}
+fn Bench.entries(self) -> List<Text> { route_entries(@state, @policy, @now) }
 
 fn after_case_1() -> Bench {
   var bench = Bench()
@@ -152,7 +112,7 @@ fn after_case_2() -> Bench {
 }
 
 test "case 2: a label is due once the daily tests have confirmed its grace" {
-  expect after_case_2().entries() == [entry(1, time_on(1, 0), 0, false)]
+  expect after_case_2().entries() == [bicycle_entry(time_on(1, 0), 0, false, label: 1)]
 }
 
 test "later settings don't change a grace, but a bicycle has to be overdue by today's limit" {
@@ -209,7 +169,8 @@ test "case 5: a label serves nothing of the time that a failed test puts in doub
   bench.keep(until: time_on(5, 2))
   expect bench.shows() == "waiting 0"
   bench.keep(until: time_on(5, 2, 0, 30))
-  expect bench.shows() == "due 86400" and bench.entries() == [entry(1, restored_at, 93_570, true)]
+  expect bench.shows() == "due 86400"
+    and bench.entries() == [bicycle_entry(restored_at, 93_570, true, label: 1)]
 }
 
 test "case 6: a label waits out a silence, and the one after a withdrawal starts afresh" {
@@ -224,7 +185,7 @@ test "case 6: a label waits out a silence, and the one after a withdrawal starts
   bench.now = time_on(5, 6, 0, 10)
   bench.withdraw()
   expect bench.shows() == "withdrawn" and bench.record(1).withdrawn == bench.step()
-  expect bench.entries() == [entry(none, back_at, 21_490, true)]
+  expect bench.entries() == [bicycle_entry(back_at, 21_490, true)]
   expect bench.label() == 2 and bench.record(2).grace == 48h and bench.shows(2) == "waiting 0"
 
   expect bench.list() == [2, 1]
@@ -347,7 +308,7 @@ test "late case 5: a time outside the last 12 hours is refused, ahead of either 
     expect bench.label(slot: 3, tied_at: at) fails :not_found
   }
 
-  expect bench.entries() == [entry(none, time_on(1, 0), 10, false)]
+  expect bench.entries() == [bicycle_entry(time_on(1, 0), 10, false)]
   expect bench.label(tied_at: time_on(3, 6, 0, 10)) == 1
   expect bench.label(tied_at: time_on(3, 17)) fails :already_labelled
   expect bench.label(tied_at: time_on(3, 5)) fails :bad_time

@@ -2,6 +2,11 @@ import system { FakeEnv }
 
 with Env = FakeEnv.new()
 
+// For other modules' tests, which needn't go through the settings.
+pub fn policy_of(overstay_days: Int, grace_days: Int = 7) -> Policy {
+  Policy { overstay: 24h * overstay_days, grace: 24h * grace_days }
+}
+
 test "a bicycle may stay for 14 days, or as many whole days as the operator says" {
   expect Policy.from_settings().overstay == 336h
   (days, limit) = each(("1", 24h), ("30", 720h), ("365", 8_760h))

@@ -1,7 +1,8 @@
 import random
 import ./health { Trust }
 import ./slot { Finding, Verdict }
-import ./support/fixtures { noon, picture_of, readings_of, saved_row }
+import ./support/bench { Bench }
+import ./support/fixtures { noon, picture_of, saved_row }
 
 fn report_of(reading: Reading, measured_at: Moment) -> Report {
   Report { measured_at, readings: [reading] }
@@ -27,38 +28,6 @@ test "reports are still heard after the clocks are set back" {
   expect rack.hear(report_of(:empty, noon), noon)
   expect rack.hear(report_of(:occupied, noon - 1h), noon - 1h)
 }
-
-// A rack on a test bench, with its own clock. Its sensors pass every self-test, and the server
-// hears each report `delay` after it's measured.
-data Bench { rack: Rack, now: Moment = noon, delay: Duration = 0s }
-
-fn Bench.new(picture: Str) -> Bench {
-  var bench = Bench { rack: Rack("a", 0, picture.size) }
-  bench.report(picture)
-  bench
-}
-
-fn Bench.report(edit self, picture: Str, after: Duration = 90s) {
-  @now += after
-  readings = readings_of(picture)
-
-  var answers = Map<Int, List<Answer>>()
-  for i, slot in @rack.slots {
-    if slot.health.pending is some(pending) {
-      answers[i] = [Answer { number: pending.number, passed: true }]
-    }
-  }
-
-  expect @rack.hear(Report { measured_at: @now, readings, answers }, @now + @delay)
-}
-
-fn Bench.play(edit self, pictures: [Str], times: Int = 1) {
-  for _ in 0..times {
-    for picture in pictures { @report(picture) }
-  }
-}
-
-fn Bench.trust(self) -> List<Trust> { @rack.slots.map(slot => slot.health.trust) }
 
 const echoing = Trust.distrusted(:echoing)
 
@@ -110,12 +79,6 @@ test "the echo of an abandoned bicycle gathers no time, and the bicycle does" {
   expect bench.trust() == [:trusted, echoing]
   expect bench.rack.slots.map(slot => slot.is_overdue(24h, bench.now)) == [true, false]
   expect bench.rack.slots[1].stay?.confirmed == 0s
-}
-
-// The rack shows `during` for a second, and then `picture` again.
-fn Bench.blip(edit self, during: Str, picture: Str) {
-  @report(during)
-  @report(picture, after: 1s)
 }
 
 test "a blip doesn't hide the echo of an abandoned bicycle" {

@@ -1,158 +1,92 @@
-import json
-import system { FakeEnv }
-import ./health { Answer, Trust }
-import ./rack { Report }
-import ./slot { Finding, Sight, Verdict }
-import ./state { Aisle }
-import ./support/fixtures { readings_of, time_on }
-import ./tally { garage_sign }
-
-with Env = FakeEnv.new()
-
-// A rack on a test bench, with its own clock and a limit of one day.
-data Bench { rack: Rack = Rack("a", 0, 2), now: Moment = time_on(1, 0) }
-
-// Reports, with a result for each test that's pending.
-fn Bench.report(edit self, picture: Str, at: Moment, passed: Bool = true) {
-  @now = at
-  readings = readings_of(picture)
-
-  var answers = Map<Int, List<Answer>>()
-  for i, slot in @rack.slots {
-    if slot.health.pending is some(pending) {
-      answers[i] = [Answer { number: pending.number, passed: passed or i > 0 }]
-    }
-  }
-
-  expect @rack.hear(Report { measured_at: at, readings, answers }, at)
-}
-
-fn Bench.inspect(edit self, index: Size, saw: Sight, sensor: Verdict, at: Moment) {
-  @now = at
-  _ = @rack.slots[index].inspect(Finding { saw, sensor, by: "ann", at }, at)
-}
-
-fn Bench.state(self) -> State {
-  var state = State {}
-  state.aisles.put("a", Aisle { floor: 0, position: 0, walk_seconds: 0 })
-  state.racks.put("r", @rack)
-  state
-}
-
-// The route's entries for the rack, as they're sent.
-fn Bench.entries(self) -> List<Text> {
-  Env.vars["OVERSTAY_DAYS"] = "1"
-  stop = floor_route(@state(), 0, Policy.from_settings(), @now).first() else return []
-  sent = json.parse(json.encode(stop))
-  List.filled_by(stop.slots.size, i => sent.at("slots").item(i).json())
-}
-
-// The entry for an overdue bicycle in slot 1.
-fn overdue(watched_since: Moment, uncounted_seconds: Int, may_be_swapped: Bool) -> Text {
-  json.object()
-    .put("slot", 1)
-    .put("reason", "overdue")
-    .put("watched_since", watched_since)
-    .put("uncounted_seconds", uncounted_seconds)
-    .put("may_be_swapped", may_be_swapped)
-    .finish()
-}
-
-// Reports every 30 seconds.
-fn Bench.keep(edit self, picture: Str, until: Moment) {
-  while @now + 30s <= until { @report(picture, @now + 30s) }
-}
+import ./slot { Sight, Verdict }
+import ./support/bench { Bench, bicycle_entry, doubtful_entry }
+import ./support/fixtures { time_on }
 
 // Slot 1's bicycle has been watched for 25 hours.
 fn watched() -> Bench {
-  var bench = Bench {}
-  bench.report("B.", time_on(1, 0))
+  var bench = Bench.unheard(2)
+  bench.report_at("B.", time_on(1, 0))
   bench.keep("B.", until: time_on(2, 1))
   bench
 }
 
 test "a bicycle that was watched throughout has no warning" {
-  expect watched().entries() == [overdue(time_on(1, 0), 0, false)]
+  expect watched().entries() == [bicycle_entry(time_on(1, 0), 0, false)]
 }
 
 test "the warning after an outage lasts for as long as a bicycle may stay" {
   var bench = watched()
   back_at = time_on(2, 7)
-  bench.report("B.", back_at)
-  expect bench.entries() == [overdue(back_at, 21_600, true)]
+  bench.report_at("B.", back_at)
+  expect bench.entries() == [bicycle_entry(back_at, 21_600, true)]
 
   bench.keep("B.", until: time_on(3, 6, 59, 30))
   bench.now = time_on(3, 6, 59, 59)
-  expect bench.entries() == [overdue(back_at, 21_629, true)]
-  bench.report("B.", time_on(3, 7))
-  expect bench.entries() == [overdue(back_at, 21_600, false)]
+  expect bench.entries() == [bicycle_entry(back_at, 21_629, true)]
+  bench.report_at("B.", time_on(3, 7))
+  expect bench.entries() == [bicycle_entry(back_at, 21_600, false)]
 }
 
 test "90 seconds between reports are no break, and 91 are" {
   var prompt = watched(), late = watched()
-  prompt.report("B.", time_on(2, 1, 1, 30))
-  expect prompt.entries() == [overdue(time_on(1, 0), 0, false)]
-  late.report("B.", time_on(2, 1, 1, 31))
-  expect late.entries() == [overdue(time_on(2, 1, 1, 31), 91, true)]
+  prompt.report_at("B.", time_on(2, 1, 1, 30))
+  expect prompt.entries() == [bicycle_entry(time_on(1, 0), 0, false)]
+  late.report_at("B.", time_on(2, 1, 1, 31))
+  expect late.entries() == [bicycle_entry(time_on(2, 1, 1, 31), 91, true)]
 }
 
 test "a blip is no break, and a missing reading is" {
   back_at = time_on(2, 1, 0, 35)
   (picture, since, is_warned) = each(("..", time_on(1, 0), false), ("?.", back_at, true))
   var bench = watched()
-  bench.report(picture, time_on(2, 1, 0, 30))
-  bench.report("B.", back_at)
-  expect bench.entries() == [overdue(since, 35, is_warned)]
+  bench.report_at(picture, time_on(2, 1, 0, 30))
+  bench.report_at("B.", back_at)
+  expect bench.entries() == [bicycle_entry(since, 35, is_warned)]
 }
 
 test "a break doesn't end until the bicycle shows" {
   var bench = watched()
-  bench.report("..", time_on(2, 7))
-  bench.report("B.", time_on(2, 7, 0, 5))
-  expect bench.entries() == [overdue(time_on(2, 7, 0, 5), 21_605, true)]
+  bench.report_at("..", time_on(2, 7))
+  bench.report_at("B.", time_on(2, 7, 0, 5))
+  expect bench.entries() == [bicycle_entry(time_on(2, 7, 0, 5), 21_605, true)]
 }
 
 test "a finding that restores a sensor ends its break" {
   var bench = watched()
   bench.keep("B.", until: time_on(3, 0, 0, 30))
-  bench.report("B.", time_on(3, 0, 1), passed: false)
+  bench.report_at("B.", time_on(3, 0, 1), passed: false)
   expect bench.rack.slots[0].health.trust == :distrusted(:stuck)
 
   restored_at = time_on(3, 2, 0, 10)
   bench.keep("B.", until: restored_at)
   bench.inspect(0, :bicycle, :working, restored_at)
-  expect bench.entries() == [overdue(restored_at, 93_580, true)]
-  bench.report("B.", time_on(3, 2, 0, 30))
-  expect bench.entries() == [overdue(restored_at, 93_600, true)]
+  expect bench.entries() == [bicycle_entry(restored_at, 93_580, true)]
+  bench.report_at("B.", time_on(3, 2, 0, 30))
+  expect bench.entries() == [bicycle_entry(restored_at, 93_600, true)]
 }
 
 test "the uncounted time is what's left of the whole seconds that a rack's view shows" {
-  var bench = Bench {}
-  bench.report("B.", time_on(1, 0))
+  var bench = Bench.unheard(2)
+  bench.report_at("B.", time_on(1, 0))
   bench.keep("B.", until: time_on(2, 0))
 
   // Of 86,461.2 seconds, 86,430.6 are confirmed and 30.6 aren't.
-  for _ in 0..2 { bench.report("B.", bench.now + 30_600ms) }
-  expect bench.entries() == [overdue(time_on(1, 0), 86_461 - 86_430 - 30, false)]
+  for _ in 0..2 { bench.report_at("B.", bench.now + 30_600ms) }
+  expect bench.entries() == [bicycle_entry(time_on(1, 0), 86_461 - 86_430 - 30, false)]
 }
 
 test "an echo isn't called overdue because an attendant saw an earlier bicycle in its slot" {
-  var bench = Bench {}
-  bench.report(".B", time_on(1, 0))
+  var bench = Bench.unheard(2)
+  bench.report_at(".B", time_on(1, 0))
   bench.inspect(1, :bicycle, :working, time_on(1, 0, 0, 10))
-  bench.report("..", time_on(1, 0, 0, 30))
-  bench.report("B.", time_on(1, 0, 1))
-  bench.report("BB", time_on(1, 0, 1, 2))
+  bench.report_at("..", time_on(1, 0, 0, 30))
+  bench.report_at("B.", time_on(1, 0, 1))
+  bench.report_at("BB", time_on(1, 0, 1, 2))
   bench.keep("BB", until: time_on(2, 1, 1, 2))
-  expect bench.entries()
-    == [overdue(time_on(1, 0, 1), 0, false), `{"slot":2,"reason":"doubtful","fault":"echoing"}`]
-}
-
-fn Bench.spaces(self) -> Int { garage_sign(@state(), @now).spaces }
-fn Bench.trust(self, slot: Int) -> Trust { @rack.slots[slot - 1].health.trust }
-
-fn doubtful(slot: Int, fault: Fault) -> Text {
-  json.object().put("slot", slot).put("reason", "doubtful").put("fault", fault.name).finish()
+  expect bench.entries() == [
+    bicycle_entry(time_on(1, 0, 1), 0, false),
+    `{"slot":2,"reason":"doubtful","fault":"echoing"}`,
+  ]
 }
 
 fn Bench.picture(self) -> Text {
@@ -163,7 +97,7 @@ fn Bench.picture(self) -> Text {
 fn Bench.change(edit self, slot: Int, to: Str, at: Moment) {
   shown = @picture()
   @keep(shown, until: at - 1ms)
-  @report("{shown[..slot - 1]}{to}{shown[slot..]}", at)
+  @report_at("{shown[..slot - 1]}{to}{shown[slot..]}", at)
 }
 
 // Runs from a Monday to noon on the last day. Slots 2 to 6 fill each weekday morning and empty each
@@ -171,7 +105,7 @@ fn Bench.change(edit self, slot: Int, to: Str, at: Moment) {
 // arrivals that changed its sensor's state, with its state after the next report.
 fn Bench.commute(edit self, days: Int, occupied_on: Int? = none) -> List<Text> {
   var doubts = List<Text>()
-  @report("......", time_on(1, 0))
+  @report_at("......", time_on(1, 0))
   for day in 1..=days {
     if day == occupied_on {
       @change(1, "B", time_on(day, 10))
@@ -180,12 +114,12 @@ fn Bench.commute(edit self, days: Int, occupied_on: Int? = none) -> List<Text> {
 
     if (day - 1) % 7 >= 5 { continue }
     for arrival in 1..=5 {
-      was = @trust(1)
+      was = @trust_in(1)
       @change(arrival + 1, "B", time_on(day, 8, 6 * arrival))
-      found = @trust(1)
-      @report(@picture(), @now + 30s)
+      found = @trust_in(1)
+      @report_at(@picture(), @now + 30s)
       if found != was {
-        doubts.push("day {day}, arrival {arrival}: {found}, then {@trust(1)}")
+        doubts.push("day {day}, arrival {arrival}: {found}, then {@trust_in(1)}")
       }
     }
 
@@ -198,17 +132,17 @@ fn Bench.commute(edit self, days: Int, occupied_on: Int? = none) -> List<Text> {
 }
 
 test "a stuck sensor reaches an attendant, though its rack only fills once each weekday" {
-  var bench = Bench { rack: Rack("a", 0, 6) }
+  var bench = Bench.unheard(6)
   expect bench.commute(days: 18) == [
     "day 9, arrival 4: doubted(stuck), then trusted",
     "day 18, arrival 3: distrusted(stuck), then distrusted(stuck)",
   ]
 
-  expect bench.spaces() == 0 and bench.entries() == [doubtful(1, :stuck)]
+  expect bench.spaces() == 0 and bench.entries() == [doubtful_entry(1, :stuck)]
 }
 
 test "a sensor that has read occupied since it was last found stuck is only doubted" {
-  var bench = Bench { rack: Rack("a", 0, 6) }
+  var bench = Bench.unheard(6)
   expect bench.commute(days: 32, occupied_on: 13) == [
     "day 9, arrival 4: doubted(stuck), then trusted",
     "day 23, arrival 4: doubted(stuck), then trusted",
@@ -228,41 +162,41 @@ fn Bench.fill(edit self, slots: [Int], times: Int = 1) {
 }
 
 test "retired sensors that read empty don't hide a stuck one" {
-  var bench = Bench { rack: Rack("a", 0, 5) }
-  bench.report(".....", bench.now)
+  var bench = Bench.unheard(5)
+  bench.report_at(".....", bench.now)
   for index in 0..3 { bench.inspect(index, :bicycle, :broken, bench.now) }
   bench.fill([5], times: 19)
   expect bench.spaces() == 1
   bench.fill([5])
-  expect bench.trust(4) == :doubted(:stuck) and bench.spaces() == 0
+  expect bench.trust_in(4) == :doubted(:stuck) and bench.spaces() == 0
 
   bench.fill([5], times: 19)
-  expect bench.trust(4) == :trusted
+  expect bench.trust_in(4) == :trusted
   bench.fill([5])
-  expect bench.trust(4) == :distrusted(:stuck)
+  expect bench.trust_in(4) == :distrusted(:stuck)
 }
 
 test "four stuck sensors all reach an attendant once one has failed its daily test" {
-  var bench = Bench { rack: Rack("a", 0, 8) }
-  bench.report("........", time_on(1, 0))
+  var bench = Bench.unheard(8)
+  bench.report_at("........", time_on(1, 0))
   bench.keep("........", until: time_on(2, 0))
-  bench.report("........", time_on(2, 0, 0, 30), passed: false)
-  expect bench.entries() == [doubtful(1, :stuck)]
+  bench.report_at("........", time_on(2, 0, 0, 30), passed: false)
+  expect bench.entries() == [doubtful_entry(1, :stuck)]
 
   bench.fill([5, 6, 7, 8], times: 19)
   expect bench.spaces() == 3
   bench.fill([5, 6, 7, 8])
-  expect [2, 3, 4].all(slot => bench.trust(slot) == :doubted(:stuck)) and bench.spaces() == 0
+  expect [2, 3, 4].all(slot => bench.trust_in(slot) == :doubted(:stuck)) and bench.spaces() == 0
 
   bench.fill([5, 6, 7, 8], times: 20)
-  expect [2, 3, 4].all(slot => bench.trust(slot) == :distrusted(:stuck))
-  expect bench.entries() == [1, 2, 3, 4].map(slot => doubtful(slot, :stuck))
+  expect [2, 3, 4].all(slot => bench.trust_in(slot) == :distrusted(:stuck))
+  expect bench.entries() == [1, 2, 3, 4].map(slot => doubtful_entry(slot, :stuck))
 }
 
 // The rack's one slot read empty, and after 200 seconds of silence its sensor is called working.
 fn seen_in_silence(saw: Sight) -> Bench {
-  var bench = Bench { rack: Rack("a", 0, 1) }
-  bench.report(".", bench.now)
+  var bench = Bench.unheard(1)
+  bench.report_at(".", bench.now)
   bench.inspect(0, saw, :working, bench.now + 200s)
   bench
 }
@@ -277,13 +211,13 @@ test "a sensor that comes back within 5 minutes is distrusted unless it reads wh
 
   var bench = seen_in_silence(saw)
   (found_at, delay) = (bench.now, each(1s, 300s, 301s))
-  if each(false, true) { bench.report("?", found_at + 500ms) }
-  bench.report(picture, found_at + delay)
+  if each(false, true) { bench.report_at("?", found_at + 500ms) }
+  bench.report_at(picture, found_at + delay)
   if is_wrong and delay != 301s {
-    expect bench.trust(1) == :distrusted(:contradicted)
-    expect bench.spaces() == 0 and bench.entries() == [doubtful(1, :contradicted)]
+    expect bench.trust_in(1) == :distrusted(:contradicted)
+    expect bench.spaces() == 0 and bench.entries() == [doubtful_entry(1, :contradicted)]
   } else {
-    expect bench.trust(1) == :trusted and bench.entries().is_empty()
+    expect bench.trust_in(1) == :trusted and bench.entries().is_empty()
     expect bench.spaces() == if picture == "." { 1 } else { 0 }
   }
 }
@@ -291,7 +225,7 @@ test "a sensor that comes back within 5 minutes is distrusted unless it reads wh
 // A plain model, which writes down how slot 1's sensor was just before and after all that happens.
 // It's sound if it's neither silent nor untrusted.
 data Note { at: Moment, is_sound: Bool, shows_bicycle: Bool }
-data Diary { bench: Bench = Bench {}, shown: Text = "?", shown_at: Moment, notes: List<Note> = [] }
+data Diary { bench: Bench, shown: Text = "?", shown_at: Moment, notes: List<Note> = [] }
 
 fn Diary.note(edit self) {
   is_heard = @shown != "?" and @bench.now - @shown_at <= 90s
@@ -306,7 +240,7 @@ fn Diary.wait(edit self, gap: Duration) {
 
 fn Diary.report(edit self, shown: Str, gap: Duration, passed: Bool = true) {
   @wait(gap)
-  @bench.report("{shown}?", @bench.now, passed)
+  @bench.report_at("{shown}?", @bench.now, passed)
   (@shown, @shown_at) = (shown, @bench.now)
   @note()
 }
@@ -369,13 +303,13 @@ fn Diary.compare(self) {
   back = @notes[unsound + 1..].first_where(note => note.shows_bicycle) else panic("it's overdue")
   since = max(back.at, stay.parked_at)
   counted = stay.confirmed.seconds() + stay.unconfirmed.seconds()
-  expect sent == overdue(since, (now - stay.parked_at).seconds() - counted, now - since < 24h)
+  expect sent == bicycle_entry(since, (now - stay.parked_at).seconds() - counted, now - since < 24h)
 }
 
 test "an overdue bicycle has a warning exactly if it was out of view in the last day" (
   steps: List<Step>,
 ) {
-  var diary = Diary { shown_at: time_on(1, 0) }
+  var diary = Diary { bench: Bench.unheard(2), shown_at: time_on(1, 0) }
   opening: List<Step> = [:hold(:a_day), :report(:longest), :report(:longest)]
   for step in opening { diary.act(step) }
   expect diary.bench.rack.slots[0].is_overdue(24h, diary.bench.now)
