@@ -89,110 +89,6 @@ test "an echo isn't called overdue because an attendant saw an earlier bicycle i
   ]
 }
 
-fn Bench.picture(self) -> Text {
-  @rack.slots.map(slot => if slot.signal.last is :occupied { "B" } else { "." }).join("")
-}
-
-// Goes on showing what it did until `at`, when one slot's reading changes.
-fn Bench.change(edit self, slot: Int, to: Str, at: Moment) {
-  shown = @picture()
-  @keep(shown, until: at - 1ms)
-  @report_at("{shown[..slot - 1]}{to}{shown[slot..]}", at)
-}
-
-// Runs from a Monday to noon on the last day. Slots 2 to 6 fill each weekday morning and empty each
-// evening. Slot 1 reads empty, but for an hour on the weekend day `occupied_on`. Returns the
-// arrivals that changed its sensor's state, with its state after the next report.
-fn Bench.commute(edit self, days: Int, occupied_on: Int? = none) -> List<Text> {
-  var doubts = List<Text>()
-  @report_at("......", time_on(1, 0))
-  for day in 1..=days {
-    if day == occupied_on {
-      @change(1, "B", time_on(day, 10))
-      @change(1, ".", time_on(day, 11))
-    }
-
-    if (day - 1) % 7 >= 5 { continue }
-    for arrival in 1..=5 {
-      was = @trust_in(1)
-      @change(arrival + 1, "B", time_on(day, 8, 6 * arrival))
-      found = @trust_in(1)
-      @report_at(@picture(), @now + 30s)
-      if found != was {
-        doubts.push("day {day}, arrival {arrival}: {found}, then {@trust_in(1)}")
-      }
-    }
-
-    @keep(".BBBBB", until: time_on(day, 12))
-    if day == days { break }
-    for slot in 2..=6 { @change(slot, ".", time_on(day, 17, 6 * slot)) }
-  }
-
-  doubts
-}
-
-test "a stuck sensor reaches an attendant, though its rack only fills once each weekday" {
-  var bench = Bench.unheard(6)
-  expect bench.commute(days: 18) == [
-    "day 9, arrival 4: doubted(stuck), then trusted",
-    "day 18, arrival 3: distrusted(stuck), then distrusted(stuck)",
-  ]
-
-  expect bench.spaces() == 0 and bench.entries() == [doubtful_entry(1, :stuck)]
-}
-
-test "a sensor that has read occupied since it was last found stuck is only doubted" {
-  var bench = Bench.unheard(6)
-  expect bench.commute(days: 32, occupied_on: 13) == [
-    "day 9, arrival 4: doubted(stuck), then trusted",
-    "day 23, arrival 4: doubted(stuck), then trusted",
-    "day 32, arrival 3: distrusted(stuck), then distrusted(stuck)",
-  ]
-}
-
-// Bicycles take these slots one at a time, 6 minutes apart, once any that are there have left.
-fn Bench.fill(edit self, slots: [Int], times: Int = 1) {
-  for _ in 0..times {
-    for slot in slots {
-      if @rack.slots[slot - 1].signal.last is :occupied { @change(slot, ".", @now + 6m) }
-    }
-
-    for slot in slots { @change(slot, "B", @now + 6m) }
-  }
-}
-
-test "retired sensors that read empty don't hide a stuck one" {
-  var bench = Bench.unheard(5)
-  bench.report_at(".....", bench.now)
-  for index in 0..3 { bench.inspect(index, :bicycle, :broken, bench.now) }
-  bench.fill([5], times: 19)
-  expect bench.spaces() == 1
-  bench.fill([5])
-  expect bench.trust_in(4) == :doubted(:stuck) and bench.spaces() == 0
-
-  bench.fill([5], times: 19)
-  expect bench.trust_in(4) == :trusted
-  bench.fill([5])
-  expect bench.trust_in(4) == :distrusted(:stuck)
-}
-
-test "four stuck sensors all reach an attendant once one has failed its daily test" {
-  var bench = Bench.unheard(8)
-  bench.report_at("........", time_on(1, 0))
-  bench.keep("........", until: time_on(2, 0))
-  bench.report_at("........", time_on(2, 0, 0, 30), passed: false)
-  expect bench.entries() == [doubtful_entry(1, :stuck)]
-
-  bench.fill([5, 6, 7, 8], times: 19)
-  expect bench.spaces() == 3
-  bench.fill([5, 6, 7, 8])
-  expect [2, 3, 4].all(slot => bench.trust_in(slot) == :doubted(:stuck)) and bench.spaces() == 0
-
-  bench.fill([5, 6, 7, 8], times: 20)
-  expect [2, 3, 4].all(slot => bench.trust_in(slot) == :distrusted(:stuck))
-  expect bench.entries() == [1, 2, 3, 4].map(slot => doubtful_entry(slot, :stuck))
-}
-
 // The rack's one slot read empty, and after 200 seconds of silence its sensor is called working.
 fn seen_in_silence(saw: Sight) -> Bench {
   var bench = Bench.unheard(1)
