@@ -1,4 +1,4 @@
-// The ticket's cases are here with their exact times. main.tests has what takes a server.
+// A label's life, to the second, without a server.
 import server/saved_state
 import ./label_lists { Filter, find_labels }
 import ./policy { policy_of }
@@ -42,6 +42,11 @@ fn Bench.keep(edit self, until: Moment) {
   @now = until
 }
 
+fn Bench.inspect(edit self, saw: Sight, sensor: Verdict) {
+  finding = Finding { saw, sensor, by: "attendant:ann", at: @now }
+  expect @state.racks.update("r", rack => { _ = rack.slots[0].inspect(finding, finding.at) })
+}
+
 fn Bench.slot(self) -> Slot {
   @state.racks.get("r")?.slots[0] else panic("the rack is gone")
 }
@@ -66,13 +71,31 @@ fn Bench.shows(self, number: Int = 1) -> Text {
   if served is some(time) { "{state.name} {time.seconds()}" } else { state.name }
 }
 
+fn Bench.shows_at(edit self, now: Moment) -> Text {
+  @keep(until: now)
+  @shows()
+}
+
 fn Bench.list(self, filter: Filter = Filter {}) -> List<Int> {
   find_labels(@state, filter, @policy, @now)
 }
 
 fn Bench.entries(self) -> List<Text> { route_entries(@state, @policy, @now) }
 
-fn after_case_1() -> Bench {
+// The spaces on the aisle's sign, and how many are walking to it.
+fn Bench.sign(self) -> (Int, Int) {
+  aisle = garage_sign(@state, @now).floors[0].aisles[0]
+  (aisle.spaces, aisle.walking)
+}
+
+fn watched_until(now: Moment) -> Bench {
+  var bench = Bench()
+  bench.keep(until: now)
+  bench
+}
+
+// The bicycle has just been given label 1, at 12:00:10 on day 3.
+fn just_labelled() -> Bench {
   var bench = Bench()
   bench.keep(until: time_on(3, 0, 0, 40))
   expect bench.label() fails :not_overdue
@@ -81,23 +104,9 @@ fn after_case_1() -> Bench {
   bench
 }
 
-test "case 1: only an overdue bicycle is labelled, and only once" {
-  var bench = after_case_1()
-  expect bench.shows() == "waiting 0" and bench.record(1).grace == 24h
-  expect bench.entries().is_empty()
-  expect bench.slot().is_overdue(48h, bench.now) and bench.slot().stay?.label?.number == 1
-  expect bench.label() fails :already_labelled
-  expect bench.label(slot: 2) fails :not_overdue
-  expect bench.label(slot: 3) fails :not_found
-  expect bench.remove() fails :wrong_state
-
-  // It has its label even while it isn't overdue.
-  bench.now += 1h
-  expect bench.label() fails :already_labelled
-}
-
-fn after_case_2() -> Bench {
-  var bench = after_case_1()
+// That label has just become due, at 00:02:00 on day 5.
+fn with_due_label() -> Bench {
+  var bench = just_labelled()
   for (until, shown) in [
     (time_on(4, 0, 1), "waiting 0"),
     (time_on(4, 0, 1, 30), "waiting 43260"),
@@ -111,26 +120,35 @@ fn after_case_2() -> Bench {
   bench
 }
 
-test "case 2: a label is due once the daily tests have confirmed its grace" {
-  expect after_case_2().entries() == [bicycle_entry(time_on(1, 0), 0, false, label: 1)]
+test "only an overdue bicycle is labelled, and only once" {
+  var bench = just_labelled()
+  expect bench.shows() == "waiting 0" and bench.record(1).grace == 24h
+  expect bench.entries().is_empty()
+  expect bench.slot().is_overdue(48h, bench.now) and bench.slot().stay?.label?.number == 1
+  expect bench.label() fails :already_labelled
+  expect bench.label(slot: 2) fails :not_overdue
+  expect bench.label(slot: 3) fails :not_found
+  expect bench.remove() fails :wrong_state
+
+  // It has its label even while it isn't overdue.
+  bench.now += 1h
+  expect bench.label() fails :already_labelled
+}
+
+test "a label is due once the daily tests have confirmed its grace" {
+  expect with_due_label().entries() == [bicycle_entry(time_on(1, 0), 0, false, label: 1)]
 }
 
 test "later settings don't change a grace, but a bicycle has to be overdue by today's limit" {
-  var bench = after_case_2()
+  var bench = with_due_label()
   bench.policy = policy_of(2, grace_days: 60)
   expect bench.shows() == "due 129690"
   bench.policy = policy_of(5, grace_days: 1)
   expect bench.shows() == "waiting 129690" and bench.entries().is_empty()
 }
 
-// The spaces on the aisle's sign, and how many are walking to it.
-fn Bench.sign(self) -> (Int, Int) {
-  aisle = garage_sign(@state, @now).floors[0].aisles[0]
-  (aisle.spaces, aisle.walking)
-}
-
-test "case 3: a removal ends the stay, and the slot isn't offered until it reads empty" {
-  var bench = after_case_2()
+test "a removal ends the stay, and the slot isn't offered until it reads empty" {
+  var bench = with_due_label()
   bench.now = time_on(5, 0, 2, 10)
   sensor = bench.slot().without_stay()
   expect bench.give_back() fails :wrong_state
@@ -151,13 +169,8 @@ test "case 3: a removal ends the stay, and the slot isn't offered until it reads
   expect bench.give_back() fails :wrong_state
 }
 
-fn Bench.inspect(edit self, saw: Sight, sensor: Verdict) {
-  finding = Finding { saw, sensor, by: "attendant:ann", at: @now }
-  expect @state.racks.update("r", rack => { _ = rack.slots[0].inspect(finding, finding.at) })
-}
-
-test "case 5: a label serves nothing of the time that a failed test puts in doubt" {
-  var bench = after_case_1()
+test "a label serves nothing of the time that a failed test puts in doubt" {
+  var bench = just_labelled()
   bench.keep(until: time_on(4, 0, 1))
   bench.report(:occupied, time_on(4, 0, 1, 30), passed: false)
   expect bench.entries() == [`{"slot":1,"reason":"doubtful","fault":"stuck"}`]
@@ -173,8 +186,8 @@ test "case 5: a label serves nothing of the time that a failed test puts in doub
     and bench.entries() == [bicycle_entry(restored_at, 93_570, true, label: 1)]
 }
 
-test "case 6: a label waits out a silence, and the one after a withdrawal starts afresh" {
-  var bench = after_case_2()
+test "a label waits out a silence, and the one after a withdrawal starts afresh" {
+  var bench = with_due_label()
   bench.now = time_on(5, 0, 3, 31)
   expect bench.shows() == "waiting 129690"
   expect bench.remove() fails :wrong_state
@@ -197,13 +210,46 @@ test "case 6: a label waits out a silence, and the one after a withdrawal starts
 }
 
 test "a labelled bicycle's silent sensor is on the route as any other is" {
-  var bench = after_case_2()
+  var bench = with_due_label()
   bench.report(:unknown, time_on(5, 0, 2, 30))
   expect bench.shows() == "waiting 129690" and bench.entries() == [`{"slot":1,"reason":"silent"}`]
 }
 
-test "case 8: a label moves with its rack, and lapses with its sensor or its rack" {
-  var bench = after_case_2()
+test "a label survives a blip, and lapses when its bicycle leaves" {
+  var bench = with_due_label()
+  bench.report(:empty, time_on(5, 0, 2, 30))
+  expect bench.shows() == "waiting 129690"
+
+  var blip = copy bench
+  blip.report(:occupied, time_on(5, 0, 2, 35))
+  expect blip.shows() == "due 129690"
+
+  bench.report(:occupied, time_on(5, 0, 2, 40))
+  expect bench.shows() == "lapsed" and bench.slot().stay is some(stay) and stay.label is none
+  expect bench.entries().is_empty() and bench.list(Filter { state: :removed }).is_empty()
+  expect bench.withdraw() fails :wrong_state
+  expect bench.remove() fails :wrong_state
+}
+
+test "a label lapses with no further report, once none could say that it was only a blip" {
+  var bench = with_due_label()
+  left_at = time_on(5, 0, 2, 30)
+  bench.report(:empty, left_at)
+  bench.now = left_at + 25s - 1ms
+  expect bench.shows() == "waiting 129690"
+
+  var late = copy bench
+  late.report(:occupied, left_at + 10s - 1ms, delay: 15s)
+  expect late.shows() == "due 129690"
+
+  bench.now = left_at + 25s
+  expect bench.shows() == "lapsed"
+  expect bench.label() fails :not_overdue
+  expect bench.withdraw() fails :wrong_state
+}
+
+test "a label moves with its rack, and lapses with its sensor or its rack" {
+  var bench = with_due_label()
   bench.state.aisles.put("b", Aisle { floor: 0, position: 1, walk_seconds: 60 })
   expect bench.state.racks.update("r", rack => { rack.aisle = "b" })
   expect bench.shows() == "due 129690" and bench.record(1).aisle == "a"
@@ -222,52 +268,7 @@ test "case 8: a label moves with its rack, and lapses with its sensor or its rac
   expect bench.shows(1) == "lapsed" and bench.shows(2) == "waiting 0"
 }
 
-test "case 7: a label survives a blip, and lapses when its bicycle leaves" {
-  var bench = after_case_2()
-  bench.report(:empty, time_on(5, 0, 2, 30))
-  expect bench.shows() == "waiting 129690"
-
-  var blip = copy bench
-  blip.report(:occupied, time_on(5, 0, 2, 35))
-  expect blip.shows() == "due 129690"
-
-  bench.report(:occupied, time_on(5, 0, 2, 40))
-  expect bench.shows() == "lapsed" and bench.slot().stay is some(stay) and stay.label is none
-  expect bench.entries().is_empty() and bench.list(Filter { state: :removed }).is_empty()
-  expect bench.withdraw() fails :wrong_state
-  expect bench.remove() fails :wrong_state
-}
-
-test "a label lapses with no further report, once none could say that it was only a blip" {
-  var bench = after_case_2()
-  left_at = time_on(5, 0, 2, 30)
-  bench.report(:empty, left_at)
-  bench.now = left_at + 25s - 1ms
-  expect bench.shows() == "waiting 129690"
-
-  var late = copy bench
-  late.report(:occupied, left_at + 10s - 1ms, delay: 15s)
-  expect late.shows() == "due 129690"
-
-  bench.now = left_at + 25s
-  expect bench.shows() == "lapsed"
-  expect bench.label() fails :not_overdue
-  expect bench.withdraw() fails :wrong_state
-}
-
-// The cases below are those of a label that's entered after the round.
-fn watched_until(now: Moment) -> Bench {
-  var bench = Bench()
-  bench.keep(until: now)
-  bench
-}
-
-fn Bench.shows_at(edit self, now: Moment) -> Text {
-  @keep(until: now)
-  @shows()
-}
-
-test "late case 1: a label's grace runs from when it was tied on" {
+test "a label's grace runs from when it was tied on" {
   var bench = watched_until(time_on(3, 18, 0, 10))
   tied_at = time_on(3, 12, 0, 10)
   expect bench.label(tied_at: tied_at) == 1
@@ -278,7 +279,7 @@ test "late case 1: a label's grace runs from when it was tied on" {
   expect bench.shows_at(time_on(5, 0, 2)) == "due 129710"
 }
 
-test "late case 2: credit that a test has confirmed already is served at once" {
+test "credit that a test has confirmed already is served at once" {
   var bench = watched_until(time_on(4, 6, 0, 10))
   _ = bench.label(tied_at: time_on(3, 20))
   expect bench.shows() == "waiting 14490"
@@ -287,20 +288,20 @@ test "late case 2: credit that a test has confirmed already is served at once" {
   expect bench.shows() == "removed"
 }
 
-test "late case 3: a label that's given no time gets no credit" {
+test "a label that's given no time gets no credit" {
   var bench = watched_until(time_on(4, 6, 0, 10))
   _ = bench.label()
   expect bench.shows_at(time_on(5, 0, 2)) == "waiting 64890"
 }
 
-test "late case 4: with no report since it was tied on, a label's grace runs from the next" {
+test "with no report since it was tied on, a label's grace runs from the next" {
   var bench = watched_until(time_on(3, 12, 0, 10))
   (offset, served) = each((5s, 43_260), (10s, 43_260), (0s, 43_260), (-1ms, 43_290), (-1s, 43_291))
   _ = bench.label(tied_at: time_on(3, 12) + offset)
   expect bench.shows_at(time_on(4, 0, 1, 30)) == "waiting {served}"
 }
 
-test "late case 5: a time outside the last 12 hours is refused, ahead of either conflict" {
+test "a time outside the last 12 hours is refused, ahead of either conflict" {
   var bench = watched_until(time_on(3, 18, 0, 10))
   for at in [time_on(3, 6, 0, 9), bench.now - 12h - 1ms, bench.now + 1ms, time_on(3, 18, 0, 11)] {
     expect bench.label(tied_at: at) fails :bad_time
@@ -314,41 +315,11 @@ test "late case 5: a time outside the last 12 hours is refused, ahead of either 
   expect bench.label(tied_at: time_on(3, 5)) fails :bad_time
 }
 
-test "late case 6: a bicycle has to be overdue when its label is entered, and needn't be before" {
+test "a bicycle has to be overdue when its label is entered, and needn't be before" {
   var bench = watched_until(time_on(3, 0, 0, 40))
   expect bench.label(tied_at: time_on(3, 0, 0, 10)) fails :not_overdue
   bench.keep(until: time_on(3, 0, 1, 10))
   expect bench.label(tied_at: time_on(3, 0, 0, 10)) == 1 and bench.shows() == "waiting 50"
-}
-
-// Case 1's slot and label as the release before `tied_at` saved them, at 06:00:00 on day 4.
-const saved_slot = """
-  86000072079f2f843d17861bd80283c8318341f8bbe01e00b8cef2656506c085fd843116e881de9622d842000000
-  401c808d180205e086a60fce721ea164aca8bb83e6c0a5e603c035f100e0e089f919ae572b6c8d97b0ad00c1d1dc
-  6ae111fb1e00c0d2912465061c806ae35e3c1e00c0d291246506001e00b8cef2656506e01e00c0d291246506853c
-  07766b23e621f411fb1c00377f120a011c0060d71d14011c808d1802051c808d180205
-  """
-
-const saved_label = """
-  8a4905060fc933e43796613e8378a5fab42cc023e6416154426c61636b2c207769636b6572206261736b65744172
-  01e082ad42bf981e80c605dd5665064d617474656e64616e743a616e6ee000e01c0060d71d14
-  """
-
-test "late case 7: a label that an earlier release saved is as it was, and goes on serving" {
-  (slot, label) = (saved_row<Slot>(saved_slot), saved_row<Label>(saved_label))
-  expect label.labelled.at == time_on(3, 12, 0, 10) and label.tied_at is none
-
-  var bench = watched_until(time_on(4, 6))
-  bench.state.labels.put(1, label)
-  expect bench.state.racks.update("r", rack => { rack.slots[0] = slot })
-  expect bench.shows() == "waiting 43260"
-
-  // Its stay had no gap, so a new label gets all its credit from before the upgrade.
-  var relabelled = copy bench
-  relabelled.withdraw()
-  expect relabelled.label(tied_at: time_on(3, 20)) == 2 and relabelled.shows(2) == "waiting 14490"
-
-  expect bench.shows_at(time_on(5, 0, 2)) == "due 129690"
 }
 
 test "a late label gets no credit for an outage, and the longer grace that the outage calls for" {
@@ -398,7 +369,38 @@ test "a clock that was set back gives a label no more credit than the time since
   expect bench.slot().stay?.label is some(open) and open.served + open.unconfirmed == 3h
 }
 
-// A plain model, written from the ticket. It keeps a diary of slot 1's sensor, and works out what
+// The slot and label of `just_labelled` at 06:00:00 on day 4, as they were saved before a label
+// could be entered late.
+const saved_slot = """
+  86000072079f2f843d17861bd80283c8318341f8bbe01e00b8cef2656506c085fd843116e881de9622d842000000
+  401c808d180205e086a60fce721ea164aca8bb83e6c0a5e603c035f100e0e089f919ae572b6c8d97b0ad00c1d1dc
+  6ae111fb1e00c0d2912465061c806ae35e3c1e00c0d291246506001e00b8cef2656506e01e00c0d291246506853c
+  07766b23e621f411fb1c00377f120a011c0060d71d14011c808d1802051c808d180205
+  """
+
+const saved_label = """
+  8a4905060fc933e43796613e8378a5fab42cc023e6416154426c61636b2c207769636b6572206261736b65744172
+  01e082ad42bf981e80c605dd5665064d617474656e64616e743a616e6ee000e01c0060d71d14
+  """
+
+test "a label that an earlier release saved is as it was, and goes on serving" {
+  (slot, label) = (saved_row<Slot>(saved_slot), saved_row<Label>(saved_label))
+  expect label.labelled.at == time_on(3, 12, 0, 10) and label.tied_at is none
+
+  var bench = watched_until(time_on(4, 6))
+  bench.state.labels.put(1, label)
+  expect bench.state.racks.update("r", rack => { rack.slots[0] = slot })
+  expect bench.shows() == "waiting 43260"
+
+  // Its stay had no gap, so a new label gets all its credit from before the upgrade.
+  var relabelled = copy bench
+  relabelled.withdraw()
+  expect relabelled.label(tied_at: time_on(3, 20)) == 2 and relabelled.shows(2) == "waiting 14490"
+
+  expect bench.shows_at(time_on(5, 0, 2)) == "due 129690"
+}
+
+// A plain model, written from the rules. It keeps a diary of slot 1's sensor, and works out what
 // each label has served from that. It takes the code's word only for which sensors are trusted and
 // which bicycles are overdue.
 data Note { at: Moment, shows_bicycle: Bool, is_trusted: Bool, has_passed: Bool }

@@ -20,12 +20,48 @@ fn Bench.keep(edit self, reading: Reading, length: Duration) {
 
 fn Bench.stay(self) -> Stay { @slot.stay else panic("no bicycle is parked") }
 
+fn Bench.flicker(edit self, changes: Int = 6, apart: Duration = 1s) {
+  for _ in 0..changes {
+    @report(if @slot.signal.last is :empty { :occupied } else { :empty }, apart)
+  }
+}
+
+fn Bench.pending(self) -> Int {
+  @slot.health.pending?.number else panic("no test is pending")
+}
+
+fn Bench.answer(edit self, passed: Bool, number: Int? = none) {
+  answer = Answer { number: number else @pending(), passed }
+  @now += 1s
+  @hear(@slot.signal.last, [answer])
+}
+
+// Like `keep`, but the sensor passes each test that's ordered.
+fn Bench.keep_healthy(edit self, reading: Reading, length: Duration) {
+  for _ in 0..length / 30s {
+    @report(reading)
+    if @slot.health.pending is not none { @answer(true) }
+  }
+}
+
+fn Bench.inspect(edit self, saw: Sight, sensor: Verdict) -> Outcome {
+  @slot.inspect(Finding { saw, sensor, by: "ann", at: @now }, @now)
+}
+
 // A bicycle has been watched for an hour.
 fn parked() -> Bench {
   var bench = Bench {}
   bench.report(:empty)
   bench.report(:occupied)
   bench.keep(:occupied, 1h)
+  bench
+}
+
+// The slot reads empty, and its first self-test is pending.
+fn doubted() -> Bench {
+  var bench = Bench {}
+  bench.report(:empty)
+  bench.flicker()
   bench
 }
 
@@ -65,30 +101,6 @@ test "a jump of the clock adds nothing to a stay" {
   var bench = parked()
   bench.report(:occupied, after: each(-1s, -1h, 100_000h))
   expect bench.stay().unconfirmed == 1h
-}
-
-fn Bench.flicker(edit self, changes: Int = 6, apart: Duration = 1s) {
-  for _ in 0..changes {
-    @report(if @slot.signal.last is :empty { :occupied } else { :empty }, apart)
-  }
-}
-
-fn Bench.pending(self) -> Int {
-  @slot.health.pending?.number else panic("no test is pending")
-}
-
-fn Bench.answer(edit self, passed: Bool, number: Int? = none) {
-  answer = Answer { number: number else @pending(), passed }
-  @now += 1s
-  @hear(@slot.signal.last, [answer])
-}
-
-// The slot reads empty, and its first self-test is pending.
-fn doubted() -> Bench {
-  var bench = Bench {}
-  bench.report(:empty)
-  bench.flicker()
-  bench
 }
 
 test "six changes in five minutes are a flicker, and fewer or slower ones aren't" {
@@ -134,14 +146,6 @@ test "a test goes unanswered after ten minutes of reports, and an outage isn't p
 }
 
 const two_weeks = 336h
-
-// Like `keep`, but the sensor passes each test that's ordered.
-fn Bench.keep_healthy(edit self, reading: Reading, length: Duration) {
-  for _ in 0..length / 30s {
-    @report(reading)
-    if @slot.health.pending is not none { @answer(true) }
-  }
-}
 
 fn Bench.is_overdue(self) -> Bool { @slot.is_overdue(two_weeks, @now) }
 
@@ -225,10 +229,6 @@ test "blips don't put off the test that confirms a stay" {
   }
 
   expect bench.stay().confirmed >= 24h
-}
-
-fn Bench.inspect(edit self, saw: Sight, sensor: Verdict) -> Outcome {
-  @slot.inspect(Finding { saw, sensor, by: "ann", at: @now }, @now)
 }
 
 test "an attendant restores a sensor only if it's heard and reads what they see" {
