@@ -7,25 +7,12 @@ import server/scenarios {
   Reply, TestClient, anonymous, as_user, checkpoint, count_writes_containing, kill, move_clock,
   power_loss, start, wait, write,
 }
-import ./support/fixtures { readings_of }
+import ./support/garage {
+  Controller, TestOutcome, add_rack, admin, admin_token, errand_field, put_aisle, put_rack,
+  report_body, route_of, send_finding, slot_field, spaces, with_new_key, with_server,
+}
 
 with scenarios
-
-const admin_token = "a-long-token-for-the-admin"
-
-fn with_server(scene: fn()) {
-  variables: List<Text> = ["ADMIN_TOKENS=boss:{admin_token}", "OVERSTAY_DAYS=1", "GRACE_DAYS=1"]
-  scenarios.run(main, settings: variables, scene)
-}
-
-fn admin() -> TestClient {
-  as_user("boss").with_header("authorization", "Bearer {admin_token}")
-}
-
-fn put_aisle(name: Str, floor: Int = 0, position: Int = 0, walk_seconds: Int = 0) -> Reply {
-  body = json.object().put("floor", floor).put("position", position)
-  admin().put("/aisles/{name}", body.put("walk_seconds", walk_seconds).finish())
-}
 
 test "an admin adds an aisle, and it survives a crash" {
   with_server(() => {
@@ -37,11 +24,6 @@ test "an admin adds an aisle, and it survives a crash" {
     start([])
     expect put_aisle("a", floor: 1).status() == 200
   })
-}
-
-fn put_rack(name: Str, aisle: Str, slots: Int, position: Int = 0) -> Reply {
-  body = json.object().put("aisle", aisle).put("position", position).put("slots", slots)
-  admin().put("/racks/{name}", body.finish())
 }
 
 test "the layout lists aisles and racks in walking order" {
@@ -86,12 +68,6 @@ test "a rack and the removal of its aisle can't both succeed" {
   })
 }
 
-// Issues a key, and returns a client that has it.
-fn with_new_key(role: Str, name: Str) -> TestClient {
-  key = admin().post("/keys/{role}/{name}", "").text_at("key")
-  as_user("{role} {name}").with_header("authorization", "Bearer {key}")
-}
-
 test "a key works until it's replaced or revoked, and is never stored" {
   with_server(() => {
     first = with_new_key("attendant", "ann")
@@ -122,31 +98,6 @@ test "a controller's key lasts only as long as its rack" {
     _ = put_rack("r", "a", 4)
     expect controller.get("/layout").status() == 401
   })
-}
-
-// Adds a rack, and returns its controller.
-fn add_rack(name: Str, aisle: Str, slots: Int, position: Int = 0) -> Controller {
-  expect put_rack(name, aisle, slots, position).status() == 201
-  Controller { rack: name, client: with_new_key("controller", name) }
-}
-
-data Controller { rack: Text, client: TestClient }
-
-fn report_body(picture: Str, skew: Duration = 0s) -> json.Writer {
-  readings = readings_of(picture).map(reading => reading.name)
-  json.object().put("measured_at", Moment.from_ms(checkpoint().at) + skew).put("readings", readings)
-}
-
-fn Controller.send(self, body: Str) -> Reply { @client.post("/racks/{@rack}/reports", body) }
-
-// Reports a second later.
-fn Controller.report(self, picture: Str) -> Reply {
-  wait(1s)
-  @send(report_body(picture).finish())
-}
-
-fn slot_field(rack: Str, slot: Int, field: Str) -> Text {
-  admin().get("/racks/{rack}").text_at("slots.{slot - 1}.{field}")
 }
 
 test "a rack shows its latest report, until its controller falls silent" {
@@ -199,8 +150,6 @@ test "a report can't land on the rack that replaces its own" {
     expect spaces("") == 0
   })
 }
-
-fn spaces(sign: Str) -> Int { anonymous().get("/signs{sign}").int_at("spaces") }
 
 test "each floor's sign adds up its aisles, and a silent slot is on none" {
   with_server(() => {
@@ -285,18 +234,6 @@ test "a sign allows for people who are on their way, until the flow stops" {
   })
 }
 
-data TestOutcome is json.Json { slot: Int, test: Int, passed: Bool }
-
-fn Controller.answer(self, picture: Str, slot: Int, test: Int, passed: Bool) -> Reply {
-  wait(1s)
-  @send(report_body(picture).put("self_tests", [TestOutcome { slot, test, passed }]).finish())
-}
-
-// Makes the first of two empty slots flicker.
-fn Controller.flicker(self) {
-  for picture in ["..", "B.", "..", "B.", "..", "B.", ".."] { _ = @report(picture) }
-}
-
 test "a flickering slot is off the sign until it passes a self-test, even across a crash" {
   with_server(() => {
     _ = put_aisle("a")
@@ -318,14 +255,6 @@ test "a flickering slot is off the sign until it passes a self-test, even across
     expect controller.answer("..", slot: 1, test: 1, passed: true).json_at("self_tests") == "[]"
     expect spaces("") == 2
   })
-}
-
-// Reports the same picture for a little over a day.
-fn Controller.report_for_a_day(self, picture: Str) {
-  for _ in 0..=24h / 86s + 1 {
-    move_clock(86s)
-    expect @send(report_body(picture).finish()).status() == 200
-  }
 }
 
 test "a report may answer two of a slot's tests, and a failure outranks a pass" {
@@ -432,11 +361,6 @@ test "a bicycle is overdue after the operator's number of days, or 14, and not a
   })
 }
 
-fn send_finding(client: TestClient, rack: Str, slot: Int, saw: Str, sensor: Str) -> Reply {
-  body = json.object().put("saw", saw).put("sensor", sensor).finish()
-  client.post("/racks/{rack}/slots/{slot}/findings", body)
-}
-
 test "an attendant's findings restore and retire sensors, and a controller's don't" {
   with_server(() => {
     _ = put_aisle("a")
@@ -468,8 +392,6 @@ test "a sensor that comes back against what an attendant saw is distrusted, even
     expect errand_field("reason") == "doubtful" and errand_field("fault") == "contradicted"
   })
 }
-
-fn errand_field(field: Str) -> Text { admin().get("/route").text_at("stops.0.slots.0.{field}") }
 
 test "the route warns of an overdue bicycle that was out of view, even after a restart or a move" {
   set_time_limit(120s)
@@ -670,20 +592,6 @@ test "a report's idempotency key is ignored" {
       expect Controller { rack: "r", client }.report(picture).text_at("accepted") == "true"
     }
   })
-}
-
-// Shows the picture for a little over a day, and then passes every test that's pending.
-fn Controller.confirm_a_day(self, picture: Str) {
-  @report_for_a_day(picture)
-  orders = @report(picture)
-  outcomes = List.filled_by(orders.int_at("self_tests.size"), i => TestOutcome {
-    slot: orders.int_at("self_tests.{i}.slot"),
-    test: orders.int_at("self_tests.{i}.test"),
-    passed: true,
-  })
-
-  wait(1s)
-  expect @send(report_body(picture).put("self_tests", outcomes).finish()).status() == 200
 }
 
 // Adds the rack "r" to the aisle "a", with an overdue bicycle wherever the picture has one.
@@ -977,18 +885,6 @@ test "staff list labels by state, rack and number, highest first" {
     _ = admin().delete("/racks/r")
     expect listed("?state=lapsed&rack=r") == [6, 5, 4] and listed("?state=due").is_empty()
     expect in_depot() == [1]
-  })
-}
-
-// Each stop's rack and slots, as in "a1 [1, 2]".
-fn route_of(client: TestClient, query: Str = "") -> List<Text> {
-  reply = client.get("/route{query}")
-  List.filled_by(reply.int_at("stops.size"), i => {
-    slots = List.filled_by(
-      reply.int_at("stops.{i}.slots.size"),
-      j => reply.int_at("stops.{i}.slots.{j}.slot"),
-    )
-    "{reply.text_at("stops.{i}.rack")} {slots}"
   })
 }
 
