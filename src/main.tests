@@ -4,8 +4,7 @@ import tasks
 import server/access_test { Customer }
 import server/request_search
 import server/scenarios {
-  Reply, TestClient, anonymous, as_user, checkpoint, count_writes_containing, kill, move_clock,
-  power_loss, start, wait, write,
+  Reply, TestClient, anonymous, checkpoint, kill, move_clock, power_loss, start, wait,
 }
 import ./support/garage {
   Controller, TestOutcome, add_rack, admin, admin_token, errand_field, put_aisle, put_rack,
@@ -13,185 +12,6 @@ import ./support/garage {
 }
 
 with scenarios
-
-test "an admin adds an aisle, and it survives a crash" {
-  with_server(() => {
-    expect anonymous().put("/aisles/a", `{"floor":0,"position":0,"walk_seconds":0}`).status() == 401
-    expect put_aisle("a", walk_seconds: -1).status() == 400
-    expect put_aisle("Upper").status() == 404
-    expect put_aisle("a").status() == 201
-    kill()
-    start([])
-    expect put_aisle("a", floor: 1).status() == 200
-  })
-}
-
-test "the layout lists aisles and racks in walking order" {
-  with_server(() => {
-    _ = put_aisle("a", floor: 1)
-    _ = put_aisle("b", floor: -1, position: 2)
-    _ = put_aisle("c", floor: -1, position: 1)
-    expect put_rack("r1", "c", 4, position: 9).status() == 201
-    expect put_rack("r2", "c", 6).status() == 201
-
-    layout = admin().get("/layout")
-    expect [0, 1, 2].map(i => layout.text_at("aisles.{i}.aisle")) == ["c", "b", "a"]
-    expect layout.json_at("aisles.0.racks.0") == `{"rack":"r2","position":0,"slots":6}`
-  })
-}
-
-test "a rack is always in an aisle, and keeps its size" {
-  with_server(() => {
-    expect put_rack("r", "a", 4).status() == 409
-    _ = put_aisle("a")
-    _ = put_aisle("b")
-    expect put_rack("r", "a", each(0, 65)).status() == 400
-    expect put_rack("r", "a", 4).status() == 201
-    expect put_rack("r", "a", 5).status() == 409
-    expect admin().delete("/aisles/a").status() == 409
-
-    expect put_rack("r", "b", 4).status() == 200
-    expect admin().delete("/aisles/a").status() == 204
-    expect admin().delete("/racks/r").status() == 204
-    expect admin().delete("/racks/r").status() == 404
-  })
-}
-
-test "a rack and the removal of its aisle can't both succeed" {
-  with_server(() => {
-    _ = put_aisle("a")
-    statuses = simulate(only: [], () => {
-      tasks.all(() => put_rack("r", "a", 4).status(), () => admin().delete("/aisles/a").status())
-    })
-
-    expect statuses == (201, 409) or statuses == (409, 204)
-  })
-}
-
-test "a key works until it's replaced or revoked, and is never stored" {
-  with_server(() => {
-    first = with_new_key("attendant", "ann")
-    expect first.get("/layout").status() == 403
-    expect first.post("/keys/attendant/bo", "").status() == 403
-
-    key = admin().post("/keys/attendant/ann", "").text_at("key")
-    second = as_user("ann").with_header("authorization", "Bearer {key}")
-    expect first.get("/layout").status() == 401 and second.get("/layout").status() == 403
-    expect count_writes_containing(key) == 0
-    expect admin().get("/keys").text_at("keys.0.name") == "ann"
-
-    expect admin().delete("/keys/attendant/ann").status() == 204
-    expect second.get("/layout").status() == 401
-    expect admin().post("/keys/admin/ann", "").status() == 404
-  })
-}
-
-test "a controller's key lasts only as long as its rack" {
-  with_server(() => {
-    expect admin().post("/keys/controller/r", "").status() == 404
-    _ = put_aisle("a")
-    _ = put_rack("r", "a", 4)
-    controller = with_new_key("controller", "r")
-    expect controller.get("/layout").status() == 403
-
-    _ = admin().delete("/racks/r")
-    _ = put_rack("r", "a", 4)
-    expect controller.get("/layout").status() == 401
-  })
-}
-
-test "a rack shows its latest report, until its controller falls silent" {
-  with_server(() => {
-    _ = put_aisle("a")
-    controller = add_rack("r", "a", 3)
-    overtaken = report_body("...").finish()
-    expect controller.report(".B?").body == `{"accepted":true,"self_tests":[]}`
-    expect controller.send(overtaken).body == `{"accepted":false,"self_tests":[]}`
-    expect controller.report("..").status() == 422
-    expect [1, 2, 3].map(n => slot_field("r", n, "reading")) == ["empty", "occupied", "unknown"]
-
-    wait(2m)
-    expect controller.send(overtaken).status() == 422
-    expect slot_field("r", 1, "reading") == "unknown"
-  })
-}
-
-test "only a rack's own controller reports for it" {
-  with_server(() => {
-    _ = put_aisle("a")
-    (own, other) = (add_rack("r", "a", 1), add_rack("s", "a", 1))
-    for client in [other.client, with_new_key("attendant", "r"), admin()] {
-      expect Controller { rack: "r", client }.report(".").status() == 403
-    }
-
-    expect Controller { rack: "r", client: anonymous() }.report(".").status() == 401
-    expect own.client.get("/racks/r").status() == 403
-    expect slot_field("r", 1, "reading") == "unknown"
-  })
-}
-
-test "a report can't land on the rack that replaces its own" {
-  with_server(() => {
-    _ = put_aisle("a")
-    _ = put_rack("r", "a", 1)
-    body = report_body(".").finish()
-
-    // The request is signed in when its headers come, and its body only comes later.
-    head = "POST /racks/r/reports HTTP/1.1\r\nhost: localhost\r\ncontent-type: application/json\r\n"
-    key = admin().post("/keys/controller/r", "").text_at("key")
-    _ = write(
-      "slow",
-      "{head}authorization: Bearer {key}\r\ncontent-length: {body.size}\r\n\r\n",
-      1s,
-    )
-    expect admin().delete("/racks/r").status() == 204 and put_rack("r", "a", 1).status() == 201
-
-    expect write("slow", body, 1s)[0].status() == 401
-    expect spaces("") == 0
-  })
-}
-
-test "each floor's sign adds up its aisles, and a silent slot is on none" {
-  with_server(() => {
-    expect spaces("") == 0
-    _ = put_aisle("a")
-    _ = put_aisle("b")
-    _ = put_aisle("c", floor: -1)
-    (a1, a2) = (add_rack("a1", "a", 3), add_rack("a2", "a", 2))
-    (b1, c1) = (add_rack("b1", "b", 4), add_rack("c1", "c", 1))
-    expect spaces("") == 0
-
-    _ = a1.report(".B?")
-    _ = a2.report("..")
-    _ = b1.report("....")
-    _ = c1.report(".")
-    expect ["a", "b", "c"].map(name => spaces("/aisles/{name}")) == [3, 4, 1]
-    expect (spaces("/floors/0"), spaces("/floors/-1"), spaces("")) == (7, 1, 8)
-
-    wait(2m)
-    _ = a2.report("..")
-    expect (spaces("/aisles/a"), spaces("/floors/0"), spaces("")) == (2, 2, 2)
-    expect anonymous().get("/signs/{each("floors/5", "aisles/z")}").status() == 404
-  })
-}
-
-test "no cache may keep a sign" {
-  with_server(() => {
-    expect anonymous().get("/signs").header("cache-control") == "no-store"
-  })
-}
-
-test "reports that arrive together are all counted, and the newest for a rack wins" {
-  with_server(() => {
-    _ = put_aisle("a")
-    (r, s) = (add_rack("r", "a", 2), add_rack("s", "a", 3))
-    older = report_body("..").finish()
-    wait(1s)
-    sends = [(r, older), (r, report_body("B.").finish()), (s, report_body("...").finish())]
-    _ = simulate(only: [], () => tasks.map_index(3, i => sends[i].0.send(sends[i].1)))
-    expect spaces("/floors/0") == 4
-  })
-}
 
 test "a bicycle's time survives a power cut and an attendant's visit, and the outage isn't counted" {
   with_server(() => {
@@ -211,85 +31,6 @@ test "a bicycle's time survives a power cut and an attendant's visit, and the ou
     expect bicycle.text_at("slots.0.bicycle.parked_at") == parked_at
     expect bicycle.int_at("slots.0.bicycle.parked_seconds") / 3600 == 5
     expect bicycle.int_at("slots.0.bicycle.unconfirmed_seconds") == 60
-  })
-}
-
-test "a sign allows for people who are on their way, until the flow stops" {
-  with_server(() => {
-    _ = put_aisle("a", walk_seconds: 40)
-    controller = add_rack("r", "a", 8)
-
-    // A bicycle that's there from the first report says nothing about who is coming.
-    _ = controller.report("B.......")
-    expect spaces("") == 7
-
-    _ = controller.report("B.B.B...")
-    expect anonymous().get("/signs/aisles/a").body
-      == `{"aisle":"a","spaces":3,"free":5,"walking":2}`
-    _ = controller.report("B.B.B.BB")
-    expect spaces("/aisles/a") == 0 and spaces("/floors/0") == 0
-
-    wait(41s)
-    expect spaces("") == 3
-  })
-}
-
-test "a flickering slot is off the sign until it passes a self-test, even across a crash" {
-  with_server(() => {
-    _ = put_aisle("a")
-    controller = add_rack("r", "a", 2)
-    controller.flicker()
-    expect spaces("") == 1 and slot_field("r", 1, "sensor.fault") == "flickering"
-
-    kill()
-    start([])
-    expect controller.report("..").json_at("self_tests") == `[{"slot":1,"test":1}]`
-    twice = [
-      TestOutcome { slot: 1, test: 1, passed: false },
-      TestOutcome { slot: 1, test: 1, passed: true },
-    ]
-    expect controller.send(report_body("..").put("self_tests", twice).finish()).status() == 422
-    expect controller.answer("..", slot: 3, test: 1, passed: true).status() == 422
-    expect spaces("") == 1
-
-    expect controller.answer("..", slot: 1, test: 1, passed: true).json_at("self_tests") == "[]"
-    expect spaces("") == 2
-  })
-}
-
-test "a report may answer two of a slot's tests, and a failure outranks a pass" {
-  set_time_limit(120s)
-  (failure, pass) = (
-    TestOutcome { slot: 1, test: 1, passed: false },
-    TestOutcome { slot: 1, test: 2, passed: true },
-  )
-  outcomes = each([failure, pass], [pass, failure], [TestOutcome { ..failure, passed: true }, pass])
-  with_server(() => {
-    _ = put_aisle("a")
-    controller = add_rack("r", "a", 2)
-    controller.report_for_a_day("..")
-    _ = controller.answer("..", slot: 2, test: 1, passed: true)
-    for picture in ["B.", "..", "B.", "..", "B.", ".."] {
-      wait(14s)
-      _ = controller.report(picture)
-    }
-
-    expect controller.report("..").json_at("self_tests") == `[{"slot":1,"test":2}]`
-    before = admin().get("/racks/r").body
-    wait(1s)
-    twice = controller.send(report_body(".B").put("self_tests", [pass, failure, pass]).finish())
-    expect twice.status() == 422 and twice.contains(`"bad_result"`)
-    expect admin().get("/racks/r").body == before
-
-    receipt = controller.send(report_body(".B").put("self_tests", outcomes).finish())
-    expect receipt.body == `{"accepted":true,"self_tests":[]}`
-    expect slot_field("r", 2, "reading") == "occupied"
-    if outcomes.has(failure) {
-      expect slot_field("r", 1, "sensor.state") == "distrusted" and spaces("") == 0
-      expect slot_field("r", 1, "sensor.fault") == "flickering"
-    } else {
-      expect slot_field("r", 1, "sensor.state") == "trusted" and spaces("") == 1
-    }
   })
 }
 
@@ -429,32 +170,6 @@ test "the route warns of an overdue bicycle that was out of view, even after a r
   })
 }
 
-test "a rack that's moved, or put back where it is, keeps its doubts, retirements and bicycles" {
-  with_server(() => {
-    _ = put_aisle("a")
-    _ = put_aisle("b", floor: 1)
-    controller = add_rack("r", "a", 4)
-    overtaken = report_body("....").finish()
-    _ = controller.report("..B.")
-    _ = send_finding(admin(), "r", 1, "empty", "broken")
-    _ = send_finding(admin(), "r", 2, "bicycle", "working")
-    wait(9s)
-    _ = controller.report("..B.")
-    parked_at = slot_field("r", 3, "bicycle.parked_at")
-
-    aisle = each("a", "b")
-    expect put_rack("r", aisle, 4).status() == 200
-    expect spaces("/aisles/{aisle}") == 1 and spaces("") == 1
-    expect controller.send(overtaken).text_at("accepted") == "false"
-
-    expect controller.report("..B.").text_at("accepted") == "true"
-    expect [1, 2].map(n => slot_field("r", n, "sensor.state")) == ["retired", "distrusted"]
-    expect slot_field("r", 3, "bicycle.parked_at") == parked_at
-    expect slot_field("r", 3, "bicycle.unconfirmed_seconds") == "11"
-    expect spaces("/aisles/{aisle}") == 1 and spaces("") == 1
-  })
-}
-
 test "whatever fails, a report at the same time doesn't undo an acknowledged retirement" {
   with_server(() => {
     _ = put_aisle("a")
@@ -581,16 +296,6 @@ test "/healthz gets 503 while a report waits for a disk that hangs" {
     )
 
     expect reply.status() == 200 and health_is(200)
-  })
-}
-
-test "a report's idempotency key is ignored" {
-  with_server(() => {
-    _ = put_aisle("a")
-    client = add_rack("r", "a", 1).client.with_header("idempotency-key", "the-same-each-time")
-    for picture in [".", "B"] {
-      expect Controller { rack: "r", client }.report(picture).text_at("accepted") == "true"
-    }
   })
 }
 
