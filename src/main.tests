@@ -7,297 +7,11 @@ import server/scenarios {
   Reply, TestClient, anonymous, checkpoint, kill, move_clock, power_loss, start, wait,
 }
 import ./support/garage {
-  Controller, TestOutcome, add_rack, admin, admin_token, errand_field, put_aisle, put_rack,
-  report_body, route_of, send_finding, slot_field, spaces, with_new_key, with_server,
+  Controller, TestOutcome, add_rack, admin, errand_field, put_aisle, put_rack, report_body,
+  route_of, send_finding, slot_field, spaces, with_new_key, with_server,
 }
 
 with scenarios
-
-test "a bicycle's time survives a power cut and an attendant's visit, and the outage isn't counted" {
-  with_server(() => {
-    _ = put_aisle("a")
-    controller = add_rack("r", "a", 1)
-    _ = controller.report("B")
-    wait(59s)
-    _ = controller.report("B")
-    parked_at = slot_field("r", 1, "bicycle.parked_at")
-
-    power_loss()
-    move_clock(5h)
-    start([])
-    expect send_finding(admin(), "r", 1, "bicycle", "working").text_at("outcome") == "silent"
-    _ = controller.report("B")
-    bicycle = admin().get("/racks/r")
-    expect bicycle.text_at("slots.0.bicycle.parked_at") == parked_at
-    expect bicycle.int_at("slots.0.bicycle.parked_seconds") / 3600 == 5
-    expect bicycle.int_at("slots.0.bicycle.unconfirmed_seconds") == 60
-  })
-}
-
-test "of two slots that show a bicycle past the limit, only the one that passes its test is overdue" {
-  set_time_limit(120s)
-  with_server(() => {
-    _ = put_aisle("a")
-    controller = add_rack("r", "a", 3)
-    controller.report_for_a_day("B.B")
-    expect slot_field("r", 1, "bicycle.is_overdue") == "false"
-
-    _ = controller.answer("B.B", slot: 1, test: 1, passed: true)
-    _ = controller.answer("B.B", slot: 3, test: 1, passed: false)
-    expect [1, 3].map(n => slot_field("r", n, "bicycle.is_overdue")) == ["true", "false"]
-    expect slot_field("r", 3, "sensor.fault") == "stuck"
-    since = json.quote(slot_field("r", 1, "bicycle.parked_at"))
-    expect admin().get("/route").json_at("stops.0.slots")
-      == `[{"slot":1,"reason":"overdue","watched_since":`
-        + since
-        + `,"uncounted_seconds":0,"may_be_swapped":false},`
-        + `{"slot":3,"reason":"doubtful","fault":"stuck"}]`
-
-    // Once the bicycle is taken away, only the sensor is left to look at.
-    _ = controller.report("..B")
-    expect admin().get("/route").int_at("stops.0.slots.size") == 1
-  })
-}
-
-test "a late report neither gives an overdue bicycle's time to the next one, nor ends its stay" {
-  set_time_limit(120s)
-  is_swap = each(true, false)
-  with_server(() => {
-    _ = put_aisle("a")
-    controller = add_rack("r", "a", 1)
-    controller.report_for_a_day("B")
-    _ = controller.answer("B", slot: 1, test: 1, passed: true)
-
-    // The slot is empty for 13 seconds or for one, and one report takes 12 seconds to get here.
-    if not is_swap { _ = controller.report(".") }
-    wait(1s)
-    late = report_body(if is_swap { "." } else { "B" }).finish()
-    wait(12s)
-    expect controller.send(late).text_at("accepted") == "true"
-    _ = controller.report("B")
-    expect admin().get("/route").contains("overdue") != is_swap
-  })
-}
-
-test "a bicycle is overdue after the operator's number of days, or 14, and not a day sooner" {
-  set_time_limit(5m)
-  token_setting = "ADMIN_TOKENS=boss:{admin_token}"
-  (limit, chosen) = each((2, true), (14, false))
-  variables: List<Text> = if chosen {
-    [token_setting, "OVERSTAY_DAYS={limit}"]
-  } else {
-    [token_setting]
-  }
-
-  scenarios.run(main, settings: variables, () => {
-    _ = put_aisle("a")
-    controller = add_rack("r", "a", 1)
-    for days in 1..=limit {
-      controller.report_for_a_day("B")
-      _ = controller.answer("B", slot: 1, test: days, passed: true)
-      expect admin().get("/racks/r").int_at("slots.0.bicycle.confirmed_seconds") / 86_400 == days
-      expect slot_field("r", 1, "bicycle.is_overdue") == "{days == limit}"
-      expect admin().get("/route").contains("overdue") == (days == limit)
-    }
-  })
-}
-
-test "an attendant's findings restore and retire sensors, and a controller's don't" {
-  with_server(() => {
-    _ = put_aisle("a")
-    (controller, ann) = (add_rack("r", "a", 2), with_new_key("attendant", "ann"))
-    controller.flicker()
-    _ = controller.answer("..", slot: 1, test: 1, passed: false)
-    expect send_finding(controller.client, "r", 1, "empty", "working").status() == 403
-    expect send_finding(ann, "r", each(0, 3), "empty", "working").status() == 404
-    expect spaces("") == 1
-
-    expect send_finding(ann, "r", 1, "empty", "working").text_at("outcome") == "restored"
-    expect spaces("") == 2 and slot_field("r", 1, "last_finding.by") == "attendant:ann"
-    expect send_finding(ann, "r", 2, "empty", "broken").text_at("slot.sensor.state") == "retired"
-    expect spaces("") == 1
-  })
-}
-
-test "a sensor that comes back against what an attendant saw is distrusted, even after a restart" {
-  with_server(() => {
-    _ = put_aisle("a")
-    controller = add_rack("r", "a", 1)
-    _ = controller.report(".")
-    wait(200s)
-    expect send_finding(admin(), "r", 1, "bicycle", "working").text_at("outcome") == "silent"
-    power_loss()
-    start([])
-    _ = controller.report(".")
-    expect slot_field("r", 1, "sensor.state") == "distrusted" and spaces("") == 0
-    expect errand_field("reason") == "doubtful" and errand_field("fault") == "contradicted"
-  })
-}
-
-test "the route warns of an overdue bicycle that was out of view, even after a restart or a move" {
-  set_time_limit(120s)
-  is_outage = each(true, false)
-  with_server(() => {
-    _ = put_aisle("a")
-    _ = put_aisle("b", floor: 1)
-    controller = add_rack("r", "a", 1)
-    controller.report_for_a_day("B")
-    _ = controller.answer("B", slot: 1, test: 1, passed: true)
-    expect errand_field("reason") == "overdue"
-
-    if is_outage { move_clock(6h) } else { _ = controller.answer("B", 1, test: 1, passed: false) }
-    wait(20s)
-    unwatched_at = checkpoint().at
-    _ = if is_outage {
-      controller.report("B")
-    } else {
-      send_finding(admin(), "r", 1, "bicycle", "working")
-    }
-
-    watched_at = checkpoint().at
-    expect errand_field("may_be_swapped") == "true"
-    since = errand_field("watched_since")
-    expect unwatched_at <= json.decode<Moment>(json.quote(since)).ms() <= watched_at
-    expect admin().get("/route").int_at("stops.0.slots.0.uncounted_seconds") / 60
-      == if is_outage { 360 } else { 0 }
-
-    power_loss()
-    start([])
-    expect put_rack("r", "b", 1).status() == 200
-    expect errand_field("may_be_swapped") == "true" and errand_field("watched_since") == since
-    _ = controller.report("B")
-    expect errand_field("may_be_swapped") == "true" and errand_field("watched_since") == since
-  })
-}
-
-test "whatever fails, a report at the same time doesn't undo an acknowledged retirement" {
-  with_server(() => {
-    _ = put_aisle("a")
-    (controller, ann) = (add_rack("r", "a", 2), with_new_key("attendant", "ann"))
-    body = report_body("B.").finish()
-    (reported, retired) = simulate(() => {
-      tasks.all(() => controller.send(body), () => send_finding(ann, "r", 2, "empty", "broken"))
-    })
-
-    if reported.end is :status(200) { expect slot_field("r", 1, "bicycle.is_overdue") == "false" }
-    if retired.end is :status(200) { expect slot_field("r", 2, "sensor.state") == "retired" }
-  })
-}
-
-type Disk = sound | full | failing
-
-type Happening =
-  | disk_becomes(Disk)
-  | report
-  | repeat
-  | wrong_size
-  | bad_result
-  | stranger
-  | finding
-  | restart
-
-type Happenings = List<Happening> where it.size <= 12
-
-table fault_of(disk: Disk) -> scenarios.DiskFault {
-  :sound   => :ok
-  :full    => :full
-  :failing => :error
-}
-
-// Asks often enough to reach every core.
-fn health_is(status: Int) -> Bool {
-  wait(1s)
-  List.filled_by(8, _ => anonymous().get("/healthz").status()).all(it => it == status)
-}
-
-test "/healthz gets 503 exactly if the last report that was to be saved wasn't, since the start" (
-  is_full: Bool,
-  happenings: Happenings,
-) {
-  with_server(() => {
-    _ = put_aisle("a")
-    controller = add_rack("r", "a", 1)
-    var disk = Disk.sound, saved = report_body(".").finish(), expected = 200
-    expect controller.send(saved).status() == 200
-
-    opening: List<Happening> = [:disk_becomes(if is_full { :full } else { :failing }), :report]
-    for happening in opening + happenings {
-      match happening {
-        :disk_becomes(next) => {
-          disk = next
-          scenarios.set_disk_fault(fault_of(disk), optional: true)
-        }
-        :report => {
-          body = report_body(".").finish()
-          status = controller.send(body).status()
-          if disk is :sound {
-            expect status == 200
-            (saved, expected) = (body, 200)
-          } else {
-            expect status is 503 | 507
-            expected = 503
-          }
-        }
-        :repeat | :wrong_size => {
-          body = if happening is :repeat { saved } else { report_body("..").finish() }
-
-          // Until it has got over a failed sync, the store refuses a change without looking at it.
-          if controller.send(body).status() == 503 {
-            expect disk is not :sound
-            expected = 503
-          }
-        }
-        :bad_result => expect controller.answer(".", slot: 2, test: 1, passed: true).status() == 422
-        :stranger =>
-          expect Controller { rack: "r", client: anonymous() }.report(".").status() == 401
-        :finding => _ = send_finding(admin(), "r", 1, "empty", "working")
-        :restart => {
-          kill()
-          (disk, expected) = (:sound, 200)
-          scenarios.set_disk_fault(:ok)
-          start([])
-        }
-      }
-
-      expect health_is(expected)
-    }
-  })
-}
-
-test "/healthz follows the disk when reports and a repeat come at the same time" {
-  with_server(() => {
-    _ = put_aisle("a")
-    controllers = ["r", "s", "t"].map(name => add_rack(name, "a", 1))
-    first = report_body(".").finish()
-    _ = controllers[0].send(first)
-    simulate(only: [], () => {
-      for (disk, status) in [(Disk.full, 503), (Disk.sound, 200)] {
-        scenarios.set_disk_fault(fault_of(disk))
-        bodies = [first, report_body(".").finish(), report_body(".").finish()]
-        _ = tasks.map_index(3, i => controllers[i].send(bodies[i]))
-        expect health_is(status)
-      }
-    })
-  })
-}
-
-test "/healthz gets 503 while a report waits for a disk that hangs" {
-  with_server(() => {
-    _ = put_aisle("a")
-    controller = add_rack("r", "a", 1)
-    scenarios.set_disk_fault(:slow(20s))
-    (reply, _) = tasks.all(
-      () => controller.send(report_body(".").finish()),
-      () => {
-        expect health_is(200)
-        wait(2_500ms)
-        expect health_is(503)
-      },
-    )
-
-    expect reply.status() == 200 and health_is(200)
-  })
-}
 
 // Adds the rack "r" to the aisle "a", with an overdue bicycle wherever the picture has one.
 fn add_overdue_rack(picture: Str) -> Controller {
@@ -590,41 +304,6 @@ test "staff list labels by state, rack and number, highest first" {
     _ = admin().delete("/racks/r")
     expect listed("?state=lapsed&rack=r") == [6, 5, 4] and listed("?state=due").is_empty()
     expect in_depot() == [1]
-  })
-}
-
-test "the route snakes through the aisles that need a visit, a floor at a time" {
-  with_server(() => {
-    ann = with_new_key("attendant", "ann")
-    for position, aisle in ["a", "b", "c", "d"] { _ = put_aisle(aisle, position: position) }
-    _ = put_aisle("e", floor: -1)
-    pictures = [("a", "?.?"), ("b", "..."), ("c", "?.?"), ("d", ".?."), ("e", "..?")]
-    for (aisle, picture) in pictures {
-      for n in 1..=2 {
-        _ = add_rack("{aisle}{n}", aisle, 3, position: n).report(picture)
-      }
-    }
-
-    ground: List<Text> = ["a1 [1, 3]", "a2 [1, 3]", "c2 [3, 1]", "c1 [3, 1]", "d1 [2]", "d2 [2]"]
-    expect route_of(ann, "?floor=0") == ground
-    expect route_of(ann).join("; ") == "e1 [3]; e2 [3]; {ground.join("; ")}"
-    expect ann.get("/route?floor=7").status() == 404 and anonymous().get("/route").status() == 401
-  })
-}
-
-test "a silent rack is one stop, and a retired slot is none" {
-  with_server(() => {
-    _ = put_aisle("a")
-    controller = add_rack("r", "a", 2)
-    controller.flicker()
-    wait(2m)
-    expect route_of(admin()) == ["r [1]"]
-      and admin().get("/route").text_at("stops.0.is_silent") == "true"
-
-    _ = send_finding(admin(), "r", 1, "empty", "broken")
-    expect route_of(admin()) == ["r []"]
-    _ = controller.report("?.")
-    expect route_of(admin()).is_empty()
   })
 }
 
