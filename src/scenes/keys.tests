@@ -35,3 +35,18 @@ test "a controller's key lasts only as long as its rack" {
     expect controller.get("/layout").status() == 401
   })
 }
+
+test "at 2,000 keys, a holder's key can be replaced, and a new holder waits for one to be revoked" {
+  set_time_limit(120s)
+  with_server(() => {
+    for n in 1..=2_000 {
+      expect admin().post("/keys/attendant/a{n}", "").status() == 201
+    }
+
+    expect admin().post("/keys/attendant/new", "").status() == 409
+    expect admin().post("/keys/attendant/a1", "").status() == 201
+
+    expect admin().delete("/keys/attendant/a2").status() == 204
+    expect admin().post("/keys/attendant/new", "").status() == 201
+  })
+}

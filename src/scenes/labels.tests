@@ -92,6 +92,19 @@ test "staff label an overdue bicycle, and a refusal uses up no number" {
   })
 }
 
+test "a request for a label gets its first reply again if it's repeated with its idempotency key" {
+  set_time_limit(120s)
+  with_server(() => {
+    _ = add_overdue_rack("B")
+    ann = with_new_key("attendant", "ann")
+    with_key = ann.with_header("idempotency-key", "the-label-for-slot-1")
+    (first, again) = (send_label(with_key, 1), send_label(with_key, 1))
+    expect first.status() == 201 and again.status() == 201 and again.body == first.body
+    expect listed("") == [1]
+    expect is_conflict(send_label(ann, 1), "already_labelled")
+  })
+}
+
 test "a label's time is refused unless it's a time in the last 12 hours, and that changes nothing" {
   set_time_limit(120s)
   with_server(() => {
@@ -302,5 +315,20 @@ test "staff list labels by state, rack and number, highest first" {
     _ = admin().delete("/racks/r")
     expect listed("?state=lapsed&rack=r") == [6, 5, 4] and listed("?state=due").is_empty()
     expect in_depot() == [1]
+  })
+}
+
+test "an empty filter leaves a list whole, and `before` may be any number that fits in 64 bits" {
+  set_time_limit(120s)
+  with_server(() => {
+    _ = add_due_rack("B")
+    expect admin().post("/labels/1/remove", "").status() == 200
+    expect listed("") == [1] and listed("?state=&rack=&before=") == [1]
+    expect in_depot() == [1] and in_depot("?rack=&before=") == [1]
+
+    (largest, too_large) = ("?before=9223372036854775807", "?before=9223372036854775808")
+    expect listed(largest) == [1] and in_depot(largest) == [1]
+    expect admin().get("/labels{too_large}").status() == 400
+    expect anonymous().get("/depot{too_large}").status() == 400
   })
 }

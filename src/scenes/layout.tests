@@ -2,7 +2,8 @@
 import tasks
 import server/scenarios { anonymous, kill, start, wait }
 import ../support/garage {
-  add_rack, admin, put_aisle, put_rack, report_body, send_finding, slot_field, spaces, with_server,
+  add_rack, admin, fields_in, put_aisle, put_rack, report_body, route_of, send_finding, slot_field,
+  spaces, with_server,
 }
 
 with scenarios
@@ -30,6 +31,36 @@ test "the layout lists aisles and racks in walking order" {
     layout = admin().get("/layout")
     expect [0, 1, 2].map(i => layout.text_at("aisles.{i}.aisle")) == ["c", "b", "a"]
     expect layout.json_at("aisles.0.racks.0") == `{"rack":"r2","position":0,"slots":6}`
+  })
+}
+
+test "aisles and racks at the same position go by name, in the layout and on the route" {
+  with_server(() => {
+    for aisle in ["b", "a"] { _ = put_aisle(aisle, position: 5) }
+    for rack in ["r2", "r10", "r1"] { _ = put_rack(rack, "a", 1) }
+    for rack in ["s2", "s1"] { _ = put_rack(rack, "b", 1) }
+
+    layout = admin().get("/layout")
+    expect fields_in(layout, "aisles", "aisle") == ["a", "b"]
+    expect fields_in(layout, "aisles.0.racks", "rack") == ["r1", "r10", "r2"]
+    expect fields_in(layout, "aisles.1.racks", "rack") == ["s1", "s2"]
+
+    expect route_of(admin()) == ["r1 []", "r10 []", "r2 []", "s2 []", "s1 []"]
+    expect fields_in(admin().get("/route"), "stops", "is_silent").all(it => it == "true")
+  })
+}
+
+test "an aisle with no racks has signs and an empty route, until it's removed" {
+  with_server(() => {
+    _ = put_aisle("a", floor: 3)
+    expect anonymous().get("/signs/aisles/a").body
+      == `{"aisle":"a","spaces":0,"free":0,"walking":0}`
+    expect spaces("/floors/3") == 0 and route_of(admin(), "?floor=3").is_empty()
+
+    expect admin().delete("/aisles/a").status() == 204
+    for path in ["/signs/aisles/a", "/signs/floors/3", "/route?floor=3"] {
+      expect admin().get(path).status() == 404
+    }
   })
 }
 

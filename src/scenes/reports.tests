@@ -24,6 +24,19 @@ test "a rack shows its latest report, until its controller falls silent" {
   })
 }
 
+test "a report's time may be 15 seconds from the server's, and no more" {
+  skew = each(15s, -15s, 15_001ms, -15_001ms)
+  with_server(() => {
+    _ = put_aisle("a")
+    reply = add_rack("r", "a", 1).send(report_body(".", skew).finish())
+    if skew.abs() == 15s {
+      expect reply.text_at("accepted") == "true" and spaces("") == 1
+    } else {
+      expect reply.status() == 422 and reply.contains(`"not_current"`) and spaces("") == 0
+    }
+  })
+}
+
 test "only a rack's own controller reports for it" {
   with_server(() => {
     _ = put_aisle("a")

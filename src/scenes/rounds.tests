@@ -43,6 +43,25 @@ test "a silent rack is one stop, and a retired slot is none" {
   })
 }
 
+test "sensors can be retired before their rack reports, but only restored once it has" {
+  with_server(() => {
+    _ = put_aisle("a")
+    controller = add_rack("r", "a", 2)
+    _ = send_finding(admin(), "r", 1, "empty", "broken")
+    expect route_of(admin()) == ["r []"]
+    expect admin().get("/route").text_at("stops.0.is_silent") == "true"
+    _ = send_finding(admin(), "r", 2, "empty", "broken")
+    expect route_of(admin()).is_empty()
+
+    expect send_finding(admin(), "r", 1, "empty", "working").text_at("outcome") == "silent"
+    expect controller.report("..").text_at("accepted") == "true"
+    expect [1, 2].all(n => slot_field("r", n, "sensor.state") == "retired") and spaces("") == 0
+
+    expect send_finding(admin(), "r", 1, "empty", "working").text_at("outcome") == "restored"
+    expect spaces("") == 1
+  })
+}
+
 test "an attendant's findings restore and retire sensors, and a controller's don't" {
   with_server(() => {
     _ = put_aisle("a")

@@ -92,6 +92,11 @@ pub fn send_finding(client: TestClient, rack: Str, slot: Int, saw: Str, sensor: 
   client.post("/racks/{rack}/slots/{slot}/findings", body)
 }
 
+// One field of each item in a list of the reply.
+pub fn fields_in(reply: Reply, list: Str, field: Str) -> List<Text> {
+  List.filled_by(reply.int_at("{list}.size"), i => reply.text_at("{list}.{i}.{field}"))
+}
+
 pub fn spaces(sign: Str) -> Int { anonymous().get("/signs{sign}").int_at("spaces") }
 
 pub fn slot_field(rack: Str, slot: Int, field: Str) -> Text {
