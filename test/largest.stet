@@ -3,13 +3,12 @@ import exec
 import json { Json }
 import tasks
 import web
-import ./support/built { admin_token, client, expect_that, start }
+import ./support/built { admin_token, client, expect_that, new_key, start, status_of }
 
 const aisle_count = 200
 const rack_count = 1_000
 const slot_count = 64
 
-data IssuedKey is Json { key: Text }
 data TestResult is Json { slot: Int, test: Int, passed: Bool }
 data Receipt is Json { accepted: Bool }
 data Sign is Json { spaces: Int }
@@ -18,8 +17,7 @@ data Stop { slots: List<Errand> }
 data Route is Json { stops: List<Stop> }
 
 fn put(path: Url, take body: json.Writer) -> Int {
-  request = web.Request { method: "PUT", body: :json(body.finish()) }
-  client(admin_token).send(path, request).status() else panic("there was no reply")
+  status_of(admin_token, path, web.Request { method: "PUT", body: :json(body.finish()) })
 }
 
 fn put_aisle(n: Int) -> Int {
@@ -64,9 +62,7 @@ fn main() {
   expect_that(put_aisle(aisle_count) == 409 and put_rack(rack_count) == 409, "the quotas hold")
 
   var keys = List<Text>()
-  for n in 0..rack_count {
-    keys.push(admin.post_json<IssuedKey>("/keys/controller/r{n}", "\{}").key)
-  }
+  for n in 0..rack_count { keys.push(new_key("r{n}")) }
 
   began = Clock.monotonic()
   _ = tasks.map_index(20, first => for n in first..rack_count by 20 { report(n, keys[n]) })

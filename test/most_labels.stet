@@ -13,7 +13,7 @@ import /src/rack { Rack }
 import /src/signal { Reading }
 import /src/slot { News, Slot }
 import /src/state { Aisle }
-import ./support/built { admin_token, client, expect_that, start }
+import ./support/built { admin_token, client, expect_that, new_key, start }
 
 const rack_count = 1_000
 const slot_count = 64
@@ -96,7 +96,6 @@ fn write_data() {
   }
 }
 
-data IssuedKey is Json { key: Text }
 data Numbered is Json { number: Int }
 data Labels is Json { labels: List<Numbered> }
 data Depot is Json { bicycles: List<Numbered> }
@@ -127,9 +126,7 @@ fn main() {
   server = timed("starting", () => start())
   admin = client(admin_token)
   var keys = List<Text>()
-  for n in 0..rack_count {
-    keys.push(admin.post_json<IssuedKey>("/keys/controller/r{n}", "\{}").key)
-  }
+  for n in 0..rack_count { keys.push(new_key("r{n}")) }
 
   _ = timed("{rack_count} reports", () => {
     tasks.map_index(20, first => for n in first..rack_count by 20 { report(n, keys[n]) })

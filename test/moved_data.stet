@@ -1,16 +1,10 @@
 // Moves the built server's data folder away and back while it runs, and watches /healthz.
 import exec
 import io
-import json { Json }
+import json
 import tasks
 import web
-import ./support/built { admin_token, client, expect_that, start }
-
-data IssuedKey is Json { key: Text }
-
-fn status_of(token: Str, path: Url, request: web.Request) -> Int {
-  client(token).send(path, request).status() else panic("there was no reply")
-}
+import ./support/built { admin_token, expect_that, new_key, start, status_of }
 
 fn put(path: Url, body: Str) {
   status = status_of(admin_token, path, web.Request { method: "PUT", body: :json(body) })
@@ -38,7 +32,7 @@ fn main() {
   server = start()
   put("/aisles/a", `{"floor":0,"position":0,"walk_seconds":0}`)
   put("/racks/r", `{"aisle":"a","position":0,"slots":1}`)
-  key = client(admin_token).post_json<IssuedKey>("/keys/controller/r", "\{}").key
+  key = new_key("r")
   expect_that(report(key, ["empty"]) == 200 and health() == 200, "all is well at first")
 
   // The store can take a moment to notice.

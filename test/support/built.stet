@@ -1,5 +1,6 @@
 // Starts the built server, and calls it.
 import exec
+import json { Json }
 import settings
 import web
 
@@ -17,6 +18,17 @@ pub fn start() -> exec.Child {
 pub fn client(token: Str) -> web.Client {
   url = settings.url("URL") else panic("URL isn't set")
   web.Client { site: web.site(url), auth: web.bearer_from_secret(token, url) }
+}
+
+pub fn status_of(token: Str, path: Url, request: web.Request) -> Int {
+  client(token).send(path, request).status() else panic("there was no reply")
+}
+
+data IssuedKey is Json { key: Text }
+
+// Issues a key for the rack's controller.
+pub fn new_key(rack: Str) -> Text {
+  client(admin_token).post_json<IssuedKey>("/keys/controller/{rack}", "\{}").key
 }
 
 pub fn expect_that(holds: Bool, what: Literal) {
