@@ -58,8 +58,10 @@ pub fn Health.suspect(edit self, fault: Fault, now: Moment) {
 
 pub fn Health.note_occupied(edit self) { @was_stuck = false }
 
-// A reading has gone against what an attendant saw. Any test goes on, but can't clear this.
-pub fn Health.contradict(edit self) {
+// A report has gone against what an attendant saw a little earlier. Unlike `overrule`, this is no
+// new word from an attendant, so it settles nothing. A pending test goes on, a failure is still
+// recorded, and a sensor that's already out of use keeps its fault.
+pub fn Health.note_contradiction(edit self) {
   if @trust is :trusted | :doubted(_) { @trust = :distrusted(:contradicted) }
 }
 

@@ -54,7 +54,6 @@ pub fn Slot.was_taken_within(self, span: Duration, now: Moment) -> Bool {
 }
 
 pub fn Slot.is_overdue(self, limit: Duration, now: Moment) -> Bool {
-  claim if result { confirmed(self) >= limit }
   claim result == (shows_bicycle(self, now) and confirmed(self) >= limit)
 
   stay = @stay else return false

@@ -73,6 +73,8 @@ pub fn Slot.inspect(edit self, finding: Finding, now: Moment) -> Outcome {
       if edit @stay is some(stay) { stay.watch(now) }
     }
     :retired => @health.overrule(:retired)
+    // The attendant is there now, so this replaces any earlier fault and calls off the tests. A
+    // report that contradicts a finding later does neither (`Health.note_contradiction`).
     :contradicted => if @health.trust is not :retired {
       @health.overrule(:distrusted(:contradicted))
     }

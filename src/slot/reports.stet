@@ -12,7 +12,66 @@ pub data News {
 }
 
 pub fn Slot.hear(edit self, news: News, now: Moment) {
+  // --- What is recorded ---
+
   claim @signal == (old @signal).after(news.reading, news.measured_at, now)
+
+  // A finding at a silent sensor is held against its first reading, and no later one.
+  claim @last_finding == old @last_finding
+  claim @awaits_reading == (old @awaits_reading and news.reading is :unknown)
+
+  // --- Whether the sensor is trusted (rules 5 and 14 of NOTES.md) ---
+
+  // A report only restores a sensor by passing its test, and never one that needs an attendant.
+  claim match (old @health).trust {
+    :trusted => true
+    :doubted(_) =>
+      (@health.trust is :trusted) == (passes(old self, news) and not belies(old self, news, now))
+    :distrusted(_) | :retired => @health.trust == (old @health).trust
+  }
+
+  // A failed test puts it out of use, whatever else the report says.
+  claim if fails_test(old self, news.answers) { @health.trust is :distrusted(_) | :retired }
+
+  // A reading that goes against what was just seen takes an attendant.
+  claim if belies(old self, news, now) and (old @health).trust is :trusted | :doubted(_) {
+    @health.trust == :distrusted(:contradicted)
+  }
+
+  // A stuck doubt is remembered until the sensor reads occupied, and meanwhile another takes an
+  // attendant.
+  claim if (old @health).trust is :trusted | :doubted(_) {
+    remembers_stuck(old @health, @health, news.reading)
+  }
+
+  // A day-long echo is never trusted, whatever was seen in the slot before this bicycle came.
+  claim if is_long_echo(old self, news, now) { @health.trust is not :trusted }
+
+  // No test runs out of time in a silence, which would cost a stay its unconfirmed time.
+  claim if is_silent(old self, now)
+      and news.answers.is_empty()
+      and (old @health).pending is some(test) {
+    @health.pending is not none or test.waited >= 10m
+  }
+
+  // --- Whether the stay goes on, and is watched (rules 4 and 7) ---
+
+  // Unless the slot has read empty, no gap between reports costs a bicycle anything. Only a doubt
+  // does, and never confirmed time.
+  claim if (old @stay) is some(was) and was.empty_since is none {
+    @stay is some(stay)
+      and stay.parked_at == was.parked_at
+      and stay.confirmed >= was.confirmed
+      and (@health.trust is not :trusted or counted(self) >= counted(old self))
+  }
+
+  // A bicycle doesn't inherit the time of one that had left, or lose its own to a blip.
+  claim ends_stay_rightly(old self, self, news.reading, news.measured_at)
+
+  // A break lasts until a trusted sensor shows the bicycle. Nothing else restarts the watch.
+  claim if @stay is some(stay) { stay.watched_since == watch_after(old self, self, news, now) }
+
+  // --- How much time the stay has (rule 3) ---
 
   // A stay gains no more than the time since a trusted sensor last showed the bicycle.
   claim counted(self) <= counted(old self) + time_in_view(old self, news, now)
@@ -33,24 +92,7 @@ pub fn Slot.hear(edit self, news: News, now: Moment) {
     (old @health).trust is :trusted and @health.trust is :trusted and passes(old self, news)
   }
 
-  // Unless the slot has read empty, no gap between reports costs a bicycle anything. Only a doubt
-  // does, and never confirmed time.
-  claim if (old @stay) is some(was) and was.empty_since is none {
-    @stay is some(stay)
-      and stay.parked_at == was.parked_at
-      and stay.confirmed >= was.confirmed
-      and (@health.trust is not :trusted or counted(self) >= counted(old self))
-  }
-
-  // No test runs out of time in a silence, which would cost a stay its unconfirmed time.
-  claim if is_silent(old self, now)
-      and news.answers.is_empty()
-      and (old @health).pending is some(test) {
-    @health.pending is not none or test.waited >= 10m
-  }
-
-  // A bicycle doesn't inherit the time of one that had left, or lose its own to a blip.
-  claim ends_stay_rightly(old self, self, news.reading, news.measured_at)
+  // --- Its label (rule 9) ---
 
   // A label lasts exactly as long as its stay, and serves that stay's time from its first report.
   claim carries_label(old self, self, news.measured_at)
@@ -58,52 +100,34 @@ pub fn Slot.hear(edit self, news: News, now: Moment) {
     serves_rightly(was, label, old self, self, news, now)
   }
 
-  // A break lasts until a trusted sensor shows the bicycle. Nothing else restarts the watch.
-  claim if @stay is some(stay) { stay.watched_since == watch_after(old self, self, news, now) }
-
-  // A report only restores a sensor by passing its test, and never one that needs an attendant.
-  claim match (old @health).trust {
-    :trusted => true
-    :doubted(_) =>
-      (@health.trust is :trusted) == (passes(old self, news) and not belies(old self, news, now))
-    :distrusted(_) | :retired => @health.trust == (old @health).trust
-  }
-
-  // A finding at a silent sensor is held against its first reading, and no later one.
-  claim @last_finding == old @last_finding
-  claim @awaits_reading == (old @awaits_reading and news.reading is :unknown)
-  claim if belies(old self, news, now) and (old @health).trust is :trusted | :doubted(_) {
-    @health.trust == :distrusted(:contradicted)
-  }
-
-  // A failed test puts it out of use, whatever else the report says.
-  claim if fails_test(old self, news.answers) { @health.trust is :distrusted(_) | :retired }
-
-  // A stuck doubt is remembered until the sensor reads occupied, and meanwhile another takes an
-  // attendant.
-  claim if (old @health).trust is :trusted | :doubted(_) {
-    remembers_stuck(old @health, @health, news.reading)
-  }
-
-  // A day-long echo is never trusted, whatever was seen in the slot before this bicycle came.
-  claim if is_long_echo(old self, news, now) { @health.trust is not :trusted }
-
+  // These compare the report with the slot as it was, so they come before any change.
   News { reading, measured_at, answers, around } = news
   is_change = @signal.is_change(reading, now)
   elapsed = @signal.elapsed(now)
   unchecked = @unchecked_stay(reading, measured_at)
-  if @is_contradicted_by(reading, now) { @health.contradict() }
+
+  // The finding is compared first, so that a sensor that contradicts it is already distrusted when
+  // this report's test results are read. A pass then can't restore it or confirm its time, and a
+  // failure is recorded without replacing the fault `contradicted`.
+  if @is_contradicted_by(reading, now) { @health.note_contradiction() }
   if reading is not :unknown { @awaits_reading = false }
+
+  // A silence is a break in the stay, and the new signal would hide that there was one.
   if @signal.reading(now) is :unknown and edit @stay is some(stay) { stay.lose_sight() }
+
+  // Even a retired sensor's signal is kept, since a finding that restores it has to agree with it.
   @signal = @signal.after(reading, measured_at, now)
   if @health.trust is :retired { return }
 
+  // The stay gains this report's time before the sensor is judged, so that a pass confirms that
+  // time too, and a doubt drops it.
   follow_stay(edit @stay, reading, is_change, measured_at, now)
   @symptoms.observe(@signal, around, is_change, elapsed, measured_at, now)
   if reading is :occupied { @health.note_occupied() }
-  @health.note_failures(answers, now)
 
-  // A new doubt outranks a passed test, which mustn't confirm the time that's now in question.
+  // A failed test outranks a new doubt, and both outrank a passed test, which mustn't confirm the
+  // time that's now in question.
+  @health.note_failures(answers, now)
   if @health.is_trusted() and @symptoms.diagnose(unchecked, around, now) is some(fault) {
     @health.suspect(fault, now)
   } else if @health.follow_test(answers, elapsed, now) and @health.is_trusted() {
@@ -111,6 +135,7 @@ pub fn Slot.hear(edit self, news: News, now: Moment) {
     if edit @stay is some(stay) { stay.confirm() }
   }
 
+  // This comes last, so that it covers each of the ways above of losing trust.
   if not @health.is_trusted() {
     @symptoms = Symptoms()
     if edit @stay is some(stay) { stay.doubt() }
