@@ -3,15 +3,11 @@ import error
 import json { Json }
 import server/saved_state { Tx }
 import server/store
-import ./access
 import ./label { Label, LabelState }
-import ./label_rules { is_recorded_removal, matches_records, may_be_removed, only_gains_a_step }
 import ./rack { Rack }
-import ./rack_rules {
-  all_slots, counts_only_trusted_time, has_news, hides_no_break, is_ruled_on, keeps_slots,
-  keeps_stay, serves_only_trusted_time, waits_for_attendant,
+import ./state_rules {
+  guard_callers, guard_layout, guard_quotas, keep_label_rules, keep_rack_rules, new_racks_are_blank,
 }
-import ./slot { Slot }
 
 const name_characters = ascii_set_where(c => c is 'a'..='z' | '0'..='9' | '-')
 
@@ -132,106 +128,20 @@ pub State is saved_state.Stored {
   }
 
   fn rules(before: State, after: State, edit tx: Tx) {
-    State { aisles, racks, keys, labels } = after
+    guard_layout(before, after, edit tx)
+    guard_quotas(after, edit tx)
 
-    // A rack outside every aisle would be on no sign and no attendant's route.
-    in_an_aisle = racks.all_new_values(before.racks, rack => rack.aisle, name => aisles.has(name))
-    tx.guard_rule("a rack is in an aisle", in_an_aisle, message: "There is no such aisle.")
+    // The rules for racks and labels only see a rack's edits, so it mustn't begin with anything
+    // that they'd refuse. Keep this one here: their proofs only go on to the code that saves a
+    // change if this function has a `proved require` too.
+    racks_start_blank =
+      tx.keeps_rule("a new rack has heard nothing", new_racks_are_blank(before, after))
+    proved require racks_start_blank
 
-    none_left = aisles.all_changes(before.aisles, (name, _, _) => {
-      aisles.has(name) or racks.count_by(it => it.aisle, name) == 0
-    })
-
-    tx.guard_rule("a removed aisle is empty", none_left, message: "The aisle still has racks.")
-
-    tx.guard_rule("aisle quota", aisles.size() <= 200, message: "A garage has at most 200 aisles.")
-    tx.guard_rule("rack quota", racks.size() <= 1_000, message: "A garage has at most 1,000 racks.")
-    tx.guard_rule("key quota", keys.size() <= 2_000, message: "A garage has at most 2,000 keys.")
-
-    now: Moment = tx.now
-    slots_stay = all_edited_racks(before, after, (_, was, rack) => keeps_slots(was, rack, now))
-    kept_slots = tx.keeps_rule("only a report, a finding or a label changes a slot", slots_stay)
-    proved require kept_slots
-
-    sensors_wait =
-      all_slot_changes(before, after, (was, slot) => waits_for_attendant(was, slot, now))
-    kept_sensors = tx.keeps_rule("a sensor comes back only on an attendant's word", sensors_wait)
-    proved require kept_sensors
-
-    stays_go_on = all_slot_changes(before, after, (was, slot) => {
-      keeps_stay(was, slot, now) or is_recorded_removal(was, slot, after, now)
-    })
-
-    kept_stays = tx.keeps_rule("a parked bicycle keeps its time", stays_go_on)
-    proved require kept_stays
-
-    time_is_earned =
-      all_slot_changes(before, after, (was, slot) => counts_only_trusted_time(was, slot, now))
-    kept_time = tx.keeps_rule("only a trusted sensor's time counts", time_is_earned)
-    proved require kept_time
-
-    breaks_show = all_slot_changes(before, after, (was, slot) => hides_no_break(was, slot, now))
-    kept_breaks = tx.keeps_rule("a stay's watch starts again after a break", breaks_show)
-    proved require kept_breaks
-
-    labels_match =
-      all_slot_changes(before, after, (was, slot) => matches_records(was, slot, before, after))
-    kept_labels = tx.keeps_rule("a stay's label matches its record", labels_match)
-    proved require kept_labels
-
-    grace_is_earned =
-      all_slot_changes(before, after, (was, slot) => serves_only_trusted_time(was, slot, now))
-    kept_grace = tx.keeps_rule("only a trusted sensor's time serves a grace", grace_is_earned)
-    proved require kept_grace
-
-    // The rules above only see edits, so a rack mustn't begin with anything that they'd refuse.
-    starts_blank = racks.all_changes(before.racks, (_, was, rack) => {
-      was is not none or (rack?.slots.all(slot => slot == Slot.new()) else true)
-    })
-
-    kept_blank = tx.keeps_rule("a new rack has heard nothing", starts_blank)
-    proved require kept_blank
-
-    records_stay =
-      labels.all_changes(before.labels, (_, was, label) => only_gains_a_step(was, label, now))
-    kept_records = tx.keeps_rule("a label's record only gains its next step", records_stay)
-    proved require kept_records
-
-    removals_wait = labels.all_changes(before.labels, (number, was, new_label) => {
-      label = new_label else return true
-      label.removed == was?.removed or may_be_removed(before, number, label, now)
-    })
-
-    kept_removals = tx.keeps_rule("a bicycle is only removed after its grace", removals_wait)
-    proved require kept_removals
-
-    // A proof doesn't know who a route's caller is, so these three are only checked.
-    by_controller = all_edited_racks(before, after, (name, was, rack) => {
-      access.is_by_controller(tx, name) or not has_news(was, rack)
-    })
-
-    tx.guard_rule("only a rack's own controller reports for it", by_controller)
-
-    by_staff = access.is_by_staff(tx)
-      or all_slot_changes(before, after, (was, slot) => not is_ruled_on(was, slot))
-    tx.guard_rule("only staff restore or retire a sensor", by_staff)
-
-    labelled_by_staff =
-      access.is_by_staff(tx) or labels.all_changes(before.labels, (_, _, _) => false)
-    tx.guard_rule("only staff add or change a label", labelled_by_staff)
+    keep_rack_rules(before, after, edit tx)
+    keep_label_rules(before, after, edit tx)
+    guard_callers(before, after, edit tx)
   }
-}
-
-// Whether `rule` is true of each rack that was edited. Those added or removed are left out.
-inline fn all_edited_racks(before: State, after: State, rule: fn(Str, Rack, Rack) -> Bool) -> Bool {
-  after.racks.all_changes(before.racks, (name, old_rack, new_rack) => {
-    (some(was), some(rack)) = (old_rack, new_rack) else return true
-    rule(name, was, rack)
-  })
-}
-
-inline fn all_slot_changes(before: State, after: State, rule: fn(Slot, Slot) -> Bool) -> Bool {
-  all_edited_racks(before, after, (_, was, rack) => all_slots(was, rack, rule))
 }
 
 // Two lists with the same rows, and no name twice, differ only in their order.

@@ -2,7 +2,7 @@
 import ./health { Answer }
 import ./label { Step }
 import ./signal { Reading }
-import ./slot { Finding, News, Sight, Verdict }
+import ./slot { Finding, News, Sight, Slot, Verdict }
 import ./support/fixtures { noon }
 
 fn Slot.heard(take self, reading: Reading, at: Moment, answers: [Answer] = []) -> Slot {
