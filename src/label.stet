@@ -1,5 +1,6 @@
 // The record of one label, which outlasts its stay and its rack.
 import json { Json }
+import server/store
 
 pub type Description = Text where 1 <= it.char_count() <= 200, "must be 1 to 200 characters"
 
@@ -18,11 +19,17 @@ pub data Label {
   rack: Text,
   slot: Int,
   grace: Duration,
-  labelled: Step,           // when it was entered
-  tied_at: Moment? = none,  // when it was tied on, if the attendant said
+  entered: Step,
+  labelled_at: Moment? = none,  // when it was tied on, if the attendant said
   withdrawn: Step? = none,
   removed: Step? = none,
   returned: Step? = none,
+}
+
+// These two are saved under the names that earlier releases gave them.
+pub Label is store.Row {
+  entered as "labelled"
+  labelled_at as "tied_at"
 }
 
 // Its state, if an attendant has closed it.

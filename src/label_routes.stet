@@ -54,9 +54,9 @@ fn view_of(state: State, number: Int, policy: Policy, now: Moment) -> LabelView 
     slot: label.slot,
     grace_seconds: label.grace.seconds(),
     served_seconds: standing.served.map(served => served.seconds()),
-    labelled_at: label.tied_at else label.labelled.at,
-    labelled_by: name_of(label.labelled.by),
-    entered_at: label.labelled.at,
+    labelled_at: label.labelled_at else label.entered.at,
+    labelled_by: name_of(label.entered.by),
+    entered_at: label.entered.at,
     withdrawn_at: label.withdrawn?.at,
     withdrawn_by: label.withdrawn.map(step => name_of(step.by)),
     removed_at: label.removed?.at,

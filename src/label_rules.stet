@@ -32,7 +32,7 @@ pub fn matches_records(was: Slot, slot: Slot, before: State, after: State) -> Bo
 // A new label has nothing served, unless a report has come since it was tied on. Then it has at
 // most the time between those, and none is served unless it's older than all that's unconfirmed.
 fn has_fair_credit(open: OpenLabel, label: Label, slot: Slot) -> Bool {
-  match (label.tied_at, slot.signal.heard_at) {
+  match (label.labelled_at, slot.signal.heard_at) {
     (some(from), some(to)) if from < to => open.served + open.unconfirmed <= to - from
       and (open.served == 0s or open.unconfirmed == slot.stay?.unconfirmed)
     else => open == OpenLabel { number: open.number, grace: open.grace }
@@ -70,7 +70,7 @@ pub fn may_be_removed(state: State, number: Int, label: Label, now: Moment) -> B
 }
 
 fn is_entered_at(label: Label, now: Moment) -> Bool {
-  label.labelled.at == now and 0s <= now - (label.tied_at else now) <= 12h
+  label.entered.at == now and 0s <= now - (label.labelled_at else now) <= 12h
 }
 
 fn has_only_first_step(label: Label) -> Bool {

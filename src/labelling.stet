@@ -44,7 +44,7 @@ pub fn standing_of(
   }) else lapsed
 }
 
-// Returns the new label's number. `tied_at` is when the attendant says that it was tied on.
+// Returns the new label's number. `labelled_at` is when the attendant says that it was tied on.
 pub fn put_on(
   edit state: State,
   name: Str,
@@ -52,14 +52,14 @@ pub fn put_on(
   description: Str,
   policy: Policy,
   step: Step,
-  tied_at: Moment? = none,
+  labelled_at: Moment? = none,
 ) -> Int fails Refusal {
   claim if fails { identical(state, old state) }
   claim succeeds
     == (slot_at(old state, name, slot_number) is some(slot)
       and slot.is_overdue(policy.overstay, step.at)
       and slot.stay?.label is none
-      and 0s <= step.at - (tied_at else step.at) <= 12h)
+      and 0s <= step.at - (labelled_at else step.at) <= 12h)
 
   // The label is new, is on that bicycle with just its credit, and has the grace that's owed to it.
   claim if succeeds {
@@ -67,13 +67,13 @@ pub fn put_on(
       and state.labels.row(result) is some(label)
       and label.rack == name
       and label.slot == slot_number
-      and label.labelled == step
-      and label.tied_at == tied_at
+      and label.entered == step
+      and label.labelled_at == labelled_at
       and slot_at(state, name, slot_number)?.stay?.label is some(open)
       and open.number == result
       and open.grace == label.grace
       and slot_at(old state, name, slot_number) is some(was)
-      and has_its_credit(open, was, tied_at)
+      and has_its_credit(open, was, labelled_at)
       and slot_at(old state, name, slot_number)?.stay?.watched_since is some(since)
       and label.grace
         == if step.at - since < policy.overstay {
@@ -86,7 +86,7 @@ pub fn put_on(
   var rack = state.racks.get(name) else fail Refusal.not_found
   index = slot_number - 1
   slot = rack.slots.get(index) else fail Refusal.not_found
-  if tied_at is some(at) and not (0s <= step.at - at <= longest_delay) { fail Refusal.bad_time }
+  if labelled_at is some(at) and not (0s <= step.at - at <= longest_delay) { fail Refusal.bad_time }
   if open_label(slot, step.at) is not none { fail Refusal.already_labelled }
   if not slot.is_overdue(policy.overstay, step.at) { fail Refusal.not_overdue }
 
@@ -100,11 +100,11 @@ pub fn put_on(
     rack: name,
     slot: slot_number,
     grace,
-    labelled: step,
-    tied_at,
+    entered: step,
+    labelled_at,
   })
 
-  rack.slots[index].put_label(number, grace, tied_at)
+  rack.slots[index].put_label(number, grace, labelled_at)
   state.racks.put(name, rack)
   number
 }
@@ -172,9 +172,9 @@ spec fn slot_at(state: State, rack: Str, number: Int) -> Slot? {
 
 // With a report since it was tied on, it has its stay's time from then, of which all but the stay's
 // unconfirmed time is served. Otherwise it has nothing, and waits for the next report.
-spec fn has_its_credit(open: OpenLabel, slot: Slot, tied_at: Moment?) -> Bool {
+spec fn has_its_credit(open: OpenLabel, slot: Slot, labelled_at: Moment?) -> Bool {
   stay = slot.stay else return false
-  match (tied_at, slot.signal.heard_at) {
+  match (labelled_at, slot.signal.heard_at) {
     (some(from), some(to)) if from < to => {
       credit = min(stay.counted_after(from), to - from)
       open.is_counting

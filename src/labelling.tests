@@ -57,8 +57,8 @@ fn Bench.record(self, number: Int) -> Label {
   @state.labels.get(number) else panic("no such label")
 }
 
-fn Bench.label(edit self, slot: SlotNumber = 1, tied_at: Moment? = none) -> Int {
-  put_on(edit @state, "r", slot, "Black, wicker basket", @policy, @step(), tied_at)
+fn Bench.label(edit self, slot: SlotNumber = 1, labelled_at: Moment? = none) -> Int {
+  put_on(edit @state, "r", slot, "Black, wicker basket", @policy, @step(), labelled_at)
 }
 
 fn Bench.withdraw(edit self, number: Int = 1) { withdraw(edit @state, number, @policy, @step()) }
@@ -270,10 +270,10 @@ test "a label moves with its rack, and lapses with its sensor or its rack" {
 
 test "a label's grace runs from when it was tied on" {
   var bench = watched_until(time_on(3, 18, 0, 10))
-  tied_at = time_on(3, 12, 0, 10)
-  expect bench.label(tied_at: tied_at) == 1
+  labelled_at = time_on(3, 12, 0, 10)
+  expect bench.label(labelled_at: labelled_at) == 1
   label = bench.record(1)
-  expect label.tied_at == tied_at and label.labelled.at == bench.now and label.grace == 24h
+  expect label.labelled_at == labelled_at and label.entered.at == bench.now and label.grace == 24h
   expect bench.shows() == "waiting 0"
   expect bench.shows_at(time_on(4, 0, 1, 30)) == "waiting 43280"
   expect bench.shows_at(time_on(5, 0, 2)) == "due 129710"
@@ -281,7 +281,7 @@ test "a label's grace runs from when it was tied on" {
 
 test "credit that a test has confirmed already is served at once" {
   var bench = watched_until(time_on(4, 6, 0, 10))
-  _ = bench.label(tied_at: time_on(3, 20))
+  _ = bench.label(labelled_at: time_on(3, 20))
   expect bench.shows() == "waiting 14490"
   expect bench.shows_at(time_on(5, 0, 2, 10)) == "due 100920"
   bench.remove()
@@ -297,29 +297,29 @@ test "a label that's given no time gets no credit" {
 test "with no report since it was tied on, a label's grace runs from the next" {
   var bench = watched_until(time_on(3, 12, 0, 10))
   (offset, served) = each((5s, 43_260), (10s, 43_260), (0s, 43_260), (-1ms, 43_290), (-1s, 43_291))
-  _ = bench.label(tied_at: time_on(3, 12) + offset)
+  _ = bench.label(labelled_at: time_on(3, 12) + offset)
   expect bench.shows_at(time_on(4, 0, 1, 30)) == "waiting {served}"
 }
 
 test "a time outside the last 12 hours is refused, ahead of either conflict" {
   var bench = watched_until(time_on(3, 18, 0, 10))
   for at in [time_on(3, 6, 0, 9), bench.now - 12h - 1ms, bench.now + 1ms, time_on(3, 18, 0, 11)] {
-    expect bench.label(tied_at: at) fails :bad_time
-    expect bench.label(slot: 2, tied_at: at) fails :bad_time
-    expect bench.label(slot: 3, tied_at: at) fails :not_found
+    expect bench.label(labelled_at: at) fails :bad_time
+    expect bench.label(slot: 2, labelled_at: at) fails :bad_time
+    expect bench.label(slot: 3, labelled_at: at) fails :not_found
   }
 
   expect bench.entries() == [bicycle_entry(time_on(1, 0), 10, false)]
-  expect bench.label(tied_at: time_on(3, 6, 0, 10)) == 1
-  expect bench.label(tied_at: time_on(3, 17)) fails :already_labelled
-  expect bench.label(tied_at: time_on(3, 5)) fails :bad_time
+  expect bench.label(labelled_at: time_on(3, 6, 0, 10)) == 1
+  expect bench.label(labelled_at: time_on(3, 17)) fails :already_labelled
+  expect bench.label(labelled_at: time_on(3, 5)) fails :bad_time
 }
 
 test "a bicycle has to be overdue when its label is entered, and needn't be before" {
   var bench = watched_until(time_on(3, 0, 0, 40))
-  expect bench.label(tied_at: time_on(3, 0, 0, 10)) fails :not_overdue
+  expect bench.label(labelled_at: time_on(3, 0, 0, 10)) fails :not_overdue
   bench.keep(until: time_on(3, 0, 1, 10))
-  expect bench.label(tied_at: time_on(3, 0, 0, 10)) == 1 and bench.shows() == "waiting 50"
+  expect bench.label(labelled_at: time_on(3, 0, 0, 10)) == 1 and bench.shows() == "waiting 50"
 }
 
 test "a late label gets no credit for an outage, and the longer grace that the outage calls for" {
@@ -328,8 +328,8 @@ test "a late label gets no credit for an outage, and the longer grace that the o
   bench.keep(until: time_on(4, 6, 0, 10))
 
   // The outage has put the test off by an hour, to 01:01:30.
-  (tied_at, served) = each((time_on(3, 20), 14_490), (time_on(3, 22, 30), 7_290))
-  _ = bench.label(tied_at: tied_at)
+  (labelled_at, served) = each((time_on(3, 20), 14_490), (time_on(3, 22, 30), 7_290))
+  _ = bench.label(labelled_at: labelled_at)
   expect bench.shows() == "waiting {served}" and bench.record(1).grace == 48h
   expect bench.shows_at(time_on(5, 1, 2)) == "waiting {served + 86_430}"
 }
@@ -339,21 +339,21 @@ test "a late label gets no credit for a blip" {
   bench.report(:empty, time_on(3, 22, 0, 25))
   bench.report(:occupied, time_on(3, 22, 0, 30))
   bench.keep(until: time_on(4, 6, 0, 10))
-  _ = bench.label(tied_at: time_on(3, 20))
+  _ = bench.label(labelled_at: time_on(3, 20))
   expect bench.shows() == "waiting 14490" and bench.record(1).grace == 24h
   expect bench.slot().stay?.label?.unconfirmed == 6h - 2m
 }
 
 test "a late label gets no credit for the time that a failed test put in doubt" {
   var bench = watched_until(time_on(4, 0, 1))
-  tied_at = time_on(3, 20)
+  labelled_at = time_on(3, 20)
   is_entered_first = each(true, false)
-  if is_entered_first { _ = bench.label(tied_at: tied_at) }
+  if is_entered_first { _ = bench.label(labelled_at: labelled_at) }
   bench.report(:occupied, time_on(4, 0, 1, 30), passed: false)
   bench.keep(until: time_on(4, 2, 0, 10))
   bench.inspect(:bicycle, :working)
   bench.keep(until: time_on(4, 6, 0, 10))
-  if not is_entered_first { _ = bench.label(tied_at: tied_at) }
+  if not is_entered_first { _ = bench.label(labelled_at: labelled_at) }
   expect bench.shows_at(time_on(5, 2)) == "waiting 0"
 
   // One that's entered after the break has the longer grace.
@@ -365,7 +365,7 @@ test "a clock that was set back gives a label no more credit than the time since
   var bench = watched_until(time_on(4, 0, 2))
   bench.report(:occupied, bench.now - each(2h, 240h))
   bench.keep(until: bench.now + 1h)
-  _ = bench.label(tied_at: bench.now - 3h)
+  _ = bench.label(labelled_at: bench.now - 3h)
   expect bench.slot().stay?.label is some(open) and open.served + open.unconfirmed == 3h
 }
 
@@ -385,7 +385,7 @@ const saved_label = """
 
 test "a label that an earlier release saved is as it was, and goes on serving" {
   (slot, label) = (saved_row<Slot>(saved_slot), saved_row<Label>(saved_label))
-  expect label.labelled.at == time_on(3, 12, 0, 10) and label.tied_at is none
+  expect label.entered.at == time_on(3, 12, 0, 10) and label.labelled_at is none
 
   var bench = watched_until(time_on(4, 6))
   bench.state.labels.put(1, label)
@@ -395,7 +395,8 @@ test "a label that an earlier release saved is as it was, and goes on serving" {
   // Its stay had no gap, so a new label gets all its credit from before the upgrade.
   var relabelled = copy bench
   relabelled.withdraw()
-  expect relabelled.label(tied_at: time_on(3, 20)) == 2 and relabelled.shows(2) == "waiting 14490"
+  expect relabelled.label(labelled_at: time_on(3, 20)) == 2
+    and relabelled.shows(2) == "waiting 14490"
 
   expect bench.shows_at(time_on(5, 0, 2)) == "due 129690"
 }
@@ -530,18 +531,18 @@ fn Model.as_attendant(edit self, work: fn(edit Model)) {
   expect tx.broken_rule is none and @bench.slot().without_stay() == sensor
 }
 
-fn Model.label(edit self, tied_at: Moment?) {
-  if tied_at is some(at) and at < @bench.now - 12h {
-    expect @bench.label(1, tied_at) fails :bad_time
+fn Model.label(edit self, labelled_at: Moment?) {
+  if labelled_at is some(at) and at < @bench.now - 12h {
+    expect @bench.label(1, labelled_at) fails :bad_time
   } else if @labels.any(label => label.closed is none) {
-    expect @bench.label(1, tied_at) fails :already_labelled
+    expect @bench.label(1, labelled_at) fails :already_labelled
   } else if not @is_overdue() {
-    expect @bench.label(1, tied_at) fails :not_overdue
+    expect @bench.label(1, labelled_at) fails :not_overdue
   } else {
     is_warned = @bench.entries()[0].contains(`"may_be_swapped":true`)
-    runs_from = if tied_at is some(at) and @bench.reported_at > at { tied_at } else { none }
+    runs_from = if labelled_at is some(at) and @bench.reported_at > at { labelled_at } else { none }
     @labels.push(PaperLabel { grace: if is_warned { 48h } else { 24h }, runs_from })
-    expect @bench.label(1, tied_at) == @labels.size
+    expect @bench.label(1, labelled_at) == @labels.size
   }
 }
 
@@ -655,9 +656,9 @@ test "a late label's credit agrees with the model, whatever befell its stay in t
   model.act(:see_bicycle)
 
   now = model.bench.now
-  for tied_at in [now - 1s * age, now - 12h, max(middle, now - 12h)] {
+  for labelled_at in [now - 1s * age, now - 12h, max(middle, now - 12h)] {
     var late = copy model
-    late.as_attendant(it => it.label(tied_at))
+    late.as_attendant(it => it.label(labelled_at))
     expect late.labels.size == 1
     late.compare()
     late.act(if is_confirmed { :hold_for_a_day } else { :fail_test })

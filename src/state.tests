@@ -179,18 +179,18 @@ test "a finding is saved only for staff, and can't carry a reading" {
 fn step_at(at: Moment) -> Step { Step { at, by: "attendant:r" } }
 
 // The record of a label on slot 1, with a grace of an hour.
-fn record_of(labelled_at: Moment = earlier) -> Label {
-  labelled = step_at(labelled_at)
-  Label { description: "Red", floor: 0, aisle: "a", rack: "r", slot: 1, grace: 1h, labelled }
+fn record_of(entered_at: Moment = earlier) -> Label {
+  entered = step_at(entered_at)
+  Label { description: "Red", floor: 0, aisle: "a", rack: "r", slot: 1, grace: 1h, entered }
 }
 
 fn Slot.labelled(
   take self,
   number: Int = 1,
   grace: Duration = 1h,
-  tied_at: Moment? = none,
+  labelled_at: Moment? = none,
 ) -> Slot {
-  @put_label(number, grace, tied_at)
+  @put_label(number, grace, labelled_at)
   self
 }
 
@@ -225,23 +225,23 @@ test "a stay's label comes with a new record, and only goes with a withdrawal" {
 
 test "a new label has no credit from before the time in its record" {
   rule = "a stay's label matches its record"
-  (bare, tied_at) = (parked(1h), noon - 10m)
-  credited = bare.labelled(tied_at: tied_at)
-  expect refusal_of_step(bare, credited, none, Label { ..record_of(noon), tied_at }) is none
+  (bare, labelled_at) = (parked(1h), noon - 10m)
+  credited = bare.labelled(labelled_at: labelled_at)
+  expect refusal_of_step(bare, credited, none, Label { ..record_of(noon), labelled_at }) is none
 
-  recorded: Moment? = each(none, some(tied_at + 1ms), some(earlier))
-  expect refusal_of_step(bare, credited, none, Label { ..record_of(noon), tied_at: recorded })
+  recorded: Moment? = each(none, some(labelled_at + 1ms), some(earlier))
+  expect refusal_of_step(bare, credited, none, Label { ..record_of(noon), labelled_at: recorded })
     == rule
 }
 
 test "a new record says when it was entered, and was tied on in the 12 hours up to then" {
   rule = "a label's record only gains its next step"
   for (age, is_allowed) in [(-1ms, false), (0s, true), (12h, true), (12h + 1ms, false)] {
-    label = Label { ..record_of(noon), tied_at: noon - age }
+    label = Label { ..record_of(noon), labelled_at: noon - age }
     expect refusal_of_step(free(), free(), none, label) == if is_allowed { none } else { rule }
   }
 
-  backdated = Label { ..record_of(earlier), tied_at: earlier }
+  backdated = Label { ..record_of(earlier), labelled_at: earlier }
   expect refusal_of_step(free(), free(), none, backdated) == rule
 }
 
@@ -297,7 +297,7 @@ test "a label's record is never deleted or rewritten, and takes its steps in ord
     (removed, Label { ..removed, removed: step_at(noon) }),
     (label, withdrawn),
     (label, Label { ..label, grace: 1m }),
-    (label, Label { ..label, tied_at: earlier }),
+    (label, Label { ..label, labelled_at: earlier }),
     (label, Label { ..label, returned: step_at(noon) }),
     (withdrawn, Label { ..withdrawn, removed: step_at(noon) }),
     (none, Label { ..record_of(noon), removed: step_at(noon) }),

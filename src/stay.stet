@@ -110,11 +110,11 @@ pub fn Stay.put_label(edit self, number: Int, grace: Duration) {
 }
 
 // Gives its label the time from when it was tied on to the latest report, which came after that.
-pub fn Stay.credit_label(edit self, tied_at: Moment, reported_at: Moment) {
-  require tied_at < reported_at
+pub fn Stay.credit_label(edit self, labelled_at: Moment, reported_at: Moment) {
+  require labelled_at < reported_at
 
   // More can be counted than lies between the two if the clock was set back.
-  credit = min(@counted_after(tied_at), reported_at - tied_at)
+  credit = min(@counted_after(labelled_at), reported_at - labelled_at)
   edit label = @label else panic("only a label gets credit")
 
   // The unconfirmed time is the latest.

@@ -65,7 +65,7 @@ fn chattering_slot(now: Moment) -> Slot {
 // It has no grace, so it's due as soon as it's on an overdue bicycle.
 fn label_of(rack: Int, slot: Int, step: Step) -> Label {
   description = "x".repeat(200)
-  Label { description, floor: 0, aisle: "a", rack: "r{rack}", slot, grace: 0s, labelled: step }
+  Label { description, floor: 0, aisle: "a", rack: "r{rack}", slot, grace: 0s, entered: step }
 }
 
 // The oldest label's bicycle is at the depot, and the other old ones have lapsed.

@@ -137,7 +137,7 @@ test "a late label shows both of its times, and its credit outlasts restarts" {
   set_time_limit(120s)
   with_server(() => {
     (controller, ann) = (add_overdue_rack("B.B"), with_new_key("attendant", "ann"))
-    (tied_at, tied_earlier) = (ago(4h), ago(5h))
+    (labelled_at, earlier) = (ago(4h), ago(5h))
 
     // The server is down for two hours, and is restarted again once it has seen the gap.
     kill()
@@ -147,13 +147,13 @@ test "a late label shows both of its times, and its credit outlasts restarts" {
     power_loss()
     start([])
 
-    label = send_late_label(ann, 1, tied_at)
-    expect label.status() == 201 and label.json_at("labelled_at") == json.encode(tied_at)
+    label = send_late_label(ann, 1, labelled_at)
+    expect label.status() == 201 and label.json_at("labelled_at") == json.encode(labelled_at)
     expect label.is_time_near("entered_at", 0s) and label.text_at("state") == "waiting"
     expect 14_399 <= label.int_at("served_seconds") <= 14_400
 
     // Numbers go by the order of entry.
-    expect send_late_label(ann, 3, tied_earlier).int_at("number") == 2
+    expect send_late_label(ann, 3, earlier).int_at("number") == 2
     power_loss()
     start([])
     expect ann.get("/labels/1").body == label.body

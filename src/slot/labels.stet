@@ -12,10 +12,10 @@ pub fn Slot.is_due(self, limit: Duration, now: Moment) -> Bool {
   @stay?.label is some(label) and label.served >= label.grace and @is_overdue(limit, now)
 }
 
-pub fn Slot.put_label(edit self, number: Int, grace: Duration, tied_at: Moment? = none) {
+pub fn Slot.put_label(edit self, number: Int, grace: Duration, labelled_at: Moment? = none) {
   edit stay = @stay else panic("only a bicycle is labelled")
   stay.put_label(number, grace)
-  if (tied_at, @signal.heard_at) is (some(at), some(reported_at)) and at < reported_at {
+  if (labelled_at, @signal.heard_at) is (some(at), some(reported_at)) and at < reported_at {
     stay.credit_label(at, reported_at)
   }
 }
