@@ -130,7 +130,7 @@ fn Rack.has_newer_than(self, report: Report, now: Moment) -> Bool {
 // soon as a report that carried the stay on would be too late to accept.
 pub fn open_label(slot: Slot, now: Moment) -> OpenLabel? {
   stay = try slot.stay
-  if stay.is_over_by(now - max_skew) { none } else { stay.label }
+  if stay.is_too_late_to_resume(now - max_skew) { none } else { stay.label }
 }
 
 spec fn gains_from_test(was: Slot, slot: Slot) -> Bool {

@@ -27,7 +27,7 @@ pub Stop is Json
 pub fn floor_route(state: State, floor: Int, policy: Policy, now: Moment) -> List<Stop> {
   // No attendant is sent to a bicycle that isn't overdue, or without its warning, or to remove one
   // whose label isn't due.
-  claim every stop in result { names_only_overdue(state, stop, policy, now) }
+  claim every stop in result { is_stop_called_for(state, stop, policy, now) }
 
   var route = List<Stop>(), is_coming_back = false
   for (aisle, _) in state.aisles_on(floor) {
@@ -60,7 +60,7 @@ fn is_all_silent(rack: Rack, now: Moment) -> Bool {
 }
 
 fn errands(rack: Rack, policy: Policy, now: Moment) -> List<Errand> {
-  claim every errand in result { is_called_for(rack, errand, policy, now) }
+  claim every errand in result { is_errand_called_for(rack, errand, policy, now) }
 
   var found = List<Errand>()
   for index, slot in rack.slots {
@@ -84,12 +84,13 @@ fn errand_at(number: Int, slot: Slot, policy: Policy, now: Moment) -> Errand? {
     :doubted(fault) | :distrusted(fault) => Errand { slot: number, reason: :doubtful, fault }
     :trusted if slot.signal.reading(now) is :unknown => Errand { slot: number, reason: :silent }
     :trusted if slot.stay?.label is not none and not slot.is_due(policy.overstay, now) => none
-    :trusted if slot.is_overdue(policy.overstay, now) => overdue_errand(number, slot, policy, now)
+    :trusted if slot.is_overdue(policy.overstay, now) => bicycle_errand(number, slot, policy, now)
     :trusted => none
   }
 }
 
-fn overdue_errand(number: Int, slot: Slot, policy: Policy, now: Moment) -> Errand {
+// An `overdue` entry for a bicycle with no label, or a `remove` entry for one whose label is due.
+fn bicycle_errand(number: Int, slot: Slot, policy: Policy, now: Moment) -> Errand {
   proved require slot.is_overdue(policy.overstay, now)
   claim never panics
 
@@ -106,12 +107,12 @@ fn overdue_errand(number: Int, slot: Slot, policy: Policy, now: Moment) -> Erran
   }
 }
 
-spec fn names_only_overdue(state: State, stop: Stop, policy: Policy, now: Moment) -> Bool {
+spec fn is_stop_called_for(state: State, stop: Stop, policy: Policy, now: Moment) -> Bool {
   state.racks.row(stop.rack) is some(rack)
-    and every errand in stop.slots { is_called_for(rack, errand, policy, now) }
+    and every errand in stop.slots { is_errand_called_for(rack, errand, policy, now) }
 }
 
-spec fn is_called_for(rack: Rack, errand: Errand, policy: Policy, now: Moment) -> Bool {
+spec fn is_errand_called_for(rack: Rack, errand: Errand, policy: Policy, now: Moment) -> Bool {
   rack.slots.get(errand.slot - 1) is some(slot)
     and (errand.reason is not :overdue or needs_label(slot, policy, now))
     and (errand.reason is not :remove or slot.is_due(policy.overstay, now))

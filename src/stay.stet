@@ -130,14 +130,16 @@ pub fn Stay.see_empty(edit self, measured_at: Moment) {
   if @empty_since is none { @empty_since = measured_at }
 }
 
-// Whether the slot may have been empty long enough for another bicycle to take it. That bicycle
-// mustn't inherit this one's time, so a clock that was set back counts too.
-pub fn Stay.has_ended(self, measured_at: Moment) -> Bool {
+// Whether a report with this time ends the stay, because the slot may have been empty long enough
+// for another bicycle to take it. That bicycle mustn't inherit this one's time, so it's also true
+// of a time before the empty reading, from a clock that was set back.
+pub fn Stay.is_ended_by_report(self, measured_at: Moment) -> Bool {
   @empty_since is some(since) and not (0s <= measured_at - since < shortest_vacancy)
 }
 
-// Whether it has ended for every reading that's taken at this time or later.
-pub fn Stay.is_over_by(self, measured_at: Moment) -> Bool {
+// Whether every report with this time or a later one would end the stay. So unlike the above, it's
+// false of a time before the empty reading, since a later report could still show a mere blip.
+pub fn Stay.is_too_late_to_resume(self, measured_at: Moment) -> Bool {
   @empty_since is some(since) and measured_at - since >= shortest_vacancy
 }
 

@@ -152,7 +152,7 @@ fn follow_stay(
   measured_at: Moment,
   now: Moment,
 ) {
-  if current is some(stay) and stay.has_ended(measured_at) { current = none }
+  if current is some(stay) and stay.is_ended_by_report(measured_at) { current = none }
   if current is none and reading is :occupied {
     current = Stay(now, measured_at, was_seen_arriving: is_change)
   }
@@ -168,7 +168,7 @@ fn follow_stay(
 // The stay that this reading carries on, if it shows a bicycle that was already there.
 pub fn Slot.stay_shown(self, reading: Reading, measured_at: Moment) -> Stay? {
   stay = try @stay
-  if reading is :occupied and not stay.has_ended(measured_at) { stay } else { none }
+  if reading is :occupied and not stay.is_ended_by_report(measured_at) { stay } else { none }
 }
 
 // Whether this reading shows a bicycle being parked. The end of a blip doesn't.

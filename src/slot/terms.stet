@@ -64,7 +64,7 @@ spec fn watch_after(was: Slot, slot: Slot, news: News, now: Moment) -> Moment? {
   if slot.health.trust is not :trusted or news.reading is :unknown { return none }
   if was.stay is some(before)
       and before.watched_since is some(since)
-      and not before.has_ended(news.measured_at)
+      and not before.is_ended_by_report(news.measured_at)
       and was.health.trust is :trusted
       and was.signal.reading(now) is not :unknown {
     return since
@@ -80,7 +80,7 @@ spec fn is_long_echo(slot: Slot, news: News, now: Moment) -> Bool {
   arrival = stay.arrival() else return false
   slot.health.trust is :trusted
     and news.reading is :occupied
-    and not stay.has_ended(news.measured_at)
+    and not stay.is_ended_by_report(news.measured_at)
     and now - stay.parked_at >= 24h
     and not (slot.last_finding is some(found) and found.at >= stay.parked_at)
     and any side in 0..2 {
