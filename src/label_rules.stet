@@ -1,5 +1,5 @@
-// What one saved change may do to labels, whichever route made it. Like rack_rules.stet, these are
-// asked by `State.rules`, and share no logic with the code that they judge.
+// What one saved change may do to labels, whichever endpoint made it. Like rack_rules.stet, these
+// are asked by `State.rules`, and share no logic with the code that they judge.
 import ./label { Label }
 import ./slot { Slot }
 import ./state { State }

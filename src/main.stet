@@ -8,25 +8,25 @@ import server/config
 import server/http
 import server/saved_state
 import ./access
-import ./depot
-import ./key_routes
-import ./label_routes
-import ./layout
+import ./api/depot
+import ./api/keys
+import ./api/labels
+import ./api/layout
+import ./api/reports
+import ./api/rounds
+import ./api/signs
 import ./policy { Policy }
-import ./reports
-import ./rounds
 import ./saving { Saves, Saving }
-import ./sign_routes
 import ./state { database }
 
-fn add_routes(edit router: http.Router<Text>) {
-  layout.add_routes(edit router)
-  key_routes.add_routes(edit router)
-  reports.add_routes(edit router)
-  rounds.add_routes(edit router)
-  label_routes.add_routes(edit router)
-  sign_routes.add_routes(edit router)
-  depot.add_routes(edit router)
+fn add_endpoints(edit router: http.Router<Text>) {
+  layout.add_endpoints(edit router)
+  keys.add_endpoints(edit router)
+  reports.add_endpoints(edit router)
+  rounds.add_endpoints(edit router)
+  labels.add_endpoints(edit router)
+  signs.add_endpoints(edit router)
+  depot.add_endpoints(edit router)
   router.health("/healthz", () => Saving.is_working(Clock.monotonic()))
 }
 
@@ -50,7 +50,7 @@ fn main() {
         http_config,
         request => access.sign_in(admins, request),
         http.coded_errors,
-        add_routes,
+        add_endpoints,
         store: database.upkeep(),
       )
     })

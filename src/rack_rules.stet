@@ -1,5 +1,5 @@
-// What one saved change may do to a rack, whichever route made it. `State.rules` asks these about
-// the rack as it was and as it is. They share no logic with the code that they judge.
+// What one saved change may do to a rack, whichever endpoint made it. `State.rules` asks these
+// about the rack as it was and as it is. They share no logic with the code that they judge.
 import ./rack { Rack }
 import ./slot { Finding, Slot }
 

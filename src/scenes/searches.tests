@@ -11,7 +11,7 @@ with scenarios
 
 // There's one garage, so its staff and controllers share everything that their role allows. The
 // generated requests can't make a report that's current, so controllers are only tried on the
-// routes that have to refuse them.
+// endpoints that have to refuse them.
 fn set_up_customer(name: Str) -> Customer {
   _ = put_aisle(name)
   (controller, attendant) = (add_rack(name, name, 2), with_new_key("attendant", name))
@@ -33,7 +33,7 @@ fn set_up_customer(name: Str) -> Customer {
   }
 }
 
-test "no role can use a route that isn't for it" {
+test "no role can use an endpoint that isn't for it" {
   set_time_limit(5m)
   access_test.run(with_server, set_up_customer, [
     :shared("/*"),

@@ -1,13 +1,13 @@
-// The routes by which an admin describes the garage.
+// The endpoints by which an admin describes the garage.
 import error
 import json { Json }
 import server/http { Request, Response }
 import server/verbs { Verbs }
-import ./access { Admin }
-import ./rack { Rack }
-import ./state { Aisle, Floor, Name, Position, Role, SlotCount, WalkSeconds, database }
+import ../access { Admin }
+import ../rack { Rack }
+import ../state { Aisle, Floor, Name, Position, Role, SlotCount, WalkSeconds, database }
 
-pub fn add_routes(edit router: http.Router<Text>) {
+pub fn add_endpoints(edit router: http.Router<Text>) {
   router.read("GET /layout", show_layout)
   router.write("PUT /aisles/:name", put_aisle)
   router.write("DELETE /aisles/:name", delete_aisle)

@@ -1,13 +1,13 @@
-// The routes that the signs read. They're public, as the signs are.
+// The endpoints that the signs read. They're public, as the signs are.
 import error
 import json { Json }
 import server/http { Anyone, Request, Response }
 import server/verbs { Verbs }
-import ./sign { AisleSign, FloorSign, GarageSign }
-import ./state { Floor, Name, database }
-import ./tally { aisle_sign, floor_sign, garage_sign }
+import ../sign { AisleSign, FloorSign, GarageSign }
+import ../state { Floor, Name, database }
+import ../tally { aisle_sign, floor_sign, garage_sign }
 
-pub fn add_routes(edit router: http.Router<Text>) {
+pub fn add_endpoints(edit router: http.Router<Text>) {
   router.read("GET /signs", show_garage)
   router.read("GET /signs/floors/:floor", show_floor)
   router.read("GET /signs/aisles/:name", show_aisle)

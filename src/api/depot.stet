@@ -3,11 +3,11 @@ import json { Json }
 import settings
 import server/http { Anyone, Request }
 import server/verbs { Verbs }
-import ./label_lists { Filter, find_labels }
-import ./policy { Policy }
-import ./state { Name, State, database }
+import ../label_lists { Filter, find_labels }
+import ../policy { Policy }
+import ../state { Name, State, database }
 
-pub fn add_routes(edit router: http.Router<Text>) { router.read("GET /depot", show_depot) }
+pub fn add_endpoints(edit router: http.Router<Text>) { router.read("GET /depot", show_depot) }
 
 // Owners prove a bicycle theirs by describing it, so this must never have its description.
 data Bicycle { number: Int, floor: Int, aisle: Text, rack: Text, slot: Int, removed_at: Moment }

@@ -1,16 +1,16 @@
-// The route by which a rack's controller reports.
+// The endpoint by which a rack's controller reports.
 import error
 import json { Json }
 import server/http
 import server/verbs { Verbs }
-import ./access { Controller }
-import ./health { Answer }
-import ./rack { Rack, Refusal, Report }
-import ./saving { Saving }
-import ./signal { Reading }
-import ./state { SlotNumber, database }
+import ../access { Controller }
+import ../health { Answer }
+import ../rack { Rack, Refusal, Report }
+import ../saving { Saving }
+import ../signal { Reading }
+import ../state { SlotNumber, database }
 
-pub fn add_routes(edit router: http.Router<Text>) {
+pub fn add_endpoints(edit router: http.Router<Text>) {
   router.write("POST /racks/:name/reports", report)
 }
 

@@ -1,18 +1,18 @@
-// The routes that attendants use on their rounds.
+// The endpoints that attendants use on their rounds.
 import error
 import json { Json }
 import settings
 import server/http { Request, Response }
 import server/verbs { Verbs }
-import ./access { Attendant }
-import ./health { Fault, Health, TestResult, Trust }
-import ./policy { Policy }
-import ./route { Stop }
-import ./signal { Reading }
-import ./slot { Finding, Outcome, Sight, Slot, Verdict }
-import ./state { Floor, Name, SlotNumber, database }
+import ../access { Attendant }
+import ../health { Fault, Health, TestResult, Trust }
+import ../policy { Policy }
+import ../route { Stop }
+import ../signal { Reading }
+import ../slot { Finding, Outcome, Sight, Slot, Verdict }
+import ../state { Floor, Name, SlotNumber, database }
 
-pub fn add_routes(edit router: http.Router<Text>) {
+pub fn add_endpoints(edit router: http.Router<Text>) {
   router.read("GET /route", show_route)
   router.read("GET /racks/:name", show_rack)
   router.write("POST /racks/:name/slots/:number/findings", add_finding)

@@ -1,14 +1,14 @@
-// The routes by which an admin gives keys to controllers and attendants.
+// The endpoints by which an admin gives keys to controllers and attendants.
 import codec
 import error
 import json { Json }
 import server/auth
 import server/http { Request, Response }
 import server/verbs { Verbs }
-import ./access { Admin }
-import ./state { Key, Name, Role, database }
+import ../access { Admin }
+import ../state { Key, Name, Role, database }
 
-pub fn add_routes(edit router: http.Router<Text>) {
+pub fn add_endpoints(edit router: http.Router<Text>) {
   router.read("GET /keys", list)
   router.write("POST /keys/:role/:name", issue)
   router.write("DELETE /keys/:role/:name", revoke)

@@ -1,17 +1,17 @@
-// The routes by which staff label, remove and return bicycles, and look labels up.
+// The endpoints by which staff label, remove and return bicycles, and look labels up.
 import error
 import json { Json }
 import settings
 import server/http { Request, Response }
 import server/verbs { Verbs }
-import ./access { Attendant, name_of }
-import ./label { Description, LabelState, Step }
-import ./label_lists { Filter, find_labels }
-import ./labelling { Refusal, standing_of }
-import ./policy { Policy }
-import ./state { Name, SlotNumber, State, database }
+import ../access { Attendant, name_of }
+import ../label { Description, LabelState, Step }
+import ../label_lists { Filter, find_labels }
+import ../labelling { Refusal, standing_of }
+import ../policy { Policy }
+import ../state { Name, SlotNumber, State, database }
 
-pub fn add_routes(edit router: http.Router<Text>) {
+pub fn add_endpoints(edit router: http.Router<Text>) {
   router.write("POST /racks/:name/slots/:number/labels", add_label)
   router.read("GET /labels", list_labels)
   router.read("GET /labels/:number", show_label)
