@@ -40,17 +40,24 @@ fn report(controller: Controller, sent: SentReport) -> Receipt {
     answers: answers_in(sent),
   }
 
-  _attempt = Saving.begin(Clock.monotonic())
-
   // This isn't a `write`, which would store its reply for an idempotency key. A report's time
   // already makes a repeat harmless, and a day of stored replies would fill memory.
-  receipt = database.change(controller.caller, (state, tx) => {
+  tracked_for_healthz(() => database.change(controller.caller, (state, tx) => {
     var rack = error.found(state.racks.get(controller.rack))
     accepted = rack.hear(heard, tx.now) catch refusal { fail error_for(refusal) }
     self_tests = orders_for(rack)
     if accepted { state.racks.put(controller.rack, rack) }
     Receipt { accepted, self_tests }
-  }) catch e {
+  }))
+}
+
+// Runs `save`, and tells /healthz that a report is waiting for the disk, and then how that went.
+inline fn tracked_for_healthz(save: fn() -> Receipt fails error.Error) -> Receipt {
+  // Nothing reads this, but it has to keep its name. The report counts as waiting until it's
+  // dropped, which happens as this function ends, even by a failure or a panic.
+  _waiting_until_dropped = Saving.begin(Clock.monotonic())
+
+  receipt = save() catch e {
     if e.status >= 500 { Saving.note_failed() }
     fail e
   }
