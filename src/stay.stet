@@ -6,6 +6,8 @@
 //
 // A stay has a break while its sensor is silent or not trusted. It goes on afterwards, though the
 // bicycle may then be another one.
+part stay_lemmas
+
 import server/store
 import ./signal { is_recent }
 import ./timeline { Timeline }
@@ -148,54 +150,4 @@ pub fn Stay.without_label(self) -> Stay { Stay { ..self, label: none } }
 pub spec fn differ_only_in_watch(a: Stay?, b: Stay?) -> Bool {
   (some(one), some(other)) = (a, b) else return a == b
   one == Stay { ..other, watched_since: one.watched_since }
-}
-
-// A Duration stops growing at some 36,000 years, and these proofs stay well short of that.
-const ages = 8_766h * 10_000
-
-// The next four say that `counted_after` is the time that came after `at`: it starts at nothing,
-// and follows each change to the count.
-pub proof fn starts_from_nothing(
-  parked_at: Moment,
-  measured_at: Moment,
-  is_seen: Bool,
-  at: Moment,
-) {
-  claim Stay(parked_at, measured_at, is_seen).counted_after(at) == 0s
-}
-
-// A report adds the part of its time that's after `at`. Thinning the marks can only lose some.
-pub fn report_adds_its_time(stay: Stay, now: Moment, at: Moment) -> ProofOnly<Bool> {
-  require at >= now - 12h, stay.counted() <= ages
-  claim result
-
-  var seen = copy stay
-  seen.see(now)
-  gain = seen.counted() - stay.counted()
-  exact = if gain > 0s and at >= now - gain {
-    max(now - at, 0s)
-  } else {
-    stay.counted_after(at) + gain
-  }
-
-  found = seen.counted_after(at)
-  proof_only(found <= exact and (found == exact or stay.timeline.is_thinning()))
-}
-
-// A doubt takes away what's unconfirmed, which is the latest.
-pub fn doubt_drops_the_latest(stay: Stay, at: Moment) -> Bool {
-  require stay.counted() <= ages
-  claim result
-
-  var doubted = copy stay
-  doubted.doubt()
-  doubted.counted_after(at) == max(stay.counted_after(at) - stay.unconfirmed, 0s)
-}
-
-pub fn test_changes_nothing(stay: Stay, at: Moment) -> Bool {
-  claim result
-
-  var tested = copy stay
-  tested.confirm()
-  tested.counted_after(at) == stay.counted_after(at)
 }
