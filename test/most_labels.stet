@@ -21,6 +21,7 @@ const old_labels = 150_000
 const label_count = old_labels + rack_count * slot_count
 
 // The server's tables, without the rules that would refuse these rows. It makes its own indexes.
+// saved/ records these too, so run `stet accept test/most_labels.stet` if they change.
 type State {
   aisles: store.Table<Text, Aisle> = store.Table(),
   racks: store.Table<Text, Rack> = store.Table(),
