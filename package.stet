@@ -6,12 +6,13 @@ limits src/main.stet
   may read $BACKUP_SENT
   // `including` lets an operator link a subfolder to another disk, which they name in MORE_DATA.
   may edit ($DATA or data) including $MORE_DATA
-  // Only an attendant's finding restores or retires a sensor, and only a report is heard.
+  // Only the endpoint for findings applies one, and only the one for reports has a rack hear one.
   only src/api/rounds may use src/slot.Slot.inspect
   only src/api/reports may use src/rack.Rack.hear
   // Every sign is made by code that's proved to count the whole of its aisle or floor.
   only src/tally may use src/sign.AisleSign.new, src/sign.FloorSign.new, src/sign.GarageSign.new
-  // Only the signs and the depot's list are public, so no other route can show a label to anyone.
+  // Only the signs and the depot's list take `http.Anyone`. Other public callers, such as
+  // `http.IfSignedIn`, aren't restricted, so it's only tested that strangers see no label's details.
   only src/api/signs, src/api/depot may use http.Anyone.admit
   // No change is left out of the proofs of `State.rules`.
   nobody may use saved_state.Tx.skip_proof
