@@ -1,7 +1,7 @@
 # Notes
 
 ## What must always hold
-README.md and the code cite these by number.
+README.md and the code cite these by number, and README.md explains their words.
 
 1. A sign never offers me a slot whose sensor is silent or distrusted. This relies on the server's clock not being set back.
 2. A floor's sign shows exactly the sum of its aisles' signs.
