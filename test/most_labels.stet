@@ -21,7 +21,10 @@ const old_labels = 150_000
 const label_count = old_labels + rack_count * slot_count
 
 // The server's tables, without the rules that would refuse these rows. It makes its own indexes.
-// saved/ records these too, so run `stet accept test/most_labels.stet` if they change.
+//
+// Leave the `unrecorded-schemas` warning about this type, which an `allow` comment can't silence.
+// Accepting it gives these tables a history of their own, and the server then refuses their data as
+// another release's. The data is written afresh for each run, so no later build has to read it.
 type State {
   aisles: store.Table<Text, Aisle> = store.Table(),
   racks: store.Table<Text, Rack> = store.Table(),
